@@ -1,13 +1,13 @@
-const wedding: [u8] = embed "../menus/wedding.json"
+import ./fixtures { wedding_json }
 
 // The message for the wedding's menu, with one part of it changed.
 fn refusal(from: Str, to: Str) -> Text {
-  _ = parse(wedding.replace(from, to)) catch e { return e.message }
+  _ = parse(wedding_json.replace(from, to)) catch e { return e.message }
   "accepted"
 }
 
 test "a menu is read with its times, dishes and prerequisites" {
-  read = parse(wedding)
+  read = parse(wedding_json)
   expect read.courses[1] == Course { name: "main", serve_at: 19h + 40m }
   expect read.dishes[2] == Dish { name: "beef", course: 1, holds: 10m, first: 4, end: 7 }
   expect read.tasks[0].name == "stock" and read.tasks[0].dish is none
@@ -16,7 +16,7 @@ test "a menu is read with its times, dishes and prerequisites" {
 }
 
 test "a dish's tasks can be written in any order" {
-  read = parse(wedding.replace(`"takes": "25m"`, `"takes": "25m", "after": ["jus"]`))
+  read = parse(wedding_json.replace(`"takes": "25m"`, `"takes": "25m", "after": ["jus"]`))
   expect read.tasks[4..7].map(task => task.name) == ["jus", "roast", "carve"]
   expect read.tasks[6].needs == [5, 4]
 }
