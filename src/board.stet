@@ -1,6 +1,6 @@
 // What has happened in the kitchen so far. Other modules decide when things should happen, but they
 // can only act through these methods, which refuse anything that would break a rule.
-import ./menu { Menu }
+import ./menu { Dish, Menu }
 import ./times { Time }
 
 // An order to do one task once. Every call and reply about that work names the same ticket.
@@ -11,11 +11,14 @@ pub type Stage = waiting | fired(Work) | done(Time)
 
 pub type Board {
   pub readonly menu: Menu,
-  pub readonly stages: List<Stage>,  // for each task
-  pub readonly batches: List<Int>,   // for each dish, counting from 1
+  pub readonly stages: List<Stage>,      // for each task
+  pub readonly batches: List<Int>,       // for each dish, counting from 1
+  pub readonly room_ready: List<Time>,   // for each course, when the dining room can take it
+  pub readonly served: List<Time> = [],  // for each course that has gone out, when it did
   issued: ProofOnly<List<Ticket>> = proof_only([]),
 }
   claim @stages.size == @menu.tasks.size and @batches.size == @menu.dishes.size
+  claim @served.size <= @room_ready.size == @menu.courses.size
 
   // Nothing has been started whose prerequisites aren't finished.
   claim every id, task in @menu.tasks {
@@ -30,6 +33,28 @@ pub type Board {
         or @stages[ticket.task] is not :waiting)
   }
 
+  // Work that's under way is never called off, and it keeps its ticket.
+  claim every method {
+    @menu == old @menu and every id, stage in old @stages {
+      if stage is :fired(_) {
+        @stages[id] is not :waiting
+          and batch_of(@menu, @batches, id) == batch_of(@menu, old @batches, id)
+      }
+    }
+  }
+
+  // Only a remake changes the time when something was cooked.
+  claim every method except [remake] {
+    @batches == old @batches and every id, stage in old @stages {
+      if stage is :done(_) { @stages[id] == stage }
+    }
+  }
+
+// Every task of the dish is done, and even the last was done longer ago than its holding limit.
+spec fn has_outlasted(dish: Dish, stages: [Stage], now: Time) -> Bool {
+  every task in dish.first..dish.end { stages[task] is :done(at) and at + dish.holds < now }
+}
+
 spec fn batch_of(menu: Menu, batches: [Int], task: Size) -> Int {
   if menu.tasks[task].dish is some(dish) { batches[dish] } else { 1 }
 }
@@ -38,6 +63,7 @@ pub fn Board.new(take menu: Menu) -> Board {
   Board {
     stages: List.filled(menu.tasks.size, Stage.waiting),
     batches: List.filled(menu.dishes.size, 1),
+    room_ready: menu.courses.map(course => course.serve_at),
     menu,
   }
 }
@@ -97,4 +123,86 @@ pub fn Board.finish(edit self, ticket: Ticket, at: Time) {
   }
 
   if @work_for(ticket) is not none { @stages[ticket.task] = :done(at) }
+}
+
+// The last moment when the dish may be served. It's none until the dish is cooked.
+pub fn Board.keeps_until(self, dish: Size) -> Time? {
+  Dish { first, end, holds, .. } = @menu.dishes[dish]
+  var cooked = try @stages[first].done_at()
+  for task in first..end { cooked = max(cooked, try @stages[task].done_at()) }
+  cooked + holds
+}
+
+fn Stage.done_at(self) -> Time? {
+  if self is :done(at) { at } else { none }
+}
+
+fn Board.is_spoiled(self, dish: Size, now: Time) -> Bool {
+  require dish < @menu.dishes.size
+  claim result == has_outlasted(@menu.dishes[dish], @stages, now)
+
+  @keeps_until(dish) is some(limit) and limit < now
+}
+
+// If the dish has waited too long, throws it out and sets up its next batch.
+pub fn Board.remake(edit self, dish: Size, now: Time) -> Bool {
+  require dish < @menu.dishes.size
+  claim result
+    == (@menu.dishes[dish].course >= @served.size
+      and has_outlasted(@menu.dishes[dish], old @stages, now))
+  claim if not result { identical(self, old self) }
+
+  // The new batch starts from nothing, so it can't be remade until it has been cooked in its turn.
+  claim if result {
+    @batches == (old @batches).with_item_at(dish, old @batches[dish] + 1)
+      and every id, task in @menu.tasks {
+        @stages[id] == if task.dish == dish { :waiting } else { (old @stages)[id] }
+      }
+  }
+
+  Dish { course, first, end, .. } = @menu.dishes[dish]
+  if course < @served.size or not @is_spoiled(dish, now) { return false }
+
+  @batches[dish] += 1
+  for task in first..end { @stages[task] = :waiting }
+  true
+}
+
+// Sends out the next course, if the room is ready for it and all of it is cooked and fresh.
+pub fn Board.serve(edit self, now: Time) -> Bool {
+  spec next = old @served.size
+  claim result
+    == (next < @menu.courses.size
+      and @room_ready[next] <= now
+      and is_fit_to_serve(@menu, @stages, next, now))
+  claim @served == if result { old @served + [now] } else { old @served }
+
+  course = @served.size
+  if course == @menu.courses.size or now < @room_ready[course] { return false }
+  for id, task in @menu.tasks {
+    if task.course == course and @stages[id] is not :done(_) { return false }
+  }
+
+  for id, dish in @menu.dishes {
+    if dish.course == course and @is_spoiled(id, now) { return false }
+  }
+
+  @served.push(now)
+  true
+}
+
+spec fn is_fit_to_serve(menu: Menu, stages: [Stage], course: Size, now: Time) -> Bool {
+  (every id, task in menu.tasks { task.course != course or stages[id] is :done(_) })
+    and every dish in menu.dishes {
+      dish.course != course or not has_outlasted(dish, stages, now)
+    }
+}
+
+// Sets the time before which the course won't be served. It may replace a longer delay.
+pub fn Board.delay(edit self, course: Size, until: Time) {
+  require course < @menu.courses.size
+  claim @room_ready == (old @room_ready).with_item_at(course, until)
+  claim @stages == old @stages
+
+  @room_ready[course] = until
 }
