@@ -1,0 +1,64 @@
+// Works out when each course can be served, and from that, when each task should start. A plan is
+// made afresh from the board whenever it's needed, so there's no old one to patch up.
+import ./board { Board }
+import ./menu { Menu }
+import ./times { Time }
+
+pub data Plan {
+  serve_at: List<Time>,  // for each course
+  start_at: List<Time>,  // for each task, though it only matters for those that are waiting
+}
+
+pub fn make(board: Board, now: Time) -> Plan {
+  serve_at = serving_times(board, earliest_finishes(board, now), now)
+  Plan { start_at: latest_starts(board.menu, serve_at), serve_at }
+}
+
+// When each task would be done if nothing were held back. One that's overdue may end at any moment.
+fn earliest_finishes(board: Board, now: Time) -> List<Time> {
+  var finishes = List<Time>()
+  for id, task in board.menu.tasks {
+    finishes.push(match board.stages[id] {
+      :done(at) => at
+      :fired(work) => max(work.due, now)
+      :waiting => {
+        var start = now
+        for need in task.needs { start = max(start, finishes[need]) }
+        start + task.takes
+      }
+    })
+  }
+
+  finishes
+}
+
+fn serving_times(board: Board, finishes: [Time], now: Time) -> List<Time> {
+  courses = board.menu.courses
+  var ready = board.room_ready.map(at => max(at, now))
+  for id, task in board.menu.tasks { ready[task.course] = max(ready[task.course], finishes[id]) }
+
+  var serve_at = copy board.served
+  for course in board.served.size..courses.size {
+    var at = ready[course]
+    if serve_at.last() is some(previous) {
+      // The guests get as long over the previous course as the menu gave them.
+      at = max(at, previous + (courses[course].serve_at - courses[course - 1].serve_at))
+    }
+
+    serve_at.push(at)
+  }
+
+  serve_at
+}
+
+// Works backward, so that each task ends just as the next one or its course needs it.
+fn latest_starts(menu: Menu, serve_at: [Time]) -> List<Time> {
+  var starts = menu.tasks.map(task => serve_at[task.course] - task.takes)
+  for id, task in reverse menu.tasks {
+    for need in task.needs {
+      starts[need] = min(starts[need], starts[id] - menu.tasks[need].takes)
+    }
+  }
+
+  starts
+}

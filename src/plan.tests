@@ -1,0 +1,54 @@
+import ./board { Ticket }
+import ./fixtures { task, wedding }
+import ./times
+
+fn at(text: Str) -> Time { times.parse_time(text) else panic("{text} isn't a time") }
+
+fn Board.start(edit self, name: Str, time: Str) -> Ticket {
+  @fire(task(name), at(time)) else panic("{name} can't fire")
+}
+
+fn Plan.courses(self) -> Text { @serve_at.map(time => times.show(time)).join(" ") }
+
+test "tasks are timed backward from their course" {
+  plan = make(Board.new(wedding()), at("17:00"))
+  expect plan.courses() == "19:00:00 19:40:00"
+  for (name, start) in [
+    ("stock", "18:15"),
+    ("simmer", "18:45"),
+    ("shuck", "18:45"),
+    ("sear", "18:55"),
+    ("roast", "19:10"),
+    ("jus", "19:25"),
+    ("carve", "19:35"),
+    ("blanch", "19:37"),
+  ] {
+    expect plan.start_at[task(name)] == at(start)
+  }
+}
+
+test "a late start moves every course, and keeps the time between them" {
+  plan = make(Board.new(wedding()), at("18:30"))
+  expect plan.courses() == "19:15:00 19:55:00" and plan.start_at[task("stock")] == at("18:30")
+}
+
+test "an overdue task holds back the rest of its course" {
+  var board = Board.new(wedding())
+  _ = board.start("stock", "18:15")
+  plan = make(board, at("18:47"))
+  expect plan.courses() == "19:02:00 19:42:00" and plan.start_at[task("shuck")] == at("18:47")
+}
+
+test "finishing early doesn't bring anything forward" {
+  var board = Board.new(wedding())
+  board.finish(board.start("stock", "18:15"), at("18:20"))
+  expect make(board, at("18:20")).start_at[task("simmer")] == at("18:45")
+}
+
+test "delaying a course leaves the earlier ones alone" {
+  var board = Board.new(wedding())
+  board.delay(1, at("20:00"))
+  plan = make(board, at("17:00"))
+  expect plan.courses() == "19:00:00 20:00:00"
+  expect plan.start_at[task("stock")] == at("18:15") and plan.start_at[task("jus")] == at("19:45")
+}
