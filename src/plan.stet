@@ -1,7 +1,7 @@
 // Works out when each course can be served, and from that, when each task should start. A plan is
 // made afresh from the board whenever it's needed, so there's no old one to patch up.
 import ./board { Board }
-import ./menu { Menu }
+import ./menu { Dish, Menu }
 import ./times { Time }
 
 pub data Plan {
@@ -37,6 +37,7 @@ fn serving_times(board: Board, finishes: [Time], now: Time) -> List<Time> {
   var ready = board.room_ready.map(at => max(at, now))
   for id, task in board.menu.tasks { ready[task.course] = max(ready[task.course], finishes[id]) }
 
+  remakes = possible_remakes(board, finishes)
   var serve_at = copy board.served
   for course in board.served.size..courses.size {
     var at = ready[course]
@@ -45,10 +46,51 @@ fn serving_times(board: Board, finishes: [Time], now: Time) -> List<Time> {
       at = max(at, previous + (courses[course].serve_at - courses[course - 1].serve_at))
     }
 
+    // Waiting for one remake can spoil another dish, so they're taken in the order that they spoil.
+    for remake in remakes[course] {
+      if remake.ordered_at <= at { at = max(at, remake.ready_at) }
+    }
+
     serve_at.push(at)
   }
 
   serve_at
+}
+
+data Remake { ordered_at: Time, ready_at: Time }
+
+// For each course, what will happen to each dish that can't be held back any more, unless it's
+// served first. A plan that waited for these to happen would cook the other dishes too soon, and
+// two dishes could then spoil in turn forever, each while the other was being remade.
+fn possible_remakes(board: Board, finishes: [Time]) -> List<List<Remake>> {
+  var remakes = List.filled(board.menu.courses.size, List<Remake>())
+  for dish in board.menu.dishes {
+    if board.stages[dish.first..dish.end].has(:waiting) { continue }
+    cooked_at = finishes[dish.first..dish.end].max() else panic("a dish has tasks")
+    ordered_at = cooked_at + dish.holds + times.tick
+    remakes[dish.course].push(Remake {
+      ordered_at,
+      ready_at: ordered_at + remake_time(board.menu, dish),
+    })
+  }
+
+  for edit of_course in remakes { of_course.sort_by(remake => remake.ordered_at) }
+  remakes
+}
+
+// The length of the dish's longest chain of tasks. The prep that it needs is done already.
+fn remake_time(menu: Menu, dish: Dish) -> Duration {
+  var chains = List<Duration>()
+  for task in menu.tasks[dish.first..dish.end] {
+    var before = 0s
+    for need in task.needs {
+      if need >= dish.first { before = max(before, chains[need - dish.first]) }
+    }
+
+    chains.push(before + task.takes)
+  }
+
+  chains.max() else panic("a dish has tasks")
 }
 
 // Works backward, so that each task ends just as the next one or its course needs it.

@@ -52,3 +52,30 @@ test "delaying a course leaves the earlier ones alone" {
   expect plan.courses() == "19:00:00 20:00:00"
   expect plan.start_at[task("stock")] == at("18:15") and plan.start_at[task("jus")] == at("19:45")
 }
+
+// The scallops keep until 19:04 and take 15m to remake. The soup keeps until 19:20, and takes 15m.
+fn starter_delayed_until(time: Str) -> Plan {
+  var board = Board.new(wedding())
+  for name in ["stock", "shuck"] { board.finish(board.start(name, "18:00"), at("18:45")) }
+  _ = board.start("simmer", "18:45")
+  _ = board.start("sear", "18:55")
+  board.delay(0, at(time))
+  make(board, at("18:56"))
+}
+
+test "a course is timed around the remakes that its delay will cause" {
+  expect starter_delayed_until("19:04:00").serve_at[0] == at("19:04:00")
+  expect starter_delayed_until("19:04:01").serve_at[0] == at("19:19:01")
+  expect starter_delayed_until("19:20:00").serve_at[0] == at("19:20:00")
+  expect starter_delayed_until("19:20:01").serve_at[0] == at("19:35:01")
+  expect starter_delayed_until("21:00:00").courses() == "21:00:00 21:40:00"
+}
+
+test "a dish that will spoil while another is remade is allowed for too" {
+  var board = Board.new(wedding())
+  for name in ["stock", "shuck"] { board.finish(board.start(name, "18:00"), at("18:30")) }
+  board.finish(board.start("simmer", "18:30"), at("18:50"))
+  board.finish(board.start("sear", "18:55"), at("19:00"))
+  board.delay(0, at("19:05"))
+  expect make(board, at("19:00")).serve_at[0] == at("19:25:01")
+}

@@ -5,6 +5,9 @@ import time
 // past 24:00, so that a late course is still after an early one.
 pub type Time = Duration
 
+// The step by which the kitchen's clock moves.
+pub const tick = 1s
+
 // Reads a time such as 19:30 or 19:30:15.
 pub fn parse_time(text: Str) -> Time? {
   (hours, minutes, seconds) = match text.split(':').list() {
