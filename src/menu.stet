@@ -22,8 +22,12 @@ pub data Task {
   needs: List<Size>,
 }
 
-pub data Menu { courses: List<Course>, dishes: List<Dish>, tasks: List<Task> }
-  where owns_its_tasks(dishes, tasks, courses.size) and are_in_order(tasks, dishes, courses.size)
+pub data Menu {
+  courses: List<Course>,
+  dishes: List<Dish>,
+  tasks: List<Task>,
+  task_ids: Map<Text, Size>,
+} where owns_its_tasks(dishes, tasks, courses.size) and are_in_order(tasks, dishes, courses.size)
 
 fn owns_its_tasks(dishes: [Dish], tasks: [Task], course_count: Size) -> Bool {
   every id, dish in dishes {
@@ -55,4 +59,4 @@ pub fn Menu.find_course(self, name: Str) -> Size? {
   @courses.find_where(course => course.name == name)
 }
 
-pub fn Menu.find_task(self, name: Str) -> Size? { @tasks.find_where(task => task.name == name) }
+pub fn Menu.find_task(self, name: Str) -> Size? { @task_ids.get(name) }

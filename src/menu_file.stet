@@ -43,7 +43,12 @@ pub fn parse(source: [u8]) -> Menu {
   refuse_repeats("courses", draft.courses.map(course => course.name))
   refuse_repeats("dishes", draft.dishes.map(dish => dish.name))
   refuse_repeats("tasks", draft.tasks.map(task => task.name))
-  Menu { courses: draft.courses, dishes: draft.dishes, tasks: draft.tasks }
+  Menu {
+    courses: draft.courses,
+    dishes: draft.dishes,
+    tasks: draft.tasks,
+    task_ids: draft.task_ids,
+  }
 }
 
 fn Draft.add_course(edit self, written: WrittenCourse) {

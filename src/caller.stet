@@ -1,0 +1,84 @@
+// Decides what to call, and when. It's told the time, and uses no ports.
+import ./board { Board }
+import ./menu { Menu }
+import ./messages { Batch, Call, Refusal }
+import ./plan { Plan }
+import ./times { Time }
+
+// Slow cooks move a course a second at a time, and the captain needn't hear of each.
+const drift_worth_telling = 1m
+
+pub type Caller {
+  pub readonly board: Board,
+  // For each course, the time that the captain last heard, or none if a new one is owed.
+  announced: List<Time?>,
+}
+
+pub fn Caller.new(take menu: Menu) -> Caller {
+  Caller { announced: List<Time?>.filled(menu.courses.size, none), board: Board.new(menu) }
+}
+
+pub fn Caller.is_finished(self) -> Bool { @board.served.size == @board.menu.courses.size }
+
+// Takes note of a line from a cook or the captain, or fails with a Refusal.
+pub fn Caller.hear(edit self, line: Str, at: Time) {
+  if line.is_blank() { return }
+  match messages.parse_report(@board.menu, line) {
+    :ack(ticket) | :done(ticket) if not @board.was_fired(ticket) => fail Refusal.no_such_ticket
+    :ack(ticket) => @board.acknowledge(ticket)
+    :done(ticket) => @board.finish(ticket, at)
+  }
+}
+
+// Does all that's due, and returns the lines to say. Call it at each tick, and after hearing news.
+pub fn Caller.advance(edit self, now: Time) -> List<Text> {
+  var calls = List<Call>()
+  @order_remakes(now, edit calls)
+
+  // Serving a course at its planned time leaves the rest of the plan as it is.
+  timing = plan.make(@board, now)
+  @serve(timing, now, edit calls)
+  @announce(timing, edit calls)
+  @fire_tasks(timing, now, edit calls)
+  calls.map(call => call.line(@board.menu, now))
+}
+
+fn Caller.order_remakes(edit self, now: Time, edit calls: List<Call>) {
+  for dish in 0..@board.menu.dishes.size {
+    if @board.remake(dish, now) {
+      calls.push(:remake(@batch(dish)))
+      @announced[@board.menu.dishes[dish].course] = none
+    }
+  }
+}
+
+fn Caller.serve(edit self, timing: Plan, now: Time, edit calls: List<Call>) {
+  course = @board.served.size
+  if @is_finished() or now < timing.serve_at[course] or not @board.serve(now) { return }
+
+  var batches = List<Batch>()
+  for id, dish in @board.menu.dishes {
+    if dish.course == course { batches.push(@batch(id)) }
+  }
+
+  calls.push(:serve(course, batches))
+}
+
+fn Caller.announce(edit self, timing: Plan, edit calls: List<Call>) {
+  for course in @board.served.size..timing.serve_at.size {
+    at = timing.serve_at[course]
+    if @announced[course] is some(told) and (at - told).abs() < drift_worth_telling { continue }
+    @announced[course] = at
+    calls.push(:plan(course, at))
+  }
+}
+
+fn Caller.fire_tasks(edit self, timing: Plan, now: Time, edit calls: List<Call>) {
+  for task, start in timing.start_at {
+    if start <= now and @board.fire(task, now) is some(ticket) {
+      calls.push(:fire(ticket, now + @board.menu.tasks[task].takes))
+    }
+  }
+}
+
+fn Caller.batch(self, dish: Size) -> Batch { Batch { dish, number: @board.batches[dish] } }

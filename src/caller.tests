@@ -1,0 +1,81 @@
+import ./fixtures { wedding }
+import ./times
+
+fn at(text: Str) -> Time { times.parse_time(text) else panic("{text} isn't a time") }
+
+// The wedding, with cooks who answer at once and finish on time.
+type Evening {
+  caller: Caller = Caller.new(wedding()),
+  now: Time = 18h,
+  ignored: List<Text> = [],  // The cooks leave these tickets for the test to answer.
+  cooking: List<(Text, Time)> = [],
+}
+
+fn Evening.say(edit self, line: Str) { @caller.hear(line, @now) }
+
+// Moves the clock on, and returns the calls that were made meanwhile.
+fn Evening.run_until(edit self, end: Str) -> List<Text> {
+  var calls = List<Text>()
+  last = at(end)
+  loop {
+    for (ticket, due) in copy @cooking {
+      if due == @now { @say("done {ticket}") }
+    }
+
+    for line in @caller.advance(@now) {
+      if line.words().list() is [_, _, "fire", ticket, _, due] and not @ignored.has(ticket) {
+        @say("ack {ticket}")
+        @cooking.push((ticket, at(due)))
+      }
+
+      calls.push(line)
+    }
+
+    if @now == last { return calls }
+    @now += 1s
+  }
+}
+
+test "an evening that goes to plan" {
+  var evening = Evening {}
+  expect evening.run_until("19:40") == [
+    "18:00:00 captain: plan starter 19:00:00",
+    "18:00:00 captain: plan main 19:40:00",
+    "18:15:00 stove: fire stock#1 due 18:45:00",
+    "18:45:00 stove: fire simmer#1 due 19:00:00",
+    "18:45:00 larder: fire shuck#1 due 18:55:00",
+    "18:55:00 grill: fire sear#1 due 19:00:00",
+    "19:00:00 captain: serve starter soup#1 scallops#1",
+    "19:10:00 oven: fire roast#1 due 19:35:00",
+    "19:25:00 stove: fire jus#1 due 19:35:00",
+    "19:35:00 pass: fire carve#1 due 19:40:00",
+    "19:37:00 stove: fire blanch#1 due 19:40:00",
+    "19:40:00 captain: serve main beef#1 greens#1",
+  ]
+  expect evening.caller.is_finished()
+}
+
+test "a dish that's done too soon is remade once, and its course waits for it" {
+  var evening = Evening {}
+  _ = evening.run_until("18:55:30")
+  evening.say("done sear#1")
+  expect evening.run_until("19:15") == [
+    "18:55:30 captain: plan starter 19:14:31",
+    "18:55:30 captain: plan main 19:54:31",
+    "18:59:31 chef: remake scallops#2",
+    "18:59:31 captain: plan starter 19:14:31",
+    "18:59:31 larder: fire shuck#2 due 19:09:31",
+    "19:09:31 grill: fire sear#2 due 19:14:31",
+    "19:14:31 captain: serve starter soup#1 scallops#2",
+  ]
+}
+
+test "a reply has to name a ticket that was fired" {
+  var evening = Evening {}
+  _ = evening.run_until("18:15")
+  verb = each("ack", "done")
+  ticket = each("stock", "stock#", "stock#0", "stock#2", "sear#1", "cake#1")
+  expect evening.say("{verb} {ticket}") fails Refusal.no_such_ticket
+  expect evening.say("{verb} stock#1 please") fails Refusal.not_understood
+  expect evening.say(" ") succeeds
+}

@@ -1,0 +1,57 @@
+// The lines that the worker hears and says. README.md describes them.
+import ./board { Ticket }
+import ./menu { Menu }
+import ./times { Time }
+
+pub type Report = ack(Ticket) | done(Ticket)
+
+// The reasons why a line is ignored.
+pub table Refusal | message: LogLine {
+  not_understood  | "expected ack TICKET or done TICKET"
+  no_such_ticket  | "no such ticket has been fired"
+}
+
+pub fn parse_report(menu: Menu, line: Str) -> Report {
+  match line.words().list() {
+    ["ack", ticket] => :ack(parse_ticket(menu, ticket) else fail Refusal.no_such_ticket)
+    ["done", ticket] => :done(parse_ticket(menu, ticket) else fail Refusal.no_such_ticket)
+    else => fail Refusal.not_understood
+  }
+}
+
+fn parse_ticket(menu: Menu, text: Str) -> Ticket? {
+  (name, batch) = text.cut('#')
+  Ticket { task: try menu.find_task(name), batch: try (try batch).to_int() }
+}
+
+// One cooking of a dish.
+pub data Batch { dish: Size, number: Int }
+
+pub type Call =
+  | fire(Ticket, due: Time)
+  | remake(Batch)
+  | plan(course: Size, at: Time)
+  | serve(course: Size, List<Batch>)
+
+pub fn Call.line(self, menu: Menu, now: Time) -> Text {
+  text = match self {
+    :fire(ticket, due) =>
+      "{station(menu, ticket)}: fire {ticket_label(menu, ticket)} due {times.show(due)}"
+    :remake(batch) => "chef: remake {batch_label(menu, batch)}"
+    :plan(course, at) => "captain: plan {menu.courses[course].name} {times.show(at)}"
+    :serve(course, batches) => {
+      dishes = batches.map(batch => batch_label(menu, batch)).join(" ")
+      "captain: serve {menu.courses[course].name} {dishes}"
+    }
+  }
+
+  "{times.show(now)} {text}"
+}
+
+fn station(menu: Menu, ticket: Ticket) -> Text { menu.tasks[ticket.task].station }
+
+fn ticket_label(menu: Menu, ticket: Ticket) -> Text {
+  "{menu.tasks[ticket.task].name}#{ticket.batch}"
+}
+
+fn batch_label(menu: Menu, batch: Batch) -> Text { "{menu.dishes[batch.dish].name}#{batch.number}" }
