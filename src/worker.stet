@@ -1,0 +1,66 @@
+// Runs the caller against the clock and the standard streams. One task listens and another calls,
+// so a reply is timed as it arrives, even while the calls are stuck behind a slow reader.
+import io
+import queue
+import tasks
+import ./caller { Caller }
+import ./kitchen_clock { KitchenClock, Reading }
+
+data Heard { line: List<u8>, reading: Reading }
+
+// When this many lines are waiting, the rest stay in the pipe until there's room.
+const inbox_size = 4096
+
+shared port Inbox = queue.Queue<Heard> { handle }
+
+fn inbox(take request: queue.Request<Heard>) -> queue.Response<Heard> { Inbox.handle(request) }
+
+// Returns when every course has been served, the input has ended, or the task is canceled. Fails if
+// the calls can't be written.
+pub fn run(edit calling: Caller, edit clock: KitchenClock) {
+  with Inbox = queue.Queue<Heard>.new(inbox_size) {
+    tasks.cancel_when(
+      () => call(edit calling, edit clock),
+      () => {
+        listen()
+        queue.close(inbox)
+        _ = tasks.sleep(forever)  // The other task still has the last lines to deal with.
+      },
+    )
+  }
+}
+
+data Stopped {}
+
+fn listen() {
+  io.each_stdin_line(line => {
+    if not queue.put(inbox, Heard { line, reading: kitchen_clock.read() }) { fail Stopped {} }
+  }) catch e {
+    if e is io.Error(cause) and not tasks.is_canceled() { Log.line("can't read replies: {cause}") }
+  }
+}
+
+fn call(edit calling: Caller, edit clock: KitchenClock) {
+  while not tasks.is_canceled() {
+    say(calling.advance(clock.time_at(kitchen_clock.read())))
+    if calling.is_finished() { return }
+
+    pause = clock.until_next_tick(kitchen_clock.read())
+    match tasks.limit_waits(pause, () => queue.pop_many(inbox, inbox_size)) {
+      :ok(lines) => for heard in lines { hear(edit calling, edit clock, heard) }
+      :not_yet => {}
+      :done => return
+    }
+  }
+}
+
+fn hear(edit calling: Caller, edit clock: KitchenClock, heard: Heard) {
+  line = heard.line.utf8_lossy()
+  calling.hear(line, clock.time_at(heard.reading)) catch refusal {
+    Log.line("ignored {line}: {refusal.message}")
+  }
+}
+
+fn say(lines: [Text]) {
+  if not lines.is_empty() { io.write_stdout(lines.join("\n") + "\n") }
+}
