@@ -1,7 +1,7 @@
 // Decides what to call, and when. It's told the time, and uses no ports.
 import ./board { Board }
 import ./menu { Menu }
-import ./messages { Batch, Call, Refusal }
+import ./messages { Batch, Call, Refusal, Slip }
 import ./plan { Plan }
 import ./times { Time }
 
@@ -27,7 +27,23 @@ pub fn Caller.hear(edit self, line: Str, at: Time) {
     :ack(ticket) | :done(ticket) if not @board.was_fired(ticket) => fail Refusal.no_such_ticket
     :ack(ticket) => @board.acknowledge(ticket)
     :done(ticket) => @board.finish(ticket, at)
+    :delay(course, slip) => @delay(course, slip, at)
   }
+}
+
+fn Caller.delay(edit self, course: Size, slip: Slip, now: Time) {
+  // Every task stays as it was. The waiting ones move only because the next plan is different.
+  claim @board.stages == old @board.stages and @board.batches == old @board.batches
+
+  if course < @board.served.size { fail Refusal.already_served }
+  until = match slip {
+    :by(length) => plan.make(@board, now).serve_at[course] + length
+    :until(time) => time
+  }
+
+  if until < @board.menu.courses[course].serve_at { fail Refusal.too_early }
+  @board.delay(course, until)
+  @announced[course] = none
 }
 
 // Does all that's due, and returns the lines to say. Call it at each tick, and after hearing news.

@@ -3,20 +3,33 @@ import ./board { Ticket }
 import ./menu { Menu }
 import ./times { Time }
 
-pub type Report = ack(Ticket) | done(Ticket)
+pub type Report = ack(Ticket) | done(Ticket) | delay(course: Size, Slip)
+pub type Slip = by(Duration) | until(Time)
 
 // The reasons why a line is ignored.
 pub table Refusal | message: LogLine {
-  not_understood  | "expected ack TICKET or done TICKET"
+  not_understood  | "expected ack TICKET, done TICKET, or delay COURSE with a length or a time"
   no_such_ticket  | "no such ticket has been fired"
+  no_such_course  | "no such course is on the menu"
+  already_served  | "that course has been served"
+  too_early       | "that's before the course's time on the menu"
 }
 
 pub fn parse_report(menu: Menu, line: Str) -> Report {
   match line.words().list() {
     ["ack", ticket] => :ack(parse_ticket(menu, ticket) else fail Refusal.no_such_ticket)
     ["done", ticket] => :done(parse_ticket(menu, ticket) else fail Refusal.no_such_ticket)
+    ["delay", course, slip] => :delay(
+      menu.find_course(course) else fail Refusal.no_such_course,
+      parse_slip(slip) else fail Refusal.not_understood,
+    )
     else => fail Refusal.not_understood
   }
+}
+
+fn parse_slip(text: Str) -> Slip? {
+  if times.parse_time(text) is some(time) { return :until(time) }
+  :by(try times.parse_length(text))
 }
 
 fn parse_ticket(menu: Menu, text: Str) -> Ticket? {
