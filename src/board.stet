@@ -6,7 +6,13 @@ import ./times { Time }
 // An order to do one task once. Every call and reply about that work names the same ticket.
 pub data Ticket { task: Size, batch: Int }
 
-pub data Work { due: Time, is_acknowledged: Bool = false }
+pub data Work {
+  due: Time,
+  is_acknowledged: Bool = false,
+  quiet_since: Time,   // when the wait for the next reply began
+  reminders: Int = 0,  // how often that reply has been asked for again
+}
+
 pub type Stage = waiting | fired(Work) | done(Time)
 
 pub type Board {
@@ -89,7 +95,7 @@ pub fn Board.fire(edit self, task: Size, now: Time) -> Ticket? {
   if not @menu.tasks[task].needs.all(need => @stages[need] is :done(_)) { return none }
 
   ticket = @ticket(task)
-  @stages[task] = :fired(Work { due: now + @menu.tasks[task].takes })
+  @stages[task] = :fired(Work { due: now + @menu.tasks[task].takes, quiet_since: now })
   @issued = proof_only(@issued + [ticket])
   ticket
 }
@@ -107,7 +113,21 @@ fn Board.work_for(self, ticket: Ticket) -> Work? {
 
 pub fn Board.acknowledge(edit self, ticket: Ticket) {
   work = @work_for(ticket) else return
-  @stages[ticket.task] = :fired(Work { ..work, is_acknowledged: true })
+  if work.is_acknowledged { return }
+  @stages[ticket.task] =
+    :fired(Work { due: work.due, is_acknowledged: true, quiet_since: work.due })
+}
+
+// If the task's station has owed a reply for this long, counts a reminder and returns the work.
+pub fn Board.remind(edit self, task: Size, now: Time, patience: Duration) -> Work? {
+  :fired(work) = @stages[task] else return none
+  if now < work.quiet_since + patience { return none }
+
+  // A station that hasn't answered may only be starting now.
+  due = if work.is_acknowledged { work.due } else { now + @menu.tasks[task].takes }
+  reminded = Work { ..work, due, quiet_since: now, reminders: work.reminders + 1 }
+  @stages[task] = :fired(reminded)
+  reminded
 }
 
 // Records that the work was done, even if its acknowledgment never came.

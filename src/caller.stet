@@ -10,12 +10,17 @@ const drift_worth_telling = 1m
 
 pub type Caller {
   pub readonly board: Board,
+  patience: Duration,  // how long to wait for a reply before asking again
   // For each course, the time that the captain last heard, or none if a new one is owed.
   announced: List<Time?>,
 }
 
-pub fn Caller.new(take menu: Menu) -> Caller {
-  Caller { announced: List<Time?>.filled(menu.courses.size, none), board: Board.new(menu) }
+pub fn Caller.new(take menu: Menu, patience: Duration) -> Caller {
+  Caller {
+    announced: List<Time?>.filled(menu.courses.size, none),
+    board: Board.new(menu),
+    patience,
+  }
 }
 
 pub fn Caller.is_finished(self) -> Bool { @board.served.size == @board.menu.courses.size }
@@ -50,6 +55,7 @@ fn Caller.delay(edit self, course: Size, slip: Slip, now: Time) {
 pub fn Caller.advance(edit self, now: Time) -> List<Text> {
   var calls = List<Call>()
   @order_remakes(now, edit calls)
+  @remind(now, edit calls)
 
   // Serving a course at its planned time leaves the rest of the plan as it is.
   timing = plan.make(@board, now)
@@ -65,6 +71,14 @@ fn Caller.order_remakes(edit self, now: Time, edit calls: List<Call>) {
       calls.push(:remake(@batch(dish)))
       @announced[@board.menu.dishes[dish].course] = none
     }
+  }
+}
+
+fn Caller.remind(edit self, now: Time, edit calls: List<Call>) {
+  for task in 0..@board.stages.size {
+    work = @board.remind(task, now, @patience) else continue
+    ticket = @board.ticket(task)
+    calls.push(if work.is_acknowledged { :check(ticket) } else { :repeat(ticket, work.due) })
   }
 }
 

@@ -5,7 +5,7 @@ fn at(text: Str) -> Time { times.parse_time(text) else panic("{text} isn't a tim
 
 // The wedding, with cooks who answer at once and finish on time.
 type Evening {
-  caller: Caller = Caller.new(wedding()),
+  caller: Caller = Caller.new(wedding(), 30s),
   now: Time = 18h,
   ignored: List<Text> = [],  // The cooks leave these tickets for the test to answer.
   cooking: List<(Text, Time)> = [],
@@ -142,4 +142,37 @@ test "a delay of thousands of years only delays" {
   _ = evening.run_until("18:15")
   for _ in 0..3 { evening.say("delay starter 30000y") }
   expect evening.run_until("19:00").all(line => line.contains("captain: plan"))
+}
+
+test "a call is repeated under the same ticket until it's acknowledged" {
+  var evening = Evening { ignored: ["stock#1"] }
+  _ = evening.run_until("18:15")
+  expect evening.run_until("18:16:10") == [
+    "18:15:30 stove: repeat stock#1 due 18:45:30",
+    "18:16:00 stove: repeat stock#1 due 18:46:00",
+    "18:16:00 captain: plan starter 19:01:00",
+    "18:16:00 captain: plan main 19:41:00",
+  ]
+
+  for _ in 0..3 { evening.say("ack stock#1") }
+  expect evening.run_until("18:45:59").is_empty()
+}
+
+test "a station is asked about overdue work until it's done" {
+  var evening = Evening { ignored: ["blanch#1"] }
+  _ = evening.run_until("19:37")
+  evening.say("ack blanch#1")
+  expect evening.run_until("19:40:40") == ["19:40:30 stove: check blanch#1"]
+  evening.say("ack blanch#1")
+  expect evening.run_until("19:41")
+    == ["19:41:00 stove: check blanch#1", "19:41:00 captain: plan main 19:41:00"]
+  evening.say("done blanch#1")
+  expect evening.run_until("19:45") == ["19:41:00 captain: serve main beef#1 greens#1"]
+}
+
+test "done also stands for a lost acknowledgment" {
+  var evening = Evening { ignored: ["stock#1"] }
+  _ = evening.run_until("18:15")
+  evening.say("done stock#1")
+  expect evening.run_until("18:44").is_empty()
 }

@@ -1,4 +1,4 @@
-// course-caller MENU [--clock TIME]
+// course-caller MENU [--clock TIME] [--repeat LENGTH]
 //
 // Calls a banquet's tasks on standard output, and hears the replies on standard input.
 import cli
@@ -14,13 +14,17 @@ import ./worker
 
 // Times a banquet kitchen's tasks so that each course finishes together.
 data Options {
-  menu: cli.File,     // the menu, in JSON
-  clock: ClockTime?,  // start the kitchen's clock at this time, such as 18:15, for a rehearsal
+  menu: cli.File,          // the menu, in JSON
+  clock: ClockTime?,       // start the kitchen's clock at this time, such as 18:15, for a rehearsal
+  repeat: Patience = 30s,  // how long to wait for a reply before calling again
 }
 
-Options is cli.Cli { menu as "MENU", clock as "--clock TIME" }
+Options is cli.Cli {
+  menu as "MENU", clock as "--clock TIME", repeat as "--repeat LENGTH"
+}
 
 type ClockTime = Text where times.parse_time(it) is not none, "must be a time such as 18:15"
+type Patience = Duration where it >= times.tick, "must be at least 1s"
 
 data CannotStart { message: Text }
 
@@ -51,7 +55,7 @@ fn load_menu(file: cli.File, now: Time) -> Menu {
 fn run(options: Options) -> u8 {
   start = kitchen_clock.read()
   start_time = starting_time(options, start)
-  var calling = Caller.new(load_menu(options.menu, start_time))
+  var calling = Caller.new(load_menu(options.menu, start_time), options.repeat)
   var clock = KitchenClock.new(start, start_time)
   worker.run(edit calling, edit clock) catch e {
     return io.report(3, "course-caller: the calls can't be sent: {e}")

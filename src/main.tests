@@ -102,3 +102,12 @@ test "the worker stops if nobody can hear it" with scenarios {
     expect process.wait_for_exit(1m) == 3
   })
 }
+
+test "--repeat sets how soon a call is repeated" with scenarios {
+  in_kitchen(() => {
+    process = start_command("tea --clock 15:59:40 --repeat 2s")
+    wait(2.5s)
+    expect process.stdout().lines()[2] == "15:59:42 urn: repeat brew#1 due 16:00:02"
+    expect run_command("tea --repeat 0s").stderr.contains("must be at least 1s")
+  })
+}

@@ -42,14 +42,17 @@ pub data Batch { dish: Size, number: Int }
 
 pub type Call =
   | fire(Ticket, due: Time)
+  | repeat(Ticket, due: Time)
+  | check(Ticket)
   | remake(Batch)
   | plan(course: Size, at: Time)
   | serve(course: Size, List<Batch>)
 
 pub fn Call.line(self, menu: Menu, now: Time) -> Text {
   text = match self {
-    :fire(ticket, due) =>
-      "{station(menu, ticket)}: fire {ticket_label(menu, ticket)} due {times.show(due)}"
+    :fire(ticket, due) => "{to_station(menu, "fire", ticket)} due {times.show(due)}"
+    :repeat(ticket, due) => "{to_station(menu, "repeat", ticket)} due {times.show(due)}"
+    :check(ticket) => to_station(menu, "check", ticket)
     :remake(batch) => "chef: remake {batch_label(menu, batch)}"
     :plan(course, at) => "captain: plan {menu.courses[course].name} {times.show(at)}"
     :serve(course, batches) => {
@@ -61,7 +64,9 @@ pub fn Call.line(self, menu: Menu, now: Time) -> Text {
   "{times.show(now)} {text}"
 }
 
-fn station(menu: Menu, ticket: Ticket) -> Text { menu.tasks[ticket.task].station }
+fn to_station(menu: Menu, verb: Str, ticket: Ticket) -> Text {
+  "{menu.tasks[ticket.task].station}: {verb} {ticket_label(menu, ticket)}"
+}
 
 fn ticket_label(menu: Menu, ticket: Ticket) -> Text {
   "{menu.tasks[ticket.task].name}#{ticket.batch}"
