@@ -13,6 +13,9 @@ pub data Work {
   reminders: Int = 0,  // how often that reply has been asked for again
 }
 
+// After this many reminders, nobody can say when the work will be done.
+pub const reminders_to_stall = 3
+
 pub type Stage = waiting | fired(Work) | done(Time)
 
 pub type Board {

@@ -1,5 +1,5 @@
 // Decides what to call, and when. It's told the time, and uses no ports.
-import ./board { Board }
+import ./board { Board, reminders_to_stall }
 import ./menu { Menu }
 import ./messages { Batch, Call, Refusal, Slip }
 import ./plan { Plan }
@@ -79,6 +79,7 @@ fn Caller.remind(edit self, now: Time, edit calls: List<Call>) {
     work = @board.remind(task, now, @patience) else continue
     ticket = @board.ticket(task)
     calls.push(if work.is_acknowledged { :check(ticket) } else { :repeat(ticket, work.due) })
+    if work.reminders == reminders_to_stall { calls.push(:stalled(ticket)) }
   }
 }
 

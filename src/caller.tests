@@ -1,4 +1,5 @@
-import ./fixtures { wedding }
+import ./fixtures { wedding, wedding_json }
+import ./menu_file
 import ./times
 
 fn at(text: Str) -> Time { times.parse_time(text) else panic("{text} isn't a time") }
@@ -175,4 +176,57 @@ test "done also stands for a lost acknowledgment" {
   _ = evening.run_until("18:15")
   evening.say("done stock#1")
   expect evening.run_until("18:44").is_empty()
+}
+
+// Leaves out the calls that go on for as long as a station is silent.
+fn without_nagging(calls: [Text]) -> List<Text> {
+  calls.filter(line => not line.words().any(word => word is "repeat" | "check" | "plan"))
+}
+
+test "the chef is told once of a silent station, and no remake is cooked until it answers" {
+  var evening = Evening { ignored: ["sear#1"] }
+  _ = evening.run_until("18:55")
+  calls = evening.run_until("21:00")
+  expect calls.has("21:00:00 grill: repeat sear#1 due 21:05:00")
+
+  // The soup was on already, so it spoils. Its second batch waits for the grill.
+  expect without_nagging(calls)
+    == ["18:56:30 chef: stalled sear#1 at grill", "19:20:01 chef: remake soup#2"]
+
+  // These scallops won't outlast a new soup, so the soup is timed for their remake.
+  evening.say("done sear#1")
+  expect without_nagging(evening.run_until("21:20")) == [
+    "21:04:01 chef: remake scallops#2",
+    "21:04:01 stove: fire simmer#2 due 21:19:01",
+    "21:04:01 larder: fire shuck#2 due 21:14:01",
+    "21:14:01 grill: fire sear#2 due 21:19:01",
+    "21:19:01 captain: serve starter soup#2 scallops#2",
+  ]
+}
+
+test "work that's long overdue stalls its course too" {
+  var evening = Evening { ignored: ["carve#1"] }
+  _ = evening.run_until("19:35")
+  evening.say("ack carve#1")
+  expect without_nagging(evening.run_until("21:00")) == [
+    "19:37:00 stove: fire blanch#1 due 19:40:00",
+    "19:41:30 chef: stalled carve#1 at pass",
+    "19:45:01 chef: remake greens#2",
+  ]
+
+  evening.say("done carve#1")
+  expect without_nagging(evening.run_until("21:03")) == [
+    "21:00:00 stove: fire blanch#2 due 21:03:00",
+    "21:03:00 captain: serve main beef#1 greens#2",
+  ]
+}
+
+test "a stall in a later course doesn't hold up an earlier one" {
+  var evening = Evening {
+    caller: Caller.new(menu_file.parse(wedding_json.replace("25m", "2h")), 30s),
+    now: 17h,
+    ignored: ["roast#1"],
+  }
+
+  expect evening.run_until("19:00").has("19:00:00 captain: serve starter soup#1 scallops#1")
 }

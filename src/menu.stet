@@ -22,6 +22,7 @@ pub data Task {
   needs: List<Size>,
 }
 
+// The dishes and the tasks are in the order of their courses.
 pub data Menu {
   courses: List<Course>,
   dishes: List<Dish>,

@@ -44,6 +44,7 @@ pub type Call =
   | fire(Ticket, due: Time)
   | repeat(Ticket, due: Time)
   | check(Ticket)
+  | stalled(Ticket)
   | remake(Batch)
   | plan(course: Size, at: Time)
   | serve(course: Size, List<Batch>)
@@ -53,6 +54,8 @@ pub fn Call.line(self, menu: Menu, now: Time) -> Text {
     :fire(ticket, due) => "{to_station(menu, "fire", ticket)} due {times.show(due)}"
     :repeat(ticket, due) => "{to_station(menu, "repeat", ticket)} due {times.show(due)}"
     :check(ticket) => to_station(menu, "check", ticket)
+    :stalled(ticket) =>
+      "chef: stalled {ticket_label(menu, ticket)} at {menu.tasks[ticket.task].station}"
     :remake(batch) => "chef: remake {batch_label(menu, batch)}"
     :plan(course, at) => "captain: plan {menu.courses[course].name} {times.show(at)}"
     :serve(course, batches) => {

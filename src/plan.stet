@@ -1,6 +1,6 @@
 // Works out when each course can be served, and from that, when each task should start. A plan is
 // made afresh from the board whenever it's needed, so there's no old one to patch up.
-import ./board { Board }
+import ./board { Board, reminders_to_stall }
 import ./menu { Dish, Menu }
 import ./times { Time }
 
@@ -11,7 +11,9 @@ pub data Plan {
 
 pub fn make(board: Board, now: Time) -> Plan {
   serve_at = serving_times(board, earliest_finishes(board, now), now)
-  Plan { start_at: latest_starts(board.menu, serve_at), serve_at }
+  var start_at = latest_starts(board.menu, serve_at)
+  for task in held_back(board) { start_at[task] = max(start_at[task], now + times.tick) }
+  Plan { serve_at, start_at }
 }
 
 // When each task would be done if nothing were held back. One that's overdue may end at any moment.
@@ -103,4 +105,27 @@ fn latest_starts(menu: Menu, serve_at: [Time]) -> List<Time> {
   }
 
   starts
+}
+
+// While a task is stalled, its course and the later ones have no time that can be trusted. So the
+// tasks that would finish their dishes wait, or those would spoil and be remade again and again.
+fn held_back(board: Board) -> List<Size> {
+  tasks = board.menu.tasks
+  stalled = board.stages.find_where(stage => {
+    stage is :fired(work) and work.reminders >= reminders_to_stall
+  }) else return []
+
+  var is_needed = List.filled(tasks.size, false)
+  for task in tasks {
+    for need in task.needs { is_needed[need] = true }
+  }
+
+  var held = List<Size>()
+  for id, task in tasks {
+    if task.course >= tasks[stalled].course and task.dish is not none and not is_needed[id] {
+      held.push(id)
+    }
+  }
+
+  held
 }
