@@ -112,4 +112,31 @@ fn Caller.fire_tasks(edit self, timing: Plan, now: Time, edit calls: List<Call>)
   }
 }
 
+// What a chef needs to take over by hand: the state of all that has been fired and not yet served.
+pub fn Caller.handover(self, now: Time) -> List<Text> {
+  next_course = @board.served.size
+  var unserved = List<Size>()
+  for course in next_course..@board.menu.courses.size { unserved.push(course) }
+
+  var calls: List<Call> = [:stopped(unserved)]
+  for task, stage in @board.stages {
+    if @board.menu.tasks[task].course < next_course { continue }
+    ticket = @board.ticket(task)
+    match stage {
+      :waiting => {}
+      :fired(work) if work.is_acknowledged => calls.push(:cooking(ticket, work.due))
+      :fired(_) => calls.push(:unanswered(ticket))
+      :done(_) => calls.push(:finished(ticket))
+    }
+  }
+
+  for id, dish in @board.menu.dishes {
+    if dish.course >= next_course and @board.keeps_until(id) is some(limit) {
+      calls.push(if now <= limit { :holding(@batch(id), limit) } else { :spoiled(@batch(id)) })
+    }
+  }
+
+  calls.map(call => call.line(@board.menu, now))
+}
+
 fn Caller.batch(self, dish: Size) -> Batch { Batch { dish, number: @board.batches[dish] } }

@@ -230,3 +230,27 @@ test "a stall in a later course doesn't hold up an earlier one" {
 
   expect evening.run_until("19:00").has("19:00:00 captain: serve starter soup#1 scallops#1")
 }
+
+test "a handover lists what's finished, cooking, unanswered, holding and spoiled" {
+  var evening = Evening { ignored: ["sear#1"] }
+  _ = evening.run_until("18:55")
+  expect evening.caller.handover(at("18:55")) == [
+    "18:55:00 chef: stopped before starter main",
+    "18:55:00 chef: finished stock#1 at stove",
+    "18:55:00 chef: cooking simmer#1 at stove due 19:00:00",
+    "18:55:00 chef: finished shuck#1 at larder",
+    "18:55:00 chef: unanswered sear#1 at grill",
+  ]
+
+  _ = evening.run_until("19:00")
+  expect evening.caller.handover(at("19:20")).last()
+    == "19:20:00 chef: holding soup#1 until 19:20:00"
+  expect evening.caller.handover(at("19:20:01")).last() == "19:20:01 chef: spoiled soup#1"
+}
+
+test "a handover leaves out what has been served" {
+  var evening = Evening {}
+  _ = evening.run_until("19:10")
+  expect evening.caller.handover(at("19:10"))
+    == ["19:10:00 chef: stopped before main", "19:10:00 chef: cooking roast#1 at oven due 19:35:00"]
+}

@@ -3,6 +3,7 @@
 // Calls a banquet's tasks on standard output, and hears the replies on standard input.
 import cli
 import io
+import sockets
 import system
 import zone
 import ./caller { Caller }
@@ -25,6 +26,9 @@ Options is cli.Cli {
 
 type ClockTime = Text where times.parse_time(it) is not none, "must be a time such as 18:15"
 type Patience = Duration where it >= times.tick, "must be at least 1s"
+
+// How long a stop may wait for someone to read its report.
+const grace = 5s
 
 data CannotStart { message: Text }
 
@@ -66,7 +70,12 @@ fn run(options: Options) -> u8 {
 
 fn main() -> u8 {
   options = cli.read<Options>("course-caller") catch e { return cli.report(e) }
-  run(options) catch e {
-    io.report(2, "course-caller: {system.unquoted_line(e.message)}")
-  }
+  (exit_code, received) = sockets.until_signal([:int, :term, :hup], grace, () => {
+    run(options) catch e {
+      io.report(2, "course-caller: {system.unquoted_line(e.message)}")
+    }
+  })
+
+  if received is some(signal) { Signals.exit_with_signal(signal) }
+  exit_code
 }

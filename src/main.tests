@@ -111,3 +111,31 @@ test "--repeat sets how soon a call is repeated" with scenarios {
     expect run_command("tea --repeat 0s").stderr.contains("must be at least 1s")
   })
 }
+
+table Stop     | exit_code: Int {
+  end_of_input | 1
+  ctrl_c       | 130
+  sigterm      | 143
+}
+
+test "a stop reports what's still cooking" with scenarios {
+  stop = each(Stop.all)
+  in_kitchen(() => {
+    process = start_tea()
+    process.type_text("done brown#1\n")
+    wait(100ms)
+    match stop {
+      :end_of_input => process.close_input()
+      :ctrl_c => process.signal(:int)
+      :sigterm => process.signal(:term)
+    }
+
+    expect process.wait_for_exit(1s) == stop.exit_code and process.stderr() == ""
+    expect calls_after_start(process).filter(line => line.contains("chef:")) == [
+      "15:59:50 chef: stopped before tea",
+      "15:59:50 chef: cooking brew#1 at urn due 16:00:00",
+      "15:59:50 chef: finished brown#1 at grill",
+      "15:59:50 chef: holding toast#1 until 15:59:55",
+    ]
+  })
+}

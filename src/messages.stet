@@ -48,20 +48,34 @@ pub type Call =
   | remake(Batch)
   | plan(course: Size, at: Time)
   | serve(course: Size, List<Batch>)
+  // These report on a stop.
+  | stopped(unserved: List<Size>)
+  | finished(Ticket)
+  | unanswered(Ticket)
+  | cooking(Ticket, due: Time)
+  | holding(Batch, until: Time)
+  | spoiled(Batch)
 
 pub fn Call.line(self, menu: Menu, now: Time) -> Text {
   text = match self {
     :fire(ticket, due) => "{to_station(menu, "fire", ticket)} due {times.show(due)}"
     :repeat(ticket, due) => "{to_station(menu, "repeat", ticket)} due {times.show(due)}"
     :check(ticket) => to_station(menu, "check", ticket)
-    :stalled(ticket) =>
-      "chef: stalled {ticket_label(menu, ticket)} at {menu.tasks[ticket.task].station}"
+    :stalled(ticket) => "chef: stalled {whereabouts(menu, ticket)}"
     :remake(batch) => "chef: remake {batch_label(menu, batch)}"
     :plan(course, at) => "captain: plan {menu.courses[course].name} {times.show(at)}"
     :serve(course, batches) => {
       dishes = batches.map(batch => batch_label(menu, batch)).join(" ")
       "captain: serve {menu.courses[course].name} {dishes}"
     }
+    :stopped(unserved) => {
+      "chef: stopped before {unserved.map(course => menu.courses[course].name).join(" ")}"
+    }
+    :finished(ticket) => "chef: finished {whereabouts(menu, ticket)}"
+    :unanswered(ticket) => "chef: unanswered {whereabouts(menu, ticket)}"
+    :cooking(ticket, due) => "chef: cooking {whereabouts(menu, ticket)} due {times.show(due)}"
+    :holding(batch, until) => "chef: holding {batch_label(menu, batch)} until {times.show(until)}"
+    :spoiled(batch) => "chef: spoiled {batch_label(menu, batch)}"
   }
 
   "{times.show(now)} {text}"
@@ -69,6 +83,10 @@ pub fn Call.line(self, menu: Menu, now: Time) -> Text {
 
 fn to_station(menu: Menu, verb: Str, ticket: Ticket) -> Text {
   "{menu.tasks[ticket.task].station}: {verb} {ticket_label(menu, ticket)}"
+}
+
+fn whereabouts(menu: Menu, ticket: Ticket) -> Text {
+  "{ticket_label(menu, ticket)} at {menu.tasks[ticket.task].station}"
 }
 
 fn ticket_label(menu: Menu, ticket: Ticket) -> Text {

@@ -15,8 +15,8 @@ shared port Inbox = queue.Queue<Heard> { handle }
 
 fn inbox(take request: queue.Request<Heard>) -> queue.Response<Heard> { Inbox.handle(request) }
 
-// Returns when every course has been served, the input has ended, or the task is canceled. Fails if
-// the calls can't be written.
+// Returns when every course has been served, the input has ended, or the task is canceled. In the
+// last two cases it says what's still cooking. Fails if the calls can't be written.
 pub fn run(edit calling: Caller, edit clock: KitchenClock) {
   with Inbox = queue.Queue<Heard>.new(inbox_size) {
     tasks.cancel_when(
@@ -49,9 +49,12 @@ fn call(edit calling: Caller, edit clock: KitchenClock) {
     match tasks.limit_waits(pause, () => queue.pop_many(inbox, inbox_size)) {
       :ok(lines) => for heard in lines { hear(edit calling, edit clock, heard) }
       :not_yet => {}
-      :done => return
+      :done => break
     }
   }
+
+  for heard in queue.drain(inbox) { hear(edit calling, edit clock, heard) }
+  say(calling.handover(clock.time_at(kitchen_clock.read())))
 }
 
 fn hear(edit calling: Caller, edit clock: KitchenClock, heard: Heard) {
@@ -61,6 +64,8 @@ fn hear(edit calling: Caller, edit clock: KitchenClock, heard: Heard) {
   }
 }
 
+// A stop doesn't cut this short, since the board already counts these calls as made.
 fn say(lines: [Text]) {
-  if not lines.is_empty() { io.write_stdout(lines.join("\n") + "\n") }
+  if lines.is_empty() { return }
+  tasks.uncanceled(forever, () => io.write_stdout(lines.join("\n") + "\n"))
 }

@@ -21,3 +21,17 @@ mkfifo replies
 { "$PROGRAM" menu.json --clock 15:59:57 < replies; echo $? > code; } | cook > replies
 test "$(cat code)" = 0
 test "$(grep -v ^plan calls | cut -d ' ' -f 1,2 | tr '\n' ,)" = 'fire brown#1,fire butter#1,serve tea,'
+
+# SIGTERM stops it, with a report. Holding the pipe open keeps its input from ending first.
+exec 3<> replies
+"$PROGRAM" menu.json --clock 15:59:58 < replies > out &
+worker=$!
+for _ in $(seq 100); do
+  if grep -q fire out; then break; fi
+  sleep 0.1
+done
+kill -TERM $worker
+code=0
+wait $worker || code=$?
+test $code = 143
+grep -q 'chef: unanswered brown#1 at grill$' out
