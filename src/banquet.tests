@@ -1,0 +1,159 @@
+// Random menus, and a referee who checks the rules from the lines alone. Nothing here uses the
+// worker's code, and times are plain seconds since midnight.
+import json
+import random { Rng }
+
+pub data Job { name: Text, course: Int, dish: Text?, takes: Int, after: List<Text> }
+pub data Plate { name: Text, course: Int, holds: Int }
+
+pub data Banquet { serve_at: List<Int> = [], plates: List<Plate> = [], jobs: List<Job> = [] }
+
+// No chain of tasks is longer than this, so a worker that starts at midnight is never behind.
+const lead_time = 300
+
+pub fn Banquet.random(edit rng: Rng) -> Banquet {
+  var banquet = Banquet {}
+  for course in 0..1 + rng.below(3) {
+    banquet.serve_at.push((banquet.serve_at.last() else lead_time) + 1 + rng.below(60))
+    for _ in 0..rng.below(3) { banquet.add_job(edit rng, course, none) }
+    for _ in 0..1 + rng.below(3) {
+      name = "dish{banquet.plates.size}"
+      banquet.plates.push(Plate { name, course, holds: 1 + rng.below(40) })
+      for _ in 0..1 + rng.below(4) { banquet.add_job(edit rng, course, name) }
+    }
+  }
+
+  rng.shuffle(edit banquet.jobs)
+  banquet
+}
+
+fn Banquet.add_job(edit self, edit rng: Rng, course: Int, dish: Text?) {
+  var after = List<Text>()
+  for job in @jobs {
+    if (job.dish is none or job.dish == dish) and rng.below(2) == 0 { after.push(job.name) }
+  }
+
+  @jobs.push(Job { name: "job{@jobs.size}", course, dish, takes: 1 + rng.below(30), after })
+}
+
+pub fn clock_text(seconds: Int) -> Text {
+  [seconds / 3600, seconds / 60 % 60, seconds % 60].map(part => part.zero_pad(2)).join(":")
+}
+
+pub fn Banquet.json(self) -> Text {
+  var courses = List<Text>()
+  for course, at in @serve_at {
+    dishes = @plates.filter(plate => plate.course == course).map(plate => {
+      tasks = @tasks_json(course, plate.name)
+      "\{\"name\": \"{plate.name}\", \"holds\": \"{plate.holds}s\", \"tasks\": {tasks}}"
+    })
+
+    head = "\"name\": \"course{course}\", \"serve_at\": \"{clock_text(at)}\""
+    courses.push(
+      "\{{head}, \"prep\": {@tasks_json(course, none)}, \"dishes\": [{dishes.join(",")}]}"
+    )
+  }
+
+  "\{\"courses\": [{courses.join(",")}]}"
+}
+
+fn Banquet.tasks_json(self, course: Int, dish: Text?) -> Text {
+  tasks = @jobs.filter(job => job.course == course and job.dish == dish).map(job => {
+    head = "\"name\": \"{job.name}\", \"station\": \"stove\""
+    "\{{head}, \"takes\": \"{job.takes}s\", \"after\": {json.encode(job.after)}}"
+  })
+
+  "[{tasks.join(",")}]"
+}
+
+pub fn Banquet.job(self, ticket: Str) -> Job {
+  @jobs.first_where(job => job.name == ticket.cut('#').0) else panic("{ticket} isn't on the menu")
+}
+
+pub data Referee {
+  banquet: Banquet,
+  room_ready: List<Int>,
+  fired: Set<Text> = Set(),
+  answered: Set<Text> = Set(),
+  done_at: Map<Text, Int> = Map(),
+  remakes: Map<Text, Int> = Map(),
+  served_at: List<Int> = [],
+  longest_wait: Int = 0,  // of any dish that was served
+}
+
+pub fn Referee.new(banquet: Banquet) -> Referee {
+  Referee { banquet, room_ready: banquet.serve_at }
+}
+
+fn Referee.batch(self, dish: Text?) -> Int {
+  if dish is some(name) { 1 + (@remakes.get(name) else 0) } else { 1 }
+}
+
+fn Referee.ticket(self, job: Job) -> Text { "{job.name}#{@batch(job.dish)}" }
+
+// How long the dish has been waiting, if it's cooked.
+fn Referee.wait_of(self, plate: Plate, now: Int) -> Int? {
+  var cooked_at = 0
+  for job in @banquet.jobs {
+    if job.dish == plate.name { cooked_at = max(cooked_at, try @done_at.get(@ticket(job))) }
+  }
+
+  now - cooked_at
+}
+
+pub fn Referee.see_reply(edit self, verb: Str, ticket: Str, now: Int) {
+  @answered.add(ticket)
+  if verb == "done" and not @done_at.has(ticket) { @done_at[ticket] = now }
+}
+
+pub fn Referee.see_call(edit self, line: Str, now: Int) {
+  words = line.words().list()
+  subject = words[3]
+  expect words[0] == clock_text(now)
+  match words[2] {
+    "fire" => {
+      job = @banquet.job(subject)
+      expect subject == @ticket(job) and not @fired.has(subject)
+      expect job.after.all(name => @done_at.has(@ticket(@banquet.job(name))))
+      @fired.add(subject)
+    }
+    "repeat" => expect @fired.has(subject) and not @answered.has(subject)
+    "check" | "stalled" => expect @fired.has(subject) and not @done_at.has(subject)
+    "remake" => @see_remake(subject, now)
+    "serve" => @see_serve(subject, words[4..], now)
+    else => expect words[2] == "plan"
+  }
+}
+
+fn Referee.see_remake(edit self, batch: Str, now: Int) {
+  plate = @banquet.plates.first_where(each_one => batch.starts_with("{each_one.name}#"))
+    else panic("{batch} isn't on the menu")
+  expect plate.course >= @served_at.size and @wait_of(plate, now) == plate.holds + 1
+  @remakes.increment(plate.name)
+  expect batch == "{plate.name}#{@batch(plate.name)}"
+}
+
+fn Referee.see_serve(edit self, name: Str, batches: [Str], now: Int) {
+  course = @served_at.size
+  expect name == "course{course}" and now >= @room_ready[course]
+  if @served_at.last() is some(previous) {
+    expect now - previous >= @banquet.serve_at[course] - @banquet.serve_at[course - 1]
+  }
+
+  plates = @banquet.plates.filter(plate => plate.course == course)
+  expect batches.join(" ") == plates.map(plate => "{plate.name}#{@batch(plate.name)}").join(" ")
+  expect @banquet.jobs.all(job => job.course != course or @done_at.has(@ticket(job)))
+  for plate in plates {
+    waited = @wait_of(plate, now) else panic("its jobs are done")
+    expect waited <= plate.holds
+    @longest_wait = max(@longest_wait, waited)
+  }
+
+  @served_at.push(now)
+}
+
+// Each task was fired once for the first batch and once for each remake, and no more.
+pub fn Referee.see_end(self) {
+  expect @served_at.size == @banquet.serve_at.size
+  expect @fired.size == @banquet.jobs.sum(job => @batch(job.dish))
+}

@@ -1,0 +1,115 @@
+// Whole banquets, with these tests playing the cooks, the captain and the clock.
+import random { Rng }
+import ./banquet { Banquet, Referee, clock_text }
+import ./caller { Caller }
+import ./menu_file
+
+data Reply { at: Int, verb: Text, ticket: Text }
+
+type Rehearsal {
+  rng: Rng,
+  caller: Caller,
+  referee: Referee,
+  now: Int = 0,
+  // Until then, lines are lost, late or repeated, and cooks are slow or quick.
+  chaos_until: Int = 0,
+  done_at: Map<Text, Int> = Map(),  // for each ticket that a cook has started
+  replies: List<Reply> = [],
+}
+
+fn Rehearsal.new(seed: u32) -> Rehearsal {
+  var rng = random.new(seed)
+  chosen = Banquet.random(edit rng)
+  menu = menu_file.parse(chosen.json()) catch e { panic("{e.message}") }
+  Rehearsal { rng, caller: Caller.new(menu, 5s), referee: Referee.new(chosen) }
+}
+
+fn Rehearsal.goes_wrong(edit self) -> Bool { @now < @chaos_until and @rng.below(3) == 0 }
+
+fn Rehearsal.send(edit self, verb: Str, ticket: Str, at: Int) {
+  if not @goes_wrong() { @replies.push(Reply { at, verb, ticket }) }
+  if @goes_wrong() {
+    @replies.push(Reply { at: at + @rng.below(90), verb, ticket })
+  }
+}
+
+// A cook starts a ticket the first time that it's heard, and after that only says how it's going.
+fn Rehearsal.cook_hears(edit self, ticket: Str) {
+  if @done_at.get(ticket) is some(at) {
+    return @send(if at <= @now { "done" } else { "ack" }, ticket, @now)
+  }
+
+  takes = @referee.banquet.job(ticket).takes
+  at = @now + if @goes_wrong() { 1 + @rng.below(3 * takes) } else { takes }
+  @done_at[ticket] = at
+  @send("ack", ticket, @now)
+  @send("done", ticket, at)
+}
+
+fn Rehearsal.deliver_replies(edit self) {
+  now = @now
+  for reply in @replies.filter(reply => reply.at <= now) {
+    @caller.hear("{reply.verb} {reply.ticket}", 1s * now)
+    @referee.see_reply(reply.verb, reply.ticket, now)
+  }
+
+  @replies.retain(reply => reply.at > now)
+}
+
+fn Rehearsal.run_until(edit self, end: Int) {
+  while @now < end and not @caller.is_finished() {
+    @deliver_replies()
+    for line in @caller.advance(1s * @now) {
+      @referee.see_call(line, @now)
+      if line.words().list() is [_, _, "fire" | "repeat" | "check", ticket, ..]
+          and not @goes_wrong() {
+        @cook_hears(ticket)
+      }
+    }
+
+    @now += 1
+  }
+}
+
+// The captain delays one of the courses that are still to come.
+fn Rehearsal.delay(edit self) {
+  served = @referee.served_at.size
+  left = @referee.room_ready.size - served
+  if left == 0 { return }
+
+  course = served + @rng.below(left)
+  until = max(@now, @referee.banquet.serve_at[course]) + @rng.below(90)
+  @caller.hear("delay course{course} {clock_text(until)}", 1s * @now)
+  @referee.room_ready[course] = until
+}
+
+fn Rehearsal.finish(edit self) {
+  @run_until(3600)
+  @referee.see_end()
+}
+
+test "with punctual cooks, every dish is ready just as its course is due" (seed: u32) {
+  var rehearsal = Rehearsal.new(seed)
+  rehearsal.finish()
+  referee = rehearsal.referee
+  expect referee.served_at == referee.banquet.serve_at
+  expect referee.longest_wait == 0 and referee.remakes.is_empty()
+}
+
+test "one delay spoils no dish more than once" (seed: u32) {
+  var rehearsal = Rehearsal.new(seed)
+  rehearsal.run_until(rehearsal.referee.banquet.serve_at[0] - rehearsal.rng.below(30))
+  rehearsal.delay()
+  rehearsal.finish()
+  expect rehearsal.referee.remakes.all((_, count) => count == 1)
+}
+
+test "the rules hold when lines are lost or repeated and nobody keeps time" (seed: u32) {
+  var rehearsal = Rehearsal { ..Rehearsal.new(seed), chaos_until: 700 }
+  for end in 200..700 by 50 {
+    rehearsal.run_until(end)
+    if rehearsal.rng.below(3) == 0 { rehearsal.delay() }
+  }
+
+  rehearsal.finish()
+}
