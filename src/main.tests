@@ -1,4 +1,5 @@
 // These tests run the real main on a simulated machine, whose clock starts at about 09:00.
+import tasks
 import server/scenarios { CommandResult, HostProcess, move_clock, run_command, start_command, wait }
 import ./fixtures { wedding_json }
 
@@ -137,5 +138,52 @@ test "a stop reports what's still cooking" with scenarios {
       "15:59:50 chef: finished brown#1 at grill",
       "15:59:50 chef: holding toast#1 until 15:59:55",
     ]
+  })
+}
+
+// Plays one station until the worker exits, and returns the tickets that it cooked. It misses each
+// first call, and says everything twice.
+fn play_station(process: HostProcess, station: Str, takes: Duration) -> List<Text> {
+  var cooked = List<Text>(), lines_read = 0
+  while process.exit_code() is none {
+    output = process.stdout()
+    lines = output.lines()
+    for line in lines[lines_read..] {
+      [_, to, "repeat", ticket, ..] = line.words().list() else continue
+      if to != "{station}:" or cooked.has(ticket) { continue }
+      cooked.push(ticket)
+      process.type_text("ack {ticket}\n".repeat(2))
+      _ = tasks.sleep(takes)
+      process.type_text("done {ticket}\n".repeat(2))
+    }
+
+    lines_read = lines.size
+    _ = tasks.sleep(300ms)
+  }
+
+  cooked
+}
+
+fn play_captain(process: HostProcess) {
+  _ = tasks.sleep(19s)
+  process.type_text("delay tea 16:00:30\n")
+}
+
+test "two stations and the captain talk at once" with scenarios {
+  in_kitchen(() => {
+    process = start_command("tea --clock 15:59:40 --repeat 2s")
+    (urn, grill, _) = simulate(
+      only: [],
+      () => tasks.all(
+        () => play_station(process, "urn", 20s),
+        () => play_station(process, "grill", 10s),
+        () => play_captain(process),
+      ),
+    )
+
+    expect urn == ["brew#1"] and grill == ["brown#1", "brown#2"]
+    expect process.exit_code() == 0 and process.stderr() == ""
+    expect process.stdout().count("remake") == 1
+    expect process.stdout().ends_with("captain: serve tea pot#1 toast#2\n")
   })
 }
