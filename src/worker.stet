@@ -8,8 +8,10 @@ import ./kitchen_clock { KitchenClock, Reading }
 
 data Heard { line: List<u8>, reading: Reading }
 
-// When this many lines are waiting, the rest stay in the pipe until there's room.
-const inbox_size = 4096
+// When this many lines are waiting, the rest stay in the pipe. There's room for several replies to
+// every call of one tick, or a cook who answers before reading on could wait for us as we wait for
+// it.
+fn inbox_size(calling: Caller) -> Size { 4096 + 8 * calling.board.menu.tasks.size }
 
 shared port Inbox = queue.Queue<Heard> { handle }
 
@@ -18,7 +20,7 @@ fn inbox(take request: queue.Request<Heard>) -> queue.Response<Heard> { Inbox.ha
 // Returns when every course has been served, the input has ended, or the task is canceled. In the
 // last two cases it says what's still cooking. Fails if the calls can't be written.
 pub fn run(edit calling: Caller, edit clock: KitchenClock) {
-  with Inbox = queue.Queue<Heard>.new(inbox_size) {
+  with Inbox = queue.Queue<Heard>.new(inbox_size(calling)) {
     tasks.cancel_when(
       () => call(edit calling, edit clock),
       () => {
@@ -46,7 +48,7 @@ fn call(edit calling: Caller, edit clock: KitchenClock) {
     if calling.is_finished() { return }
 
     pause = clock.until_next_tick(kitchen_clock.read())
-    match tasks.limit_waits(pause, () => queue.pop_many(inbox, inbox_size)) {
+    match tasks.limit_waits(pause, () => queue.pop_many(inbox, inbox_size(calling))) {
       :ok(lines) => for heard in lines { hear(edit calling, edit clock, heard) }
       :not_yet => {}
       :done => break

@@ -1,9 +1,9 @@
 #!/usr/bin/env python3
-# Serves a menu far larger than any banquet's with the built program: 2,000 dishes of 5 tasks each.
+# Serves a menu far larger than any banquet's with the built program: 100,000 dishes of 2 tasks each.
 # The cook answers before reading on, so both pipes fill up.
-import json, os, subprocess, time
+import json, os, signal, subprocess, time
 
-DISHES, STEPS = 2000, 5
+DISHES, STEPS = 100_000, 2
 
 def dish(number):
     tasks = [{"name": f"t{number}.{step}", "station": f"s{number % 20}", "takes": "1s",
@@ -14,6 +14,7 @@ with open("menu.json", "w") as file:
     dishes = [dish(number) for number in range(DISHES)]
     json.dump({"courses": [{"name": "feast", "serve_at": "19:00", "dishes": dishes}]}, file)
 
+signal.alarm(120)  # A deadlock fails the test.
 started = time.monotonic()
 worker = subprocess.Popen([os.environ["PROGRAM"], "menu.json", "--clock", "18:59:55"],
                           stdin=subprocess.PIPE, stdout=subprocess.PIPE, text=True, bufsize=1)
