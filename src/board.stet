@@ -59,8 +59,17 @@ pub type Board {
     }
   }
 
+  // There's no other way to start a task or to send out a course.
+  claim every method except [fire] {
+    @issued == old @issued and every id, stage in old @stages {
+      if stage is :waiting { @stages[id] is :waiting }
+    }
+  }
+
+  claim every method except [serve] { @served == old @served }
+
 // Every task of the dish is done, and even the last was done longer ago than its holding limit.
-spec fn has_outlasted(dish: Dish, stages: [Stage], now: Time) -> Bool {
+pub spec fn has_outlasted(dish: Dish, stages: [Stage], now: Time) -> Bool {
   every task in dish.first..dish.end { stages[task] is :done(at) and at + dish.holds < now }
 }
 
@@ -199,6 +208,16 @@ pub fn Board.serve(edit self, now: Time) -> Bool {
       and @room_ready[next] <= now
       and is_fit_to_serve(@menu, @stages, next, now))
   claim @served == if result { old @served + [now] } else { old @served }
+
+  // No guest gets a dish that's still cooking, or that has been sitting for longer than it keeps.
+  claim every dish in @menu.dishes {
+    if result and dish.course == next {
+      every task in dish.first..dish.end { @stages[task] is :done(_) }
+        and any task in dish.first..dish.end {
+          @stages[task] is :done(at) and now - at <= dish.holds
+        }
+    }
+  }
 
   course = @served.size
   if course == @menu.courses.size or now < @room_ready[course] { return false }

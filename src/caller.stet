@@ -1,5 +1,5 @@
 // Decides what to call, and when. It's told the time, and uses no ports.
-import ./board { Board, reminders_to_stall }
+import ./board { Board, has_outlasted, reminders_to_stall }
 import ./menu { Menu }
 import ./messages { Batch, Call, Refusal, Slip }
 import ./plan { Plan }
@@ -66,7 +66,17 @@ pub fn Caller.advance(edit self, now: Time) -> List<Text> {
 }
 
 fn Caller.order_remakes(edit self, now: Time, edit calls: List<Call>) {
+  // No spoiled dish is overlooked.
+  claim every dish in @board.menu.dishes {
+    dish.course < @board.served.size or not has_outlasted(dish, @board.stages, now)
+  }
+
   for dish in 0..@board.menu.dishes.size {
+    invariant @board.menu == old @board.menu and @board.served == old @board.served
+    invariant every seen in @board.menu.dishes[..dish] {
+      seen.course < @board.served.size or not has_outlasted(seen, @board.stages, now)
+    }
+
     if @board.remake(dish, now) {
       calls.push(:remake(@batch(dish)))
       @announced[@board.menu.dishes[dish].course] = none

@@ -1,13 +1,13 @@
 // The chef's menu, once it has been checked. Courses, dishes and tasks refer to each other by their
 // positions in the Menu's lists.
-import ./times { Time }
+import ./times { Length, Time }
 
 pub data Course { name: Text, serve_at: Time }
 
 pub data Dish {
   name: Text,
   course: Size,
-  holds: Duration,  // How long it can wait once all its tasks are done.
+  holds: Length,  // How long it can wait once all its tasks are done.
   // Its tasks are those in first..end.
   first: Size,
   end: Size,
@@ -16,7 +16,7 @@ pub data Dish {
 pub data Task {
   name: Text,
   station: Text,
-  takes: Duration,
+  takes: Length,
   course: Size,
   dish: Size?,  // This is none for prep, which dishes can share and which never spoils.
   needs: List<Size>,

@@ -121,7 +121,7 @@ fn cooking_order(group: [WrittenTask]) -> List<Int> {
   order.map(position => Int(position))
 }
 
-fn read_length(owner: Str, field: Str, text: Str) -> Duration {
+fn read_length(owner: Str, field: Str, text: Str) -> times.Length {
   times.parse_length(text) else fail BadMenu {
     message: "{owner}: {field} must be a length in whole seconds, such as 90s or 1h15m",
   }

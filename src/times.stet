@@ -5,6 +5,8 @@ import time
 // past 24:00, so that a late course is still after an early one.
 pub type Time = Duration
 
+pub type Length = Duration where it > 0s
+
 // The step by which the kitchen's clock moves.
 pub const tick = 1s
 
@@ -28,7 +30,7 @@ fn sixtieths(text: Str) -> Int? {
 }
 
 // Reads a length such as 90s or 1h15m, which has to be a positive number of whole seconds.
-pub fn parse_length(text: Str) -> Duration? {
+pub fn parse_length(text: Str) -> Length? {
   length = try time.parse_duration(text)
   if length > 0s and length == length.round_down(1s) { length } else { none }
 }
