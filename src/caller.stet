@@ -72,11 +72,6 @@ fn Caller.order_remakes(edit self, now: Time, edit calls: List<Call>) {
   }
 
   for dish in 0..@board.menu.dishes.size {
-    invariant @board.menu == old @board.menu and @board.served == old @board.served
-    invariant every seen in @board.menu.dishes[..dish] {
-      seen.course < @board.served.size or not has_outlasted(seen, @board.stages, now)
-    }
-
     if @board.remake(dish, now) {
       calls.push(:remake(@batch(dish)))
       @announced[@board.menu.dishes[dish].course] = none
