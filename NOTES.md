@@ -7,6 +7,9 @@
 - **May a remake be ordered early,** once it's clear that a dish won't last? The spec orders remakes
   of dishes that "have waited too long", so the order waits until the limit has passed. That can
   make a course later than it had to be, but wastes nothing if the speeches end sooner.
+- **When is a dish "cooked"?** Here, when `done` is heard for the last of its tasks. So a part that's
+  finished earlier, such as a roast that waits to be carved, has no limit of its own, however long
+  the speeches run. Nor does the time count that a cook takes to report.
 - **How much can a station do at once?** The spec gives no capacity, so there's no limit. To keep
   two tasks of a dish apart, make one a prerequisite of the other.
 - **Do later courses slip too?** Here they do: guests always get the menu's time between two
@@ -20,3 +23,19 @@
 5. When a course slips, only unstarted work moves.
 6. A course goes out whole, in its turn, and never while the captain has it delayed.
 7. If the cooks keep to their times, every dish of a course is ready just as it's served.
+
+## Other rules
+- A dish can be served at exactly its holding limit. Times are whole seconds, rounded down.
+- A task's length counts from the last call before its `ack`. Finishing early brings nothing forward.
+- The captain hears a course's time after each delay or remake of it, and otherwise only when it has
+  moved by a minute or more.
+- A delay can't put a course before its time on the menu. A repeated `delay` with a length counts
+  twice, and one with a time doesn't.
+- The worker won't start once the first course's time has passed. If there's merely too little time,
+  it plans the courses later.
+- Courses are listed in order, at rising times, and each has a dish. Each dish has a task.
+- The kitchen's clock follows the machine's forward, as after a sleep, but never backward. It ignores
+  a change to or from summer time during the run.
+- Only calls to stations are repeated. Each call carries the time when it was made, which a reader
+  that has fallen behind should look at before it acts on a `serve`.
+- A stop gives up on its report if nobody reads it within 5 seconds of the signal.
