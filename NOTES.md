@@ -7,9 +7,9 @@
 - **May a remake be ordered early,** once it's clear that a dish won't last? The spec orders remakes
   of dishes that "have waited too long", so the order waits until the limit has passed. That can
   make a course later than it had to be, but wastes nothing if the speeches end sooner.
-- **When is a dish "cooked"?** Here, when `done` is heard for the last of its tasks. So a part that's
+- **When is a dish "cooked"?** Here, when the last of its tasks is reported done. So a part that's
   finished earlier, such as a roast that waits to be carved, has no limit of its own, however long
-  the speeches run. Nor does the time count that a cook takes to report.
+  the speeches run. A late `done` that gives no time is taken to mean just now.
 - **How much can a station do at once?** The spec gives no capacity, so there's no limit. To keep
   two tasks of a dish apart, make one a prerequisite of the other.
 - **Do later courses slip too?** Here they do: guests always get the menu's time between two

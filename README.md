@@ -39,7 +39,7 @@ station cooks each ticket once,** however often it's called.
 |-|-|
 | `grill: fire sear#1 due TIME` | Start this now. |
 | `grill: repeat sear#1 due TIME` | No answer came. Start it only if you haven't, and answer either way. |
-| `grill: check sear#1` | It's overdue. Say when it's done, even if you've said so before. |
+| `grill: check sear#1` | It's overdue. Report when it's done. If it's done already, say so again, with the time. |
 | `chef: stalled sear#1 at grill` | That was the third repeat or check. |
 | `chef: remake scallops#2` | Throw out the last batch. The new one's tasks will be fired in their turn. |
 | `captain: plan starter TIME` | The course is now expected at this time. |
@@ -48,7 +48,8 @@ station cooks each ticket once,** however often it's called.
 | Reply, on standard input | Meaning |
 |-|-|
 | `ack sear#1` | The station has started. |
-| `done sear#1` | It has finished. |
+| `done sear#1` | It has just finished. |
+| `done sear#1 19:02` | It finished earlier, so the holding limit counts from then. |
 | `delay starter 10m` | Serve it that much later than is planned now. |
 | `delay starter 19:25` | The room is ready at that time. This can also shorten an earlier delay. |
 

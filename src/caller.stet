@@ -29,9 +29,10 @@ pub fn Caller.is_finished(self) -> Bool { @board.served.size == @board.menu.cour
 pub fn Caller.hear(edit self, line: Str, at: Time) {
   if line.is_blank() { return }
   match messages.parse_report(@board.menu, line) {
-    :ack(ticket) | :done(ticket) if not @board.was_fired(ticket) => fail Refusal.no_such_ticket
+    :ack(ticket) | :done(ticket, _) if not @board.was_fired(ticket) => fail Refusal.no_such_ticket
     :ack(ticket) => @board.acknowledge(ticket)
-    :done(ticket) => @board.finish(ticket, at)
+    :done(_, some(finished)) if finished > at => fail Refusal.not_yet
+    :done(ticket, finished) => @board.finish(ticket, finished else at)
     :delay(course, slip) => @delay(course, slip, at)
   }
 }

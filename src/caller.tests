@@ -254,3 +254,15 @@ test "a handover leaves out what has been served" {
   expect evening.caller.handover(at("19:10"))
     == ["19:10:00 chef: stopped before main", "19:10:00 chef: cooking roast#1 at oven due 19:35:00"]
 }
+
+test "a late report can say when the dish was really done" {
+  var evening = Evening { ignored: ["blanch#1"] }
+  _ = evening.run_until("19:46")
+  expect evening.say("done blanch#1 19:47") fails Refusal.not_yet
+  evening.say("done blanch#1 19:40")
+  expect without_nagging(evening.run_until("19:49")) == [
+    "19:46:00 chef: remake greens#2",
+    "19:46:00 stove: fire blanch#2 due 19:49:00",
+    "19:49:00 captain: serve main beef#1 greens#2",
+  ]
+}

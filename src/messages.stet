@@ -3,13 +3,14 @@ import ./board { Ticket }
 import ./menu { Menu }
 import ./times { Time }
 
-pub type Report = ack(Ticket) | done(Ticket) | delay(course: Size, Slip)
+pub type Report = ack(Ticket) | done(Ticket, at: Time?) | delay(course: Size, Slip)
 pub type Slip = by(Duration) | until(Time)
 
 // The reasons why a line is ignored.
 pub table Refusal | message: LogLine {
-  not_understood  | "expected ack TICKET, done TICKET, or delay COURSE with a length or a time"
+  not_understood  | "expected ack TICKET, done TICKET [TIME], or delay COURSE with a length or a time"
   no_such_ticket  | "no such ticket has been fired"
+  not_yet         | "that time hasn't come yet"
   no_such_course  | "no such course is on the menu"
   already_served  | "that course has been served"
   too_early       | "that's before the course's time on the menu"
@@ -18,7 +19,11 @@ pub table Refusal | message: LogLine {
 pub fn parse_report(menu: Menu, line: Str) -> Report {
   match line.words().list() {
     ["ack", ticket] => :ack(parse_ticket(menu, ticket) else fail Refusal.no_such_ticket)
-    ["done", ticket] => :done(parse_ticket(menu, ticket) else fail Refusal.no_such_ticket)
+    ["done", ticket] => :done(parse_ticket(menu, ticket) else fail Refusal.no_such_ticket, none)
+    ["done", ticket, time] => :done(
+      parse_ticket(menu, ticket) else fail Refusal.no_such_ticket,
+      times.parse_time(time) else fail Refusal.not_understood,
+    )
     ["delay", course, slip] => :delay(
       menu.find_course(course) else fail Refusal.no_such_course,
       parse_slip(slip) else fail Refusal.not_understood,
