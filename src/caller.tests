@@ -32,7 +32,7 @@ fn Evening.run_until(edit self, end: Str) -> List<Text> {
       calls.push(line)
     }
 
-    if @now == last { return calls }
+    if @now >= last { return calls }
     @now += 1s
   }
 }
