@@ -52,6 +52,15 @@ pub type Board {
     }
   }
 
+  // Work that a station has started keeps its due time until it's done, whatever else happens.
+  claim every method {
+    every id, stage in old @stages {
+      if stage is :fired(was) and was.is_acknowledged and @stages[id] is :fired(work) {
+        work.is_acknowledged and work.due == was.due
+      }
+    }
+  }
+
   // Only a remake changes the time when something was cooked.
   claim every method except [remake] {
     @batches == old @batches and every id, stage in old @stages {
@@ -68,16 +77,24 @@ pub type Board {
 
   claim every method except [serve] { @served == old @served }
 
+  // Only the captain says when the room is ready.
+  claim every method except [delay] { @room_ready == old @room_ready }
+
 // Every task of the dish is done, and even the last was done longer ago than its holding limit.
 pub spec fn has_outlasted(dish: Dish, stages: [Stage], now: Time) -> Bool {
   every task in dish.first..dish.end { stages[task] is :done(at) and at + dish.holds < now }
 }
 
-spec fn batch_of(menu: Menu, batches: [Int], task: Size) -> Int {
+pub spec fn batch_of(menu: Menu, batches: [Int], task: Size) -> Int {
   if menu.tasks[task].dish is some(dish) { batches[dish] } else { 1 }
 }
 
 pub fn Board.new(take menu: Menu) -> Board {
+  claim result.menu == old menu and result.served.is_empty()
+  claim every stage in result.stages { stage is :waiting }
+  claim every batch in result.batches { batch == 1 }
+  claim every id, course in result.menu.courses { result.room_ready[id] == course.serve_at }
+
   Board {
     stages: List.filled(menu.tasks.size, Stage.waiting),
     batches: List.filled(menu.dishes.size, 1),
@@ -103,6 +120,17 @@ pub fn Board.fire(edit self, task: Size, now: Time) -> Ticket? {
     ticket.task == task and not (old @issued).has(ticket) and @issued == old @issued + [ticket]
   }
 
+  // It's due when its length has passed, and its station owes an answer from now.
+  claim if result is some(ticket) {
+    ticket.batch == batch_of(@menu, @batches, task)
+      and @stages == (old @stages).with_item_at(task, :fired(Work {
+        due: now + @menu.tasks[task].takes,
+        quiet_since: now,
+      }))
+  } else {
+    @stages == old @stages
+  }
+
   if @stages[task] is not :waiting { return none }
   if not @menu.tasks[task].needs.all(need => @stages[need] is :done(_)) { return none }
 
@@ -123,15 +151,47 @@ fn Board.work_for(self, ticket: Ticket) -> Work? {
   if ticket == @ticket(ticket.task) and @stages[ticket.task] is :fired(work) { work } else { none }
 }
 
+// Records that the station has started, so that it owes nothing more until the work is due.
 pub fn Board.acknowledge(edit self, ticket: Ticket) {
+  require ticket.task < @menu.tasks.size
+
+  // A repeated answer, or one for an old batch, doesn't put off a reminder.
+  claim if (old @stages)[ticket.task] is :fired(was)
+      and not was.is_acknowledged
+      and ticket.batch == batch_of(@menu, @batches, ticket.task) {
+    @stages == (old @stages).with_item_at(ticket.task, :fired(Work {
+      due: was.due,
+      is_acknowledged: true,
+      quiet_since: was.due,
+    }))
+  } else {
+    @stages == old @stages
+  }
+
   work = @work_for(ticket) else return
   if work.is_acknowledged { return }
   @stages[ticket.task] =
     :fired(Work { due: work.due, is_acknowledged: true, quiet_since: work.due })
 }
 
+pub spec fn owes_reply(stage: Stage, now: Time, patience: Duration) -> Bool {
+  stage is :fired(work) and work.quiet_since + patience <= now
+}
+
 // If the task's station has owed a reply for this long, counts a reminder and returns the work.
 pub fn Board.remind(edit self, task: Size, now: Time, patience: Duration) -> Work? {
+  require task < @menu.tasks.size
+  claim (result is not none) == owes_reply((old @stages)[task], now, patience)
+  claim if result is some(work) and (old @stages)[task] is :fired(was) {
+    @stages == (old @stages).with_item_at(task, :fired(work))
+      and work.is_acknowledged == was.is_acknowledged
+      and work.quiet_since == now
+      and work.reminders == was.reminders + 1
+      and (was.is_acknowledged or work.due == now + @menu.tasks[task].takes)
+  } else {
+    @stages == old @stages
+  }
+
   :fired(work) = @stages[task] else return none
   if now < work.quiet_since + patience { return none }
 
@@ -157,8 +217,22 @@ pub fn Board.finish(edit self, ticket: Ticket, at: Time) {
   if @work_for(ticket) is not none { @stages[ticket.task] = :done(at) }
 }
 
+pub spec fn is_cooked(dish: Dish, stages: [Stage]) -> Bool {
+  every task in dish.first..dish.end { stages[task] is :done(_) }
+}
+
+// The limit counts from whichever of the dish's tasks was done last.
+pub spec fn is_holding_limit(limit: Time, dish: Dish, stages: [Stage]) -> Bool {
+  (every task in dish.first..dish.end { stages[task] is :done(at) and at + dish.holds <= limit })
+    and any task in dish.first..dish.end { stages[task] is :done(at) and at + dish.holds == limit }
+}
+
 // The last moment when the dish may be served. It's none until the dish is cooked.
 pub fn Board.keeps_until(self, dish: Size) -> Time? {
+  require dish < @menu.dishes.size
+  claim (result is not none) == is_cooked(@menu.dishes[dish], @stages)
+  claim if result is some(limit) { is_holding_limit(limit, @menu.dishes[dish], @stages) }
+
   Dish { first, end, holds, .. } = @menu.dishes[dish]
   var cooked = try @stages[first].done_at()
   for task in first..end { cooked = max(cooked, try @stages[task].done_at()) }

@@ -266,3 +266,21 @@ test "a late report can say when the dish was really done" {
     "19:49:00 captain: serve main beef#1 greens#2",
   ]
 }
+
+test "an answer for an old batch doesn't stop the remake's call from being repeated" {
+  var evening = Evening { ignored: ["shuck#2"] }
+  _ = evening.run_until("18:55:30")
+  evening.say("done sear#1")
+  expect evening.run_until("18:59:40").has("18:59:31 larder: fire shuck#2 due 19:09:31")
+  evening.say(each("ack shuck#1", "done shuck#1"))
+  expect evening.run_until("19:00:01") == ["19:00:01 larder: repeat shuck#2 due 19:10:01"]
+}
+
+test "asking after overdue work doesn't move its due time" {
+  var evening = Evening { ignored: ["blanch#1"] }
+  _ = evening.run_until("19:37")
+  evening.say("ack blanch#1")
+  expect evening.run_until("19:41").has("19:40:30 stove: check blanch#1")
+  expect evening.caller.handover(at("19:41"))
+    .has("19:41:00 chef: cooking blanch#1 at stove due 19:40:00")
+}
