@@ -1,17 +1,10 @@
 // These tests run the real main on a simulated machine, whose clock starts at about 09:00.
 import tasks
 import server/scenarios { CommandResult, HostProcess, move_clock, run_command, start_command, wait }
-import ./fixtures { wedding_json }
-
-const tea = """
-  \{"courses": [\{"name": "tea", "serve_at": "16:00", "dishes": [
-    \{"name": "pot", "holds": "1m", "tasks": [\{"name": "brew", "station": "urn", "takes": "20s"}]},
-    \{"name": "toast", "holds": "5s", "tasks": [\{"name": "brown", "station": "grill", "takes": "10s"}]}
-  ]}]}
-  """
+import ./fixtures { tea_json, wedding_json }
 
 fn in_kitchen(scene: fn()) {
-  files = [("wedding", wedding_json), ("tea", tea.bytes), ("empty", `{"courses": []}`.bytes)]
+  files = [("wedding", wedding_json), ("tea", tea_json.bytes), ("empty", `{"courses": []}`.bytes)]
   scenarios.run(main, autostart: false, files: files, scene)
 }
 

@@ -1,0 +1,59 @@
+// These tests run the worker's two tasks behind a reader that's slow to take the calls.
+import sim
+import system { FakeLog, FakeStdin }
+import ./fixtures { tea_json }
+import ./menu_file
+
+// Takes 15 seconds over the call that fires the toast, which is made 10 seconds into the run.
+shared type SlowReader { lines: List<Text> = [] }
+
+SlowReader is Stdout {
+  fn write_unbuffered(edit self, data: [u8], _more_ms: Int) -> Stdout.write_unbuffered {
+    text = data.utf8_lossy()
+    if text.contains("fire brown#1") { Sim.delay(15_000) }
+    for line in text.lines() { @lines.push(line) }
+    :done
+  }
+
+  fn write(edit self, _data: [u8]) { panic("a buffered write would block the listener") }
+  fn flush(edit self) -> Stdout.flush { :done }
+}
+
+with Stdout = SlowReader {}, Stdin = FakeStdin { input: [], stays_open: true }, Log = FakeLog.new()
+
+// Runs the tea from 15:59:40, and cancels the worker as a signal would.
+fn run_tea(stop_after: Duration) {
+  var calling = Caller.new(menu_file.parse(tea_json), 30s)
+  var clock = KitchenClock.new(kitchen_clock.read(), 16h - 20s)
+  tasks.cancel_when(() => run(edit calling, edit clock), () => { _ = tasks.sleep(stop_after) })
+}
+
+test "a reply that waits behind a slow reader is timed from when it arrived" {
+  Stdin.after(18.5s, "done brown#1\ndone brew#1\n")
+  run_tea(25.5s)
+
+  // The toast was done at 15:59:58, and keeps for 5 seconds.
+  expect Stdout.lines.has("16:00:05 chef: remake toast#2")
+  expect not Stdout.lines.any(line => line.contains("serve"))
+}
+
+test "a delay that waits behind a slow reader is heard before the course is served" {
+  Stdin.after(21.5s, "done brown#1\ndone brew#1\n")
+  Stdin.after(24.5s, "delay tea 16:00:06\n")
+  run_tea(1m)
+  expect Stdout.lines[3..]
+    == ["16:00:05 captain: plan tea 16:00:06", "16:00:06 captain: serve tea pot#1 toast#1"]
+}
+
+test "a stop's report has the replies that were still in the inbox" {
+  Stdin.after(11.5s, "ack brew#1\n")
+  Stdin.after(21.5s, "done brown#1\n")
+  run_tea(22s)
+  expect Stdout.lines[2..] == [
+    "15:59:50 grill: fire brown#1 due 16:00:00",
+    "16:00:05 chef: stopped before tea",
+    "16:00:05 chef: cooking brew#1 at urn due 16:00:00",
+    "16:00:05 chef: finished brown#1 at grill",
+    "16:00:05 chef: holding toast#1 until 16:00:06",
+  ]
+}
