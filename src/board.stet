@@ -24,7 +24,7 @@ pub type Board {
   pub readonly batches: List<Int>,       // for each dish, counting from 1
   pub readonly room_ready: List<Time>,   // for each course, when the dining room can take it
   pub readonly served: List<Time> = [],  // for each course that has gone out, when it did
-  issued: ProofOnly<List<Ticket>> = proof_only([]),
+  pub readonly issued: ProofOnly<List<Ticket>> = proof_only([]),
 }
   claim @stages.size == @menu.tasks.size and @batches.size == @menu.dishes.size
   claim @served.size <= @room_ready.size == @menu.courses.size
@@ -33,6 +33,9 @@ pub type Board {
   claim every id, task in @menu.tasks {
     @stages[id] is :waiting or every need in task.needs { @stages[need] is :done(_) }
   }
+
+  // No ticket has ever been issued twice.
+  claim every ticket in @issued { @issued.count_of(ticket) == 1 }
 
   // A ticket that has been issued is either from an earlier batch, or no longer waiting.
   claim every ticket in @issued {
@@ -44,7 +47,7 @@ pub type Board {
 
   // Work that's under way is never called off, and it keeps its ticket.
   claim every method {
-    @menu == old @menu and every id, stage in old @stages {
+    identical(@menu, old @menu) and every id, stage in old @stages {
       if stage is :fired(_) {
         @stages[id] is not :waiting
           and batch_of(@menu, @batches, id) == batch_of(@menu, old @batches, id)
@@ -307,7 +310,7 @@ pub fn Board.serve(edit self, now: Time) -> Bool {
   true
 }
 
-spec fn is_fit_to_serve(menu: Menu, stages: [Stage], course: Size, now: Time) -> Bool {
+pub spec fn is_fit_to_serve(menu: Menu, stages: [Stage], course: Size, now: Time) -> Bool {
   (every id, task in menu.tasks { task.course != course or stages[id] is :done(_) })
     and every dish in menu.dishes {
       dish.course != course or not has_outlasted(dish, stages, now)

@@ -1,5 +1,6 @@
 // Decides what to call, and when. It's told the time, and uses no ports.
-import ./board { Board, has_outlasted, reminders_to_stall }
+import ./board { Board, batch_of, has_outlasted, owes_reply, reminders_to_stall }
+import ./call_rules { asks_after, fired_tickets, is_safe, needs_remake, orders_remake }
 import ./menu { Menu }
 import ./messages { Batch, Call, Refusal, Slip }
 import ./plan { Plan }
@@ -54,68 +55,200 @@ fn Caller.delay(edit self, course: Size, slip: Slip, now: Time) {
 
 // Does all that's due, and returns the lines to say. Call it at each tick, and after hearing news.
 pub fn Caller.advance(edit self, now: Time) -> List<Text> {
-  var calls = List<Call>()
-  @order_remakes(now, edit calls)
-  @remind(now, edit calls)
-
-  // Serving a course at its planned time leaves the rest of the plan as it is.
-  timing = plan.make(@board, now)
-  @serve(timing, now, edit calls)
-  @announce(timing, edit calls)
-  @fire_tasks(timing, now, edit calls)
+  calls = @make_calls(now)
   calls.map(call => call.line(@board.menu, now))
 }
 
-fn Caller.order_remakes(edit self, now: Time, edit calls: List<Call>) {
+fn Caller.make_calls(edit self, now: Time) -> List<Call> {
+  // A dish that has waited too long gets exactly one order, for a new batch. No other gets any.
+  claim every dish in 0..@board.menu.dishes.size {
+    result.count(call => orders_remake(call, dish))
+      == if needs_remake(old @board, dish, now) { 1 } else { 0 }
+  }
+
+  claim every dish, batch in old @board.batches {
+    @board.batches[dish] == if needs_remake(old @board, dish, now) { batch + 1 } else { batch }
+  }
+
+  // A station that owes a reply is asked again, under the same ticket.
+  claim every task, stage in old @board.stages {
+    if owes_reply(stage, now, @patience) {
+      any call in result { asks_after(call, old @board, task) }
+    }
+  }
+
+  // Nobody is told to cook what isn't ready to be cooked, or to serve what isn't fit to eat.
+  claim every call in result { is_safe(call, @board, now) }
+
+  // A course counts as served only if the captain is told to take it out.
+  claim @board.served.size == old @board.served.size + result.count(call => call is :serve(_, _))
+
+  // The board issues each ticket once in a whole run, and only those tickets are fired.
+  claim @board.issued == old @board.issued + fired_tickets(result)
+
+  remakes = @order_remakes(now)
+  prove every task, stage in old @board.stages {
+    if stage is :fired(_) {
+      @board.stages[task] == stage
+        and batch_of(@board.menu, @board.batches, task)
+          == batch_of(@board.menu, old @board.batches, task)
+    }
+  }
+
+  reminders = @remind(now)
+  prove every task, stage in old @board.stages {
+    if owes_reply(stage, now, @patience) {
+      any call in reminders { asks_after(call, old @board, task) }
+    }
+  }
+
+  // Serving a course at its planned time leaves the rest of the plan as it is.
+  timing = plan.make(@board, now)
+  serving = @serve(timing, now)
+  news = @announce(timing)
+  fires = @fire_tasks(timing, now)
+  prove every call in remakes { is_safe(call, @board, now) }
+  prove every call in reminders { is_safe(call, @board, now) }
+  prove every call in serving { is_safe(call, @board, now) }
+  remakes + reminders + serving + news + fires
+}
+
+fn Caller.order_remakes(edit self, now: Time) -> List<Call> {
   // No spoiled dish is overlooked.
   claim every dish in @board.menu.dishes {
     dish.course < @board.served.size or not has_outlasted(dish, @board.stages, now)
   }
 
+  claim every dish in 0..@board.menu.dishes.size {
+    result.count(call => orders_remake(call, dish))
+      == if needs_remake(old @board, dish, now) { 1 } else { 0 }
+  }
+
+  claim every dish, batch in old @board.batches {
+    @board.batches[dish] == if needs_remake(old @board, dish, now) { batch + 1 } else { batch }
+  }
+
+  claim every call in result { call is :remake(_) and is_safe(call, @board, now) }
+  claim every task, stage in old @board.stages {
+    if stage is :fired(_) {
+      @board.stages[task] == stage
+        and batch_of(@board.menu, @board.batches, task)
+          == batch_of(@board.menu, old @board.batches, task)
+    }
+  }
+
+  var calls = List<Call>()
   for dish in 0..@board.menu.dishes.size {
+    invariant identical(@board.menu, old @board.menu) and @board.served == old @board.served
+    invariant every call in calls { call is :remake(batch) and batch.dish < dish }
+    invariant every call in calls { is_safe(call, @board, now) }
+    invariant every id, task in @board.menu.tasks {
+      (task.dish is some(owner) and owner < dish) or @board.stages[id] == (old @board.stages)[id]
+    }
+
+    invariant every other, batch in old @board.batches {
+      @board.batches[other]
+        == if other < dish and needs_remake(old @board, other, now) { batch + 1 } else { batch }
+    }
+
+    invariant every other in 0..@board.menu.dishes.size {
+      calls.count(call => orders_remake(call, other))
+        == if other < dish and needs_remake(old @board, other, now) { 1 } else { 0 }
+    }
+
     if @board.remake(dish, now) {
       calls.push(:remake(@batch(dish)))
       @announced[@board.menu.dishes[dish].course] = none
     }
   }
+
+  calls
 }
 
-fn Caller.remind(edit self, now: Time, edit calls: List<Call>) {
+fn Caller.remind(edit self, now: Time) -> List<Call> {
+  claim every task, stage in old @board.stages {
+    if owes_reply(stage, now, @patience) {
+      any call in result { asks_after(call, old @board, task) }
+    }
+  }
+
+  claim every call in result {
+    call is :repeat(_, _) | :check(_) | :stalled(_) and is_safe(call, @board, now)
+  }
+
+  var calls = List<Call>()
   for task in 0..@board.stages.size {
+    invariant identical(@board.menu, old @board.menu) and @board.batches == old @board.batches
+    invariant every later in task..@board.stages.size {
+      @board.stages[later] == (old @board.stages)[later]
+    }
+
+    invariant every call in calls {
+      call is :repeat(ticket, _) | :check(ticket) | :stalled(ticket)
+        and ticket.task < task
+        and is_safe(call, @board, now)
+    }
+
     work = @board.remind(task, now, @patience) else continue
     ticket = @board.ticket(task)
     calls.push(if work.is_acknowledged { :check(ticket) } else { :repeat(ticket, work.due) })
     if work.reminders == reminders_to_stall { calls.push(:stalled(ticket)) }
   }
+
+  calls
 }
 
-fn Caller.serve(edit self, timing: Plan, now: Time, edit calls: List<Call>) {
+fn Caller.serve(edit self, timing: Plan, now: Time) -> List<Call> {
+  claim every call in result { call is :serve(_, _) and is_safe(call, @board, now) }
+
   course = @board.served.size
-  if @is_finished() or now < timing.serve_at[course] or not @board.serve(now) { return }
+  if @is_finished() or now < timing.serve_at[course] or not @board.serve(now) { return [] }
 
   var batches = List<Batch>()
   for id, dish in @board.menu.dishes {
+    invariant every batch in batches {
+      batch.dish < id
+        and @board.menu.dishes[batch.dish].course == course
+        and batch.number == @board.batches[batch.dish]
+    }
+
+    invariant every other in 0..id {
+      @board.menu.dishes[other].course != course or any batch in batches { batch.dish == other }
+    }
+
     if dish.course == course { batches.push(@batch(id)) }
   }
 
-  calls.push(:serve(course, batches))
+  [:serve(course, batches)]
 }
 
-fn Caller.announce(edit self, timing: Plan, edit calls: List<Call>) {
+fn Caller.announce(edit self, timing: Plan) -> List<Call> {
+  claim every call in result { call is :plan(_, _) }
+
+  var calls = List<Call>()
   for course in @board.served.size..timing.serve_at.size {
     at = timing.serve_at[course]
     if @announced[course] is some(told) and (at - told).abs() < drift_worth_telling { continue }
     @announced[course] = at
     calls.push(:plan(course, at))
   }
+
+  calls
 }
 
-fn Caller.fire_tasks(edit self, timing: Plan, now: Time, edit calls: List<Call>) {
+fn Caller.fire_tasks(edit self, timing: Plan, now: Time) -> List<Call> {
+  claim every call in result { call is :fire(_, _) and is_safe(call, @board, now) }
+  claim @board.issued == old @board.issued + fired_tickets(result)
+  claim every task, stage in old @board.stages { stage is :waiting or @board.stages[task] == stage }
+
+  var calls = List<Call>()
   for task, start in timing.start_at {
     if start <= now and @board.fire(task, now) is some(ticket) {
       calls.push(:fire(ticket, now + @board.menu.tasks[task].takes))
     }
   }
+
+  calls
 }
 
 // What a chef needs to take over by hand: the state of all that has been fired and not yet served.

@@ -1,0 +1,56 @@
+// The terms that the caller's claims use, to say how its calls agree with the board. None of this
+// is built into the program.
+import ./board { Board, Ticket, batch_of, has_outlasted, is_fit_to_serve }
+import ./messages { Batch, Call }
+import ./times { Time }
+
+pub spec fn orders_remake(call: Call, dish: Int) -> Bool {
+  call is :remake(batch) and batch.dish == dish
+}
+
+pub spec fn needs_remake(board: Board, dish: Int, now: Time) -> Bool {
+  board.menu.dishes[dish].course >= board.served.size
+    and has_outlasted(board.menu.dishes[dish], board.stages, now)
+}
+
+spec fn is_current(ticket: Ticket, board: Board) -> Bool {
+  ticket.task < board.stages.size
+    and ticket.batch == batch_of(board.menu, board.batches, ticket.task)
+}
+
+pub spec fn asks_after(call: Call, board: Board, task: Int) -> Bool {
+  call is :repeat(ticket, _) | :check(ticket) and ticket.task == task and is_current(ticket, board)
+}
+
+pub spec fn fired_tickets(calls: [Call]) -> [Ticket] {
+  calls.flat_map(call => if call is :fire(ticket, _) { [ticket] } else { [] })
+}
+
+// What has to be true of the board once the call has been made.
+pub spec fn is_safe(call: Call, board: Board, now: Time) -> Bool {
+  match call {
+    :fire(ticket, due) | :repeat(ticket, due) => is_current(ticket, board)
+      and board.stages[ticket.task] is :fired(work)
+      and not work.is_acknowledged
+      and work.due == due
+      and every need in board.menu.tasks[ticket.task].needs { board.stages[need] is :done(_) }
+    :remake(batch) => batch.dish < board.batches.size and batch.number == board.batches[batch.dish]
+    :serve(course, batches) => course + 1 == board.served.size
+      and board.room_ready[course] <= now
+      and is_fit_to_serve(board.menu, board.stages, course, now)
+      and are_batches_of(batches, course, board)
+    else => true
+  }
+}
+
+// They're the latest batches of all the course's dishes, and of no others.
+spec fn are_batches_of(batches: [Batch], course: Size, board: Board) -> Bool {
+  (every batch in batches {
+    batch.dish < board.batches.size
+      and board.menu.dishes[batch.dish].course == course
+      and batch.number == board.batches[batch.dish]
+  })
+    and every id, dish in board.menu.dishes {
+      dish.course != course or any batch in batches { batch.dish == id }
+    }
+}
