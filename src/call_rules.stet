@@ -13,7 +13,7 @@ pub spec fn needs_remake(board: Board, dish: Int, now: Time) -> Bool {
     and has_outlasted(board.menu.dishes[dish], board.stages, now)
 }
 
-spec fn is_current(ticket: Ticket, board: Board) -> Bool {
+pub spec fn is_current(ticket: Ticket, board: Board) -> Bool {
   ticket.task < board.stages.size
     and ticket.batch == batch_of(board.menu, board.batches, ticket.task)
 }

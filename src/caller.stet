@@ -1,6 +1,6 @@
 // Decides what to call, and when. It's told the time, and uses no ports.
-import ./board { Board, batch_of, has_outlasted, owes_reply, reminders_to_stall }
-import ./call_rules { asks_after, fired_tickets, is_safe, needs_remake, orders_remake }
+import ./board { Board, Ticket, batch_of, has_outlasted, owes_reply, reminders_to_stall }
+import ./call_rules { asks_after, fired_tickets, is_current, is_safe, needs_remake, orders_remake }
 import ./menu { Menu }
 import ./messages { Batch, Call, Refusal, Slip }
 import ./plan { Plan }
@@ -28,19 +28,50 @@ pub fn Caller.is_finished(self) -> Bool { @board.served.size == @board.menu.cour
 
 // Takes note of a line from a cook or the captain, or fails with a Refusal.
 pub fn Caller.hear(edit self, line: Str, at: Time) {
+  // No line, whatever it says, starts a task, orders a remake or sends out a course.
+  claim @board.issued == old @board.issued
+    and @board.batches == old @board.batches
+    and @board.served == old @board.served
+  claim if fails { identical(self, old self) }
+
   if line.is_blank() { return }
   match messages.parse_report(@board.menu, line) {
-    :ack(ticket) | :done(ticket, _) if not @board.was_fired(ticket) => fail Refusal.no_such_ticket
-    :ack(ticket) => @board.acknowledge(ticket)
-    :done(_, some(finished)) if finished > at => fail Refusal.not_yet
-    :done(ticket, finished) => @board.finish(ticket, finished else at)
+    :ack(ticket) => @acknowledge(ticket)
+    :done(ticket, finished) => @finish(ticket, finished else at, at)
     :delay(course, slip) => @delay(course, slip, at)
   }
 }
 
+fn Caller.acknowledge(edit self, ticket: Ticket) {
+  if not @board.was_fired(ticket) { fail Refusal.no_such_ticket }
+  @board.acknowledge(ticket)
+}
+
+fn Caller.finish(edit self, ticket: Ticket, finished: Time, now: Time) {
+  require ticket.task < @board.menu.tasks.size
+
+  // A report of work that's under way is taken at its word, unless it would make the food fresher
+  // than any food can be.
+  claim if is_current(ticket, old @board) and (old @board.stages)[ticket.task] is :fired(_) {
+    succeeds == (finished <= now) and (fails or @board.stages[ticket.task] == :done(finished))
+  }
+
+  if not @board.was_fired(ticket) { fail Refusal.no_such_ticket }
+  if finished > now { fail Refusal.not_yet }
+  @board.finish(ticket, finished)
+}
+
 fn Caller.delay(edit self, course: Size, slip: Slip, now: Time) {
+  require course < @board.menu.courses.size
+
   // Every task stays as it was. The waiting ones move only because the next plan is different.
   claim @board.stages == old @board.stages and @board.batches == old @board.batches
+
+  // The captain's time is always taken, if the course is still to come and it isn't too early.
+  claim if slip is :until(time) {
+    succeeds == (course >= @board.served.size and time >= @board.menu.courses[course].serve_at)
+      and (fails or @board.room_ready == (old @board.room_ready).with_item_at(course, time))
+  }
 
   if course < @board.served.size { fail Refusal.already_served }
   until = match slip {

@@ -77,6 +77,7 @@ test "a reply has to name a ticket that was fired" {
   verb = each("ack", "done")
   ticket = each("stock", "stock#", "stock#0", "stock#2", "sear#1", "cake#1")
   expect evening.say("{verb} {ticket}") fails Refusal.no_such_ticket
+  expect evening.say("done {ticket} 18:15") fails Refusal.no_such_ticket
   expect evening.say("{verb} stock#1 please") fails Refusal.not_understood
   expect evening.say(" ") succeeds
 }
@@ -283,4 +284,12 @@ test "asking after overdue work doesn't move its due time" {
   expect evening.run_until("19:41").has("19:40:30 stove: check blanch#1")
   expect evening.caller.handover(at("19:41"))
     .has("19:41:00 chef: cooking blanch#1 at stove due 19:40:00")
+}
+
+test "a report can give the present time, but not a second more" {
+  var evening = Evening { ignored: ["blanch#1"] }
+  _ = evening.run_until("19:40")
+  expect evening.say("done blanch#1 19:40:01") fails Refusal.not_yet
+  evening.say("done blanch#1 19:40")
+  expect evening.run_until("19:40") == ["19:40:00 captain: serve main beef#1 greens#1"]
 }
