@@ -1,6 +1,9 @@
 // Decides what to call, and when. It's told the time, and uses no ports.
-import ./board { Board, Ticket, batch_of, has_outlasted, owes_reply, reminders_to_stall }
-import ./call_rules { asks_after, fired_tickets, is_current, is_safe, needs_remake, orders_remake }
+import ./board { Board, Ticket, batch_of, has_outlasted, is_cooked, owes_reply, reminders_to_stall }
+import ./call_rules {
+  asks_after, fired_tickets, is_accurate, is_current, is_safe, needs_remake, orders_remake,
+  reports_dish, reports_task,
+}
 import ./menu { Menu }
 import ./messages { Batch, Call, Refusal, Slip }
 import ./plan { Plan }
@@ -284,6 +287,25 @@ fn Caller.fire_tasks(edit self, timing: Plan, now: Time) -> List<Call> {
 
 // What a chef needs to take over by hand: the state of all that has been fired and not yet served.
 pub fn Caller.handover(self, now: Time) -> List<Text> {
+  @take_stock(now).map(call => call.line(@board.menu, now))
+}
+
+fn Caller.take_stock(self, now: Time) -> List<Call> {
+  claim every call in result { is_accurate(call, @board, now) }
+
+  // Nothing is left on a stove, or under a heat lamp, without the chef knowing of it.
+  claim every id, task in @board.menu.tasks {
+    if task.course >= @board.served.size and @board.stages[id] is not :waiting {
+      any call in result { reports_task(call, id) }
+    }
+  }
+
+  claim every id, dish in @board.menu.dishes {
+    if dish.course >= @board.served.size and is_cooked(dish, @board.stages) {
+      any call in result { reports_dish(call, id) }
+    }
+  }
+
   next_course = @board.served.size
   var unserved = List<Size>()
   for course in next_course..@board.menu.courses.size { unserved.push(course) }
@@ -306,7 +328,7 @@ pub fn Caller.handover(self, now: Time) -> List<Text> {
     }
   }
 
-  calls.map(call => call.line(@board.menu, now))
+  calls
 }
 
 fn Caller.batch(self, dish: Size) -> Batch { Batch { dish, number: @board.batches[dish] } }

@@ -293,3 +293,15 @@ test "a report can give the present time, but not a second more" {
   evening.say("done blanch#1 19:40")
   expect evening.run_until("19:40") == ["19:40:00 captain: serve main beef#1 greens#1"]
 }
+
+test "a handover names a remade dish by its new batch" {
+  var evening = Evening {}
+  _ = evening.run_until("18:55:30")
+  evening.say("done sear#1")
+  _ = evening.run_until("19:14")
+  evening.say("delay starter 1m")
+  _ = evening.run_until("19:15")
+  expect evening.caller.handover(at("19:15")).last()
+    == "19:15:00 chef: holding scallops#2 until 19:18:31"
+  expect evening.caller.handover(at("19:19")).last() == "19:19:00 chef: spoiled scallops#2"
+}
