@@ -10,14 +10,56 @@ pub data Plan {
 }
 
 pub fn make(board: Board, now: Time) -> Plan {
+  // A stall holds back just the tasks that it should, and the rest keep their times.
+  claim every id, start in latest_starts(board.menu, result.serve_at) {
+    result.start_at[id] == if is_held(board, id) { max(start, now + times.tick) } else { start }
+  }
+
+  // No course is planned for the past, for before the room is ready, or for while it's cooking.
+  claim result.serve_at.size == board.menu.courses.size
+  claim every course in board.served.size..board.menu.courses.size {
+    result.serve_at[course] >= max(now, board.room_ready[course])
+  }
+
+  claim every id, task in board.menu.tasks {
+    if task.course >= board.served.size and board.stages[id] is :fired(work) {
+      work.due <= result.serve_at[task.course]
+    }
+  }
+
+  // The guests are never hurried from one course to the next.
+  claim leaves_gaps(result.serve_at, board)
+
   serve_at = serving_times(board, earliest_finishes(board, now), now)
   var start_at = latest_starts(board.menu, serve_at)
-  for task in held_back(board) { start_at[task] = max(start_at[task], now + times.tick) }
+  spec latest = start_at
+  held = held_back(board)
+  for done, task in held {
+    invariant start_at.size == latest.size and every id, start in latest {
+      start_at[id] == if held[..done].has(id) { max(start, now + times.tick) } else { start }
+    }
+
+    start_at[task] = max(start_at[task], now + times.tick)
+  }
+
   Plan { serve_at, start_at }
+}
+
+spec fn leaves_gaps(serve_at: [Time], board: Board) -> Bool {
+  courses = board.menu.courses
+  board.served.is_prefix_of(serve_at) and every course in max(board.served.size, 1)..serve_at.size {
+    serve_at[course]
+      >= serve_at[course - 1] + (courses[course].serve_at - courses[course - 1].serve_at)
+  }
 }
 
 // When each task would be done if nothing were held back. One that's overdue may end at any moment.
 fn earliest_finishes(board: Board, now: Time) -> List<Time> {
+  claim result.size == board.menu.tasks.size
+  claim every id, stage in board.stages {
+    if stage is :fired(work) { work.due <= result[id] }
+  }
+
   var finishes = List<Time>()
   for id, task in board.menu.tasks {
     finishes.push(match board.stages[id] {
@@ -35,13 +77,26 @@ fn earliest_finishes(board: Board, now: Time) -> List<Time> {
 }
 
 fn serving_times(board: Board, finishes: [Time], now: Time) -> List<Time> {
+  require finishes.size == board.menu.tasks.size
+  claim result.size == board.menu.courses.size and leaves_gaps(result, board)
+  claim every course in board.served.size..board.menu.courses.size {
+    result[course] >= max(now, board.room_ready[course])
+  }
+
+  claim every id, task in board.menu.tasks {
+    task.course < board.served.size or finishes[id] <= result[task.course]
+  }
+
   courses = board.menu.courses
   var ready = board.room_ready.map(at => max(at, now))
   for id, task in board.menu.tasks { ready[task.course] = max(ready[task.course], finishes[id]) }
+  prove every id, task in board.menu.tasks { finishes[id] <= ready[task.course] }
 
   remakes = possible_remakes(board, finishes)
   var serve_at = copy board.served
   for course in board.served.size..courses.size {
+    invariant every earlier in board.served.size..course { serve_at[earlier] >= ready[earlier] }
+
     var at = ready[course]
     if serve_at.last() is some(previous) {
       // The guests get as long over the previous course as the menu gave them.
@@ -97,9 +152,31 @@ fn remake_time(menu: Menu, dish: Dish) -> Duration {
 
 // Works backward, so that each task ends just as the next one or its course needs it.
 fn latest_starts(menu: Menu, serve_at: [Time]) -> List<Time> {
+  claim result.size == menu.tasks.size
+
+  // Each task has time to finish before its course, and before whatever needs it.
+  claim every id, task in menu.tasks {
+    result[id] <= serve_at[task.course] - task.takes and leaves_time_for_needs(menu, result, id)
+  }
+
+  // The last tasks of a course all end together, just as it's served.
+  claim every id, task in menu.tasks {
+    if is_last(menu, id) { result[id] == serve_at[task.course] - task.takes }
+  }
+
   var starts = menu.tasks.map(task => serve_at[task.course] - task.takes)
   for id, task in reverse menu.tasks {
-    for need in task.needs {
+    invariant every later in id..menu.tasks.size { leaves_time_for_needs(menu, starts, later) }
+
+    for done, need in task.needs {
+      invariant every later in id + 1..menu.tasks.size {
+        leaves_time_for_needs(menu, starts, later)
+      }
+
+      invariant every seen in task.needs[..done] {
+        starts[seen] <= starts[id] - menu.tasks[seen].takes
+      }
+
       starts[need] = min(starts[need], starts[id] - menu.tasks[need].takes)
     }
   }
@@ -107,25 +184,77 @@ fn latest_starts(menu: Menu, serve_at: [Time]) -> List<Time> {
   starts
 }
 
+spec fn leaves_time_for_needs(menu: Menu, starts: [Time], task: Int) -> Bool {
+  every need in menu.tasks[task].needs { starts[need] <= starts[task] - menu.tasks[need].takes }
+}
+
 // While a task is stalled, its course and the later ones have no time that can be trusted. So the
 // tasks that would finish their dishes wait, or those would spoil and be remade again and again.
 fn held_back(board: Board) -> List<Size> {
-  tasks = board.menu.tasks
-  stalled = board.stages.find_where(stage => {
-    stage is :fired(work) and work.reminders >= reminders_to_stall
-  }) else return []
-
-  var is_needed = List.filled(tasks.size, false)
-  for task in tasks {
-    for need in task.needs { is_needed[need] = true }
+  claim every id in result { id < board.menu.tasks.size and is_held(board, id) }
+  claim every id in 0..board.menu.tasks.size {
+    if is_held(board, id) { result.has(id) }
   }
 
+  tasks = board.menu.tasks
+  stalled_course = first_stalled_course(board) else return []
+
+  is_needed = needed_tasks(board.menu)
   var held = List<Size>()
   for id, task in tasks {
-    if task.course >= tasks[stalled].course and task.dish is not none and not is_needed[id] {
+    if task.course >= stalled_course and task.dish is not none and not is_needed[id] {
       held.push(id)
     }
   }
 
   held
+}
+
+fn needed_tasks(menu: Menu) -> List<Bool> {
+  claim result.size == menu.tasks.size
+  claim every id in 0..result.size { result[id] == not is_last(menu, id) }
+
+  var is_needed = List.filled(menu.tasks.size, false)
+  for task in menu.tasks {
+    for need in task.needs { is_needed[need] = true }
+  }
+
+  is_needed
+}
+
+fn first_stalled_course(board: Board) -> Size? {
+  claim every id, task in board.menu.tasks {
+    if is_stalled(board, id) { result is some(course) and course <= task.course }
+  }
+
+  claim if result is some(course) {
+    any id, task in board.menu.tasks { is_stalled(board, id) and task.course == course }
+  }
+
+  var first: Size? = none
+  for id, task in board.menu.tasks {
+    if board.stages[id] is :fired(work) and work.reminders >= reminders_to_stall {
+      first = min(first else task.course, task.course)
+    }
+  }
+
+  first
+}
+
+// The task would finish a dish, and a task of its course or an earlier one is stalled.
+spec fn is_held(board: Board, task: Int) -> Bool {
+  tasks = board.menu.tasks
+  tasks[task].dish is not none
+    and is_last(board.menu, task)
+    and any id, other in tasks { other.course <= tasks[task].course and is_stalled(board, id) }
+}
+
+spec fn is_stalled(board: Board, task: Int) -> Bool {
+  board.stages[task] is :fired(work) and work.reminders >= 3
+}
+
+spec fn is_last(menu: Menu, task: Int) -> Bool {
+  every other in menu.tasks {
+    every need in other.needs { need != task }
+  }
 }

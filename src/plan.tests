@@ -1,5 +1,6 @@
 import ./board { Ticket }
-import ./fixtures { task, wedding }
+import ./fixtures { task, wedding, wedding_json }
+import ./menu_file
 import ./times
 
 fn at(text: Str) -> Time { times.parse_time(text) else panic("{text} isn't a time") }
@@ -78,4 +79,25 @@ test "a dish that will spoil while another is remade is allowed for too" {
   board.finish(board.start("sear", "18:55"), at("19:00"))
   board.delay(0, at("19:05"))
   expect make(board, at("19:00")).serve_at[0] == at("19:25:01")
+}
+
+// What's held back when these tasks stall, at a wedding with some prep that no task needs.
+fn held_by_stalled(names: [Str]) -> List<Text> {
+  garnish = `{"name": "garnish", "station": "larder", "takes": "1m"}, {"name": "stock"`
+  var board = Board.new(menu_file.parse(wedding_json.replace(`{"name": "stock"`, garnish)))
+  for name in names {
+    stalled = board.menu.find_task(name) else panic("no task is named {name}")
+    _ = board.fire(stalled, 18h)
+    for reminder in 1..=3 { _ = board.remind(stalled, 18h + 30s * reminder, 30s) }
+  }
+
+  held_back(board).map(id => board.menu.tasks[id].name)
+}
+
+test "a stall holds back the last task of each dish, from its course on, and no prep" {
+  from_starter: List<Text> = ["simmer", "sear", "carve", "blanch"]
+  expect held_by_stalled([]).is_empty()
+  expect held_by_stalled(["roast"]) == ["carve", "blanch"]
+  expect held_by_stalled([each("stock", "shuck")]) == from_starter
+  expect held_by_stalled(["roast", "shuck"]) == from_starter
 }
