@@ -6,7 +6,12 @@ import random { Rng }
 pub data Job { name: Text, course: Int, dish: Text?, takes: Int, after: List<Text> }
 pub data Plate { name: Text, course: Int, holds: Int }
 
-pub data Banquet { serve_at: List<Int> = [], plates: List<Plate> = [], jobs: List<Job> = [] }
+pub data Banquet {
+  serve_at: List<Int> = [],
+  plates: List<Plate> = [],
+  jobs: List<Job> = [],     // each after those that it needs
+  written: List<Job> = [],  // the same jobs, in the order that the menu gives them
+}
 
 // No chain of tasks is longer than this, so a worker that starts at midnight is never behind.
 const lead_time = 300
@@ -23,7 +28,8 @@ pub fn Banquet.random(edit rng: Rng) -> Banquet {
     }
   }
 
-  rng.shuffle(edit banquet.jobs)
+  banquet.written = banquet.jobs
+  rng.shuffle(edit banquet.written)
   banquet
 }
 
@@ -58,7 +64,7 @@ pub fn Banquet.json(self) -> Text {
 }
 
 fn Banquet.tasks_json(self, course: Int, dish: Text?) -> Text {
-  tasks = @jobs.filter(job => job.course == course and job.dish == dish).map(job => {
+  tasks = @written.filter(job => job.course == course and job.dish == dish).map(job => {
     head = "\"name\": \"{job.name}\", \"station\": \"stove\""
     "\{{head}, \"takes\": \"{job.takes}s\", \"after\": {json.encode(job.after)}}"
   })

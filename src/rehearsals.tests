@@ -3,6 +3,7 @@ import random { Rng }
 import ./banquet { Banquet, Referee, clock_text }
 import ./caller { Caller }
 import ./menu_file
+import ./model { Model, patience }
 
 data Reply { at: Int, verb: Text, ticket: Text }
 
@@ -10,6 +11,7 @@ type Rehearsal {
   rng: Rng,
   caller: Caller,
   referee: Referee,
+  model: Model,
   now: Int = 0,
   // Until then, lines are lost, late or repeated, and cooks are slow or quick.
   chaos_until: Int = 0,
@@ -21,7 +23,12 @@ fn Rehearsal.new(seed: u32) -> Rehearsal {
   var rng = random.new(seed)
   chosen = Banquet.random(edit rng)
   menu = menu_file.parse(chosen.json()) catch e { panic("{e.message}") }
-  Rehearsal { rng, caller: Caller.new(menu, 5s), referee: Referee.new(chosen) }
+  Rehearsal {
+    rng,
+    caller: Caller.new(menu, 1s * patience),
+    referee: Referee.new(chosen),
+    model: Model.new(chosen),
+  }
 }
 
 fn Rehearsal.goes_wrong(edit self) -> Bool { @now < @chaos_until and @rng.below(3) == 0 }
@@ -51,6 +58,7 @@ fn Rehearsal.deliver_replies(edit self) {
   for reply in @replies.filter(reply => reply.at <= now) {
     @caller.hear("{reply.verb} {reply.ticket}", 1s * now)
     @referee.see_reply(reply.verb, reply.ticket, now)
+    @model.hear_reply(reply.verb, reply.ticket, now)
   }
 
   @replies.retain(reply => reply.at > now)
@@ -59,7 +67,9 @@ fn Rehearsal.deliver_replies(edit self) {
 fn Rehearsal.run_until(edit self, end: Int) {
   while @now < end and not @caller.is_finished() {
     @deliver_replies()
-    for line in @caller.advance(1s * @now) {
+    lines = @caller.advance(1s * @now)
+    expect lines.sorted() == @model.calls(@now)
+    for line in lines {
       @referee.see_call(line, @now)
       if line.words().list() is [_, _, "fire" | "repeat" | "check", ticket, ..]
           and not @goes_wrong() {
@@ -81,6 +91,7 @@ fn Rehearsal.delay(edit self) {
   until = max(@now, @referee.banquet.serve_at[course]) + @rng.below(90)
   @caller.hear("delay course{course} {clock_text(until)}", 1s * @now)
   @referee.room_ready[course] = until
+  @model.hear_delay(course, until)
 }
 
 fn Rehearsal.finish(edit self) {

@@ -1,0 +1,225 @@
+// A slow, plain worker, written from README.md and NOTES.md, which says just what calls are due. It
+// shares no code with the real one, and times are plain seconds since midnight.
+import ./banquet { Banquet, Job, Plate, clock_text }
+
+pub const patience = 5
+
+data Order {
+  due: Int,
+  ask_at: Int,
+  is_started: Bool = false,
+  reminders: Int = 0,
+  done_at: Int? = none,
+}
+
+pub type Model {
+  banquet: Banquet,
+  pub readonly room_ready: List<Int>,
+  orders: Map<Text, Order> = Map(),  // for each job that has been fired in its dish's latest batch
+  remakes: Map<Text, Int> = Map(),
+  served_at: List<Int> = [],
+  told: Map<Int, Int> = Map(),  // for each course, the time that the captain can still go by
+}
+
+pub fn Model.new(banquet: Banquet) -> Model { Model { banquet, room_ready: banquet.serve_at } }
+
+fn Model.label(self, name: Str, dish: Text?) -> Text {
+  "{name}#{if dish is some(plate) { 1 + (@remakes.get(plate) else 0) } else { 1 }}"
+}
+
+fn Model.jobs_of(self, plate: Plate) -> List<Job> {
+  @banquet.jobs.filter(job => job.dish == plate.name)
+}
+
+fn Model.is_done(self, name: Str) -> Bool {
+  @orders.get(name) is some(order) and order.done_at is not none
+}
+
+pub fn Model.hear_reply(edit self, verb: Str, ticket: Str, at: Int) {
+  job = @banquet.job(ticket)
+  if ticket != @label(job.name, job.dish) or @is_done(job.name) { return }
+  edit order = @orders.get(job.name) else panic("{ticket} wasn't fired")
+  if verb == "done" {
+    order.done_at = at
+  } else if not order.is_started {
+    order = Order { due: order.due, ask_at: order.due + patience, is_started: true }
+  }
+}
+
+pub fn Model.hear_delay(edit self, course: Int, until: Int) {
+  @room_ready[course] = until
+  _ = @told.swap_remove(course)
+}
+
+// The soonest that each job could be done, if everything that's waiting began as soon as it could.
+fn Model.ends(self, now: Int) -> Map<Text, Int> {
+  var ends = Map<Text, Int>()
+  for job in @banquet.jobs {
+    ends[job.name] = if @orders.get(job.name) is some(order) {
+      order.done_at else max(order.due, now)
+    } else {
+      max(now, job.after.map(name => ends[name]).max() else now) + job.takes
+    }
+  }
+
+  ends
+}
+
+fn Model.time_to_remake(self, job: Job) -> Int {
+  parts = job.after.map(name => @banquet.job(name)).filter(part => part.dish == job.dish)
+  job.takes + (parts.map(part => @time_to_remake(part)).max() else 0)
+}
+
+// For each dish of the course that's fully fired, when it will spoil and when its remake is ready.
+fn Model.outages(self, course: Int, ends: Map<Text, Int>) -> List<(Int, Int)> {
+  var outages = List<(Int, Int)>()
+  for plate in @banquet.plates.filter(plate => plate.course == course) {
+    jobs = @jobs_of(plate)
+    if not jobs.all(job => @orders.has(job.name)) { continue }
+    spoils = latest(jobs.map(job => ends[job.name])) + plate.holds + 1
+    outages.push((spoils, spoils + latest(jobs.map(job => @time_to_remake(job)))))
+  }
+
+  outages
+}
+
+fn latest(times: [Int]) -> Int { times.max() else panic("every dish and course has a job") }
+
+// Each course goes at the first second when nothing stands in its way.
+pub fn Model.serving_times(self, now: Int) -> List<Int> {
+  ends = @ends(now)
+  var times = copy @served_at
+  for course in times.size..@room_ready.size {
+    var at = latest([now, @room_ready[course]])
+    for job in @banquet.jobs {
+      if job.course == course { at = max(at, ends[job.name]) }
+    }
+
+    if course > 0 {
+      at = max(at, times[course - 1] + @banquet.serve_at[course] - @banquet.serve_at[course - 1])
+    }
+
+    outages = @outages(course, ends)
+    while outages.any(((from, to)) => from <= at < to) { at += 1 }
+    times.push(at)
+  }
+
+  times
+}
+
+// When the job has to be done, for its course and for the jobs that come after it.
+fn Model.deadlines(self, times: [Int]) -> Map<Text, Int> {
+  var deadlines = Map.of(@banquet.jobs, job => (job.name, times[job.course]))
+  for job in reverse @banquet.jobs {
+    for name in job.after {
+      deadlines[name] = min(deadlines[name], deadlines[job.name] - job.takes)
+    }
+  }
+
+  deadlines
+}
+
+fn Model.is_held(self, job: Job) -> Bool {
+  job.dish is not none
+    and not @banquet.jobs.any(other => other.after.has(job.name))
+    and @orders.any((name, order) => {
+      order.done_at is none and order.reminders >= 3 and @banquet.job(name).course <= job.course
+    })
+}
+
+fn Model.keeps_until(self, plate: Plate) -> Int? {
+  var cooked_at = 0
+  for job in @banquet.jobs {
+    if job.dish == plate.name {
+      cooked_at = max(cooked_at, try (try @orders.get(job.name)).done_at)
+    }
+  }
+
+  cooked_at + plate.holds
+}
+
+fn Model.remake_calls(edit self, now: Int) -> List<Text> {
+  var calls = List<Text>()
+  for plate in copy @banquet.plates {
+    if plate.course >= @served_at.size and @keeps_until(plate) is some(limit) and now > limit {
+      @remakes.increment(plate.name)
+      for job in @jobs_of(plate) { _ = @orders.swap_remove(job.name) }
+      _ = @told.swap_remove(plate.course)
+      calls.push("chef: remake {@label(plate.name, plate.name)}")
+    }
+  }
+
+  calls
+}
+
+fn Model.reminder_calls(edit self, now: Int) -> List<Text> {
+  var calls = List<Text>()
+  for name, order in copy @orders {
+    if order.done_at is not none or now < order.ask_at { continue }
+    job = @banquet.job(name)
+    ticket = @label(name, job.dish)
+    due = if order.is_started { order.due } else { now + job.takes }
+    calls.push(
+      if order.is_started {
+        "stove: check {ticket}"
+      } else {
+        "stove: repeat {ticket} due {clock_text(due)}"
+      }
+    )
+    if order.reminders == 2 { calls.push("chef: stalled {ticket} at stove") }
+    @orders[name] = Order { ..order, due, ask_at: now + patience, reminders: order.reminders + 1 }
+  }
+
+  calls
+}
+
+fn Model.captain_calls(edit self, now: Int) -> List<Text> {
+  var calls = List<Text>()
+  next = @served_at.size
+  if @serving_times(now).get(next) == now
+      and @banquet.jobs.all(job => job.course != next or @is_done(job.name)) {
+    plates = @banquet.plates.filter(plate => plate.course == next)
+    calls.push(
+      "captain: serve course{next} {plates.map(plate => @label(plate.name, plate.name)).join(" ")}"
+    )
+    @served_at.push(now)
+  }
+
+  for course, at in @serving_times(now) {
+    if course < @served_at.size or (@told.get(course) is some(told) and (at - told).abs() < 60) {
+      continue
+    }
+
+    @told[course] = at
+    calls.push("captain: plan course{course} {clock_text(at)}")
+  }
+
+  calls
+}
+
+fn Model.fire_calls(edit self, now: Int) -> List<Text> {
+  var calls = List<Text>()
+  deadlines = @deadlines(@serving_times(now))
+  for job in copy @banquet.jobs {
+    due = now + job.takes
+    if @orders.has(job.name) or due < deadlines[job.name] { continue }
+    if @is_held(job) or not job.after.all(name => @is_done(name)) { continue }
+    @orders[job.name] = Order { due, ask_at: now + patience }
+    calls.push("stove: fire {@label(job.name, job.dish)} due {clock_text(due)}")
+  }
+
+  calls
+}
+
+// The lines that are due now, sorted.
+pub fn Model.calls(edit self, now: Int) -> List<Text> {
+  var calls = @remake_calls(now)
+  calls += @reminder_calls(now)
+  calls += @captain_calls(now)
+  calls += @fire_calls(now)
+  stamped(calls, now)
+}
+
+fn stamped(calls: [Text], now: Int) -> List<Text> {
+  calls.map(call => "{clock_text(now)} {call}").sorted()
+}
