@@ -46,6 +46,14 @@ pub fn clock_text(seconds: Int) -> Text {
   [seconds / 3600, seconds / 60 % 60, seconds % 60].map(part => part.zero_pad(2)).join(":")
 }
 
+fn number_in(text: Str) -> Int { text.to_int() else panic("{text} isn't a number") }
+
+fn seconds_in(time: Str) -> Int {
+  var seconds = 0
+  for part in time.split(':') { seconds = seconds * 60 + number_in(part) }
+  seconds
+}
+
 pub fn Banquet.json(self) -> Text {
   var courses = List<Text>()
   for course, at in @serve_at {
@@ -82,7 +90,9 @@ pub data Referee {
   fired: Set<Text> = Set(),
   answered: Set<Text> = Set(),
   done_at: Map<Text, Int> = Map(),
+  reported_at: Map<Text, Int> = Map(),  // for each dish, when a part was last heard to be done
   remakes: Map<Text, Int> = Map(),
+  promised: Map<Int, Int> = Map(),  // for each course, the time that the captain last heard
   served_at: List<Int> = [],
   longest_wait: Int = 0,  // of any dish that was served
 }
@@ -107,9 +117,11 @@ fn Referee.wait_of(self, plate: Plate, now: Int) -> Int? {
   now - cooked_at
 }
 
-pub fn Referee.see_reply(edit self, verb: Str, ticket: Str, now: Int) {
+pub fn Referee.see_reply(edit self, verb: Str, ticket: Str, at: Int, now: Int) {
   @answered.add(ticket)
-  if verb == "done" and not @done_at.has(ticket) { @done_at[ticket] = now }
+  if verb != "done" or @done_at.has(ticket) { return }
+  @done_at[ticket] = at
+  if @banquet.job(ticket).dish is some(dish) { @reported_at[dish] = now }
 }
 
 pub fn Referee.see_call(edit self, line: Str, now: Int) {
@@ -127,14 +139,21 @@ pub fn Referee.see_call(edit self, line: Str, now: Int) {
     "check" | "stalled" => expect @fired.has(subject) and not @done_at.has(subject)
     "remake" => @see_remake(subject, now)
     "serve" => @see_serve(subject, words[4..], now)
-    else => expect words[2] == "plan"
+    else => {
+      expect words[2] == "plan"
+      @promised[number_in(subject.trim_prefix("course"))] = seconds_in(words[4])
+    }
   }
 }
 
 fn Referee.see_remake(edit self, batch: Str, now: Int) {
   plate = @banquet.plates.first_where(each_one => batch.starts_with("{each_one.name}#"))
     else panic("{batch} isn't on the menu")
-  expect plate.course >= @served_at.size and @wait_of(plate, now) == plate.holds + 1
+  expect plate.course >= @served_at.size
+
+  // It's ordered as soon as the dish is known to have spoiled, which a late report can put off.
+  waited = @wait_of(plate, now) else panic("{plate.name} isn't cooked")
+  expect now == max(now - waited + plate.holds + 1, @reported_at[plate.name])
   @remakes.increment(plate.name)
   expect batch == "{plate.name}#{@batch(plate.name)}"
 }

@@ -5,7 +5,7 @@ import ./caller { Caller }
 import ./menu_file
 import ./model { Model, patience }
 
-data Reply { at: Int, verb: Text, ticket: Text }
+data Reply { at: Int, verb: Text, ticket: Text, finished: Int? }
 
 type Rehearsal {
   rng: Rng,
@@ -34,10 +34,10 @@ fn Rehearsal.new(seed: u32) -> Rehearsal {
 fn Rehearsal.goes_wrong(edit self) -> Bool { @now < @chaos_until and @rng.below(3) == 0 }
 
 fn Rehearsal.send(edit self, verb: Str, ticket: Str, at: Int) {
-  if not @goes_wrong() { @replies.push(Reply { at, verb, ticket }) }
-  if @goes_wrong() {
-    @replies.push(Reply { at: at + @rng.below(90), verb, ticket })
-  }
+  gives_time = verb == "done" and @rng.below(2) == 0
+  reply = Reply { at, verb, ticket, finished: if gives_time { @done_at[ticket] } else { none } }
+  if not @goes_wrong() { @replies.push(reply) }
+  if @goes_wrong() { @replies.push(Reply { ..reply, at: at + @rng.below(90) }) }
 }
 
 // A cook starts a ticket the first time that it's heard, and after that only says how it's going.
@@ -56,9 +56,10 @@ fn Rehearsal.cook_hears(edit self, ticket: Str) {
 fn Rehearsal.deliver_replies(edit self) {
   now = @now
   for reply in @replies.filter(reply => reply.at <= now) {
-    @caller.hear("{reply.verb} {reply.ticket}", 1s * now)
-    @referee.see_reply(reply.verb, reply.ticket, now)
-    @model.hear_reply(reply.verb, reply.ticket, now)
+    time = if reply.finished is some(at) { " {clock_text(at)}" } else { "" }
+    @caller.hear("{reply.verb} {reply.ticket}{time}", 1s * now)
+    @referee.see_reply(reply.verb, reply.ticket, reply.finished else now, now)
+    @model.hear_reply(reply.verb, reply.ticket, reply.finished else now)
   }
 
   @replies.retain(reply => reply.at > now)
@@ -88,8 +89,17 @@ fn Rehearsal.delay(edit self) {
   if left == 0 { return }
 
   course = served + @rng.below(left)
-  until = max(@now, @referee.banquet.serve_at[course]) + @rng.below(90)
-  @caller.hear("delay course{course} {clock_text(until)}", 1s * @now)
+  (until, slip) = if @rng.below(2) == 0 {
+    length = 1 + @rng.below(90)
+    (@model.serving_times(@now)[course] + length, "{length}s")
+  } else {
+    // This may end an earlier delay, or name a time that has passed.
+    on_menu = @referee.banquet.serve_at[course]
+    time = max(max(@now, on_menu) - 30 + @rng.below(120), on_menu)
+    (time, clock_text(time))
+  }
+
+  @caller.hear("delay course{course} {slip}", 1s * @now)
   @referee.room_ready[course] = until
   @model.hear_delay(course, until)
 }
@@ -123,4 +133,18 @@ test "the rules hold when lines are lost or repeated and nobody keeps time" (see
   }
 
   rehearsal.finish()
+}
+
+test "if the cooks keep to their times, a course goes out when the captain was told" (seed: u32) {
+  var rehearsal = Rehearsal.new(seed)
+  rehearsal.run_until(rehearsal.referee.banquet.serve_at[0] - rehearsal.rng.below(30))
+  rehearsal.delay()
+  rehearsal.run_until(rehearsal.now + 1)
+  promised = copy rehearsal.referee.promised
+  rehearsal.finish()
+
+  // The captain isn't told of a move of less than a minute, which only later courses can make.
+  served_at = rehearsal.referee.served_at
+  expect served_at[0] == promised[0]
+  expect promised.all((course, at) => (served_at[course] - at).abs() < 60)
 }
