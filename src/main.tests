@@ -2,6 +2,8 @@
 import tasks
 import server/scenarios { CommandResult, HostProcess, move_clock, run_command, start_command, wait }
 import ./fixtures { tea_json, wedding_json }
+import ./kitchen { Kitchen }
+import ./model { patience }
 
 fn in_kitchen(scene: fn()) {
   files = [("wedding", wedding_json), ("tea", tea_json.bytes), ("empty", `{"courses": []}`.bytes)]
@@ -110,6 +112,16 @@ table Stop     | exit_code: Int {
   end_of_input | 1
   ctrl_c       | 130
   sigterm      | 143
+  hangup       | 129
+}
+
+fn Stop.send(self, process: HostProcess) {
+  match self {
+    :end_of_input => process.close_input()
+    :ctrl_c => process.signal(:int)
+    :sigterm => process.signal(:term)
+    :hangup => process.signal(:hup)
+  }
 }
 
 test "a stop reports what's still cooking" with scenarios {
@@ -118,12 +130,7 @@ test "a stop reports what's still cooking" with scenarios {
     process = start_tea()
     process.type_text("done brown#1\n")
     wait(100ms)
-    match stop {
-      :end_of_input => process.close_input()
-      :ctrl_c => process.signal(:int)
-      :sigterm => process.signal(:term)
-    }
-
+    stop.send(process)
     expect process.wait_for_exit(1s) == stop.exit_code and process.stderr() == ""
     expect calls_after_start(process).filter(line => line.contains("chef:")) == [
       "15:59:50 chef: stopped before tea",
@@ -178,5 +185,51 @@ test "two stations and the captain talk at once" with scenarios {
     expect process.exit_code() == 0 and process.stderr() == ""
     expect process.stdout().count("remake") == 1
     expect process.stdout().ends_with("captain: serve tea pot#1 toast#2\n")
+  })
+}
+
+// The lines that the worker has written since the last look.
+fn new_calls(process: HostProcess, edit bytes_read: Size) -> List<Text> {
+  output = process.stdout()
+  output[replace(edit bytes_read, output.size)..].lines().map(line => copy line)
+}
+
+// Hears the calls of one tick, and then those that follow from the kitchen's replies.
+fn play_second(process: HostProcess, edit staff: Kitchen, edit bytes_read: Size) {
+  wait(250ms)
+  staff.hear_calls(new_calls(process, edit bytes_read))
+  if staff.is_finished() { return }
+
+  var replies = staff.deliver_replies()
+  if staff.now > 200 and staff.rng.below(100) == 0 { replies.push(staff.delay()) }
+  for reply in replies { process.type_text("{reply}\n") }
+  wait(250ms)
+  if not replies.is_empty() { staff.hear_calls(new_calls(process, edit bytes_read)) }
+}
+
+test "the command runs a random banquet until it's served or stopped" (seed: u32, stop: Stop)
+    with scenarios {
+  var staff = Kitchen.new(seed, chaos_until: 700), bytes_read: Size = 0
+  stop_at = 250 + staff.rng.below(450)
+  menu_json = staff.referee.banquet.json()
+  scenarios.run(main, autostart: false, files: [("menu", menu_json.bytes)], () => {
+    process = start_command("menu --clock 00:00 --repeat {patience}s")
+    loop {
+      play_second(process, edit staff, edit bytes_read)
+      if staff.is_finished() or staff.now == stop_at { break }
+      wait(500ms)
+      staff.now += 1
+    }
+
+    if staff.is_finished() {
+      staff.referee.see_end()
+      expect process.wait_for_exit(1s) == 0 and new_calls(process, edit bytes_read).is_empty()
+    } else {
+      stop.send(process)
+      expect process.wait_for_exit(1s) == stop.exit_code
+      expect new_calls(process, edit bytes_read).sorted() == staff.model.handover(stop_at)
+    }
+
+    expect process.stderr() == ""
   })
 }

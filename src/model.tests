@@ -220,6 +220,43 @@ pub fn Model.calls(edit self, now: Int) -> List<Text> {
   stamped(calls, now)
 }
 
+// The lines that a stop would report now, sorted.
+pub fn Model.handover(self, now: Int) -> List<Text> {
+  var unserved = List<Text>()
+  for course in @served_at.size..@room_ready.size { unserved.push("course{course}") }
+
+  var calls: List<Text> = ["chef: stopped before {unserved.join(" ")}"]
+  for name, order in @orders {
+    job = @banquet.job(name)
+    if job.course < @served_at.size { continue }
+    place = "{@label(name, job.dish)} at stove"
+    calls.push(
+      if order.done_at is not none {
+        "chef: finished {place}"
+      } else if order.is_started {
+        "chef: cooking {place} due {clock_text(order.due)}"
+      } else {
+        "chef: unanswered {place}"
+      }
+    )
+  }
+
+  for plate in @banquet.plates {
+    if plate.course < @served_at.size { continue }
+    limit = @keeps_until(plate) else continue
+    batch = @label(plate.name, plate.name)
+    calls.push(
+      if now > limit {
+        "chef: spoiled {batch}"
+      } else {
+        "chef: holding {batch} until {clock_text(limit)}"
+      }
+    )
+  }
+
+  stamped(calls, now)
+}
+
 fn stamped(calls: [Text], now: Int) -> List<Text> {
   calls.map(call => "{clock_text(now)} {call}").sorted()
 }

@@ -75,3 +75,13 @@ test "if the cooks keep to their times, a course goes out when the captain was t
   expect served_at[0] == promised[0]
   expect promised.all((course, at) => (served_at[course] - at).abs() < 60)
 }
+
+test "a stop at any second reports the whole kitchen" (seed: u32) {
+  var rehearsal = Rehearsal.new(seed, chaos_until: 700)
+  for end in 200..700 {
+    rehearsal.run_until(end)
+    if rehearsal.kitchen.is_finished() { break }
+    expect rehearsal.caller.handover(1s * end).sorted() == rehearsal.kitchen.model.handover(end)
+    if rehearsal.kitchen.rng.below(150) == 0 { rehearsal.delay() }
+  }
+}
