@@ -7,6 +7,7 @@ import ./times { Time }
 pub data Ticket { task: Size, batch: Int }
 
 pub data Work {
+  fired_at: Time,
   due: Time,
   is_acknowledged: Bool = false,
   quiet_since: Time,   // when the wait for the next reply began
@@ -127,6 +128,7 @@ pub fn Board.fire(edit self, task: Size, now: Time) -> Ticket? {
   claim if result is some(ticket) {
     ticket.batch == batch_of(@menu, @batches, task)
       and @stages == (old @stages).with_item_at(task, :fired(Work {
+        fired_at: now,
         due: now + @menu.tasks[task].takes,
         quiet_since: now,
       }))
@@ -138,7 +140,8 @@ pub fn Board.fire(edit self, task: Size, now: Time) -> Ticket? {
   if not @menu.tasks[task].needs.all(need => @stages[need] is :done(_)) { return none }
 
   ticket = @ticket(task)
-  @stages[task] = :fired(Work { due: now + @menu.tasks[task].takes, quiet_since: now })
+  @stages[task] =
+    :fired(Work { fired_at: now, due: now + @menu.tasks[task].takes, quiet_since: now })
   @issued = proof_only(@issued + [ticket])
   ticket
 }
@@ -150,7 +153,7 @@ pub fn Board.was_fired(self, ticket: Ticket) -> Bool {
 }
 
 // The work that's under way for this ticket, if any.
-fn Board.work_for(self, ticket: Ticket) -> Work? {
+pub fn Board.work_for(self, ticket: Ticket) -> Work? {
   if ticket == @ticket(ticket.task) and @stages[ticket.task] is :fired(work) { work } else { none }
 }
 
@@ -163,9 +166,10 @@ pub fn Board.acknowledge(edit self, ticket: Ticket) {
       and not was.is_acknowledged
       and ticket.batch == batch_of(@menu, @batches, ticket.task) {
     @stages == (old @stages).with_item_at(ticket.task, :fired(Work {
-      due: was.due,
+      ..was,
       is_acknowledged: true,
       quiet_since: was.due,
+      reminders: 0,
     }))
   } else {
     @stages == old @stages
@@ -174,7 +178,7 @@ pub fn Board.acknowledge(edit self, ticket: Ticket) {
   work = @work_for(ticket) else return
   if work.is_acknowledged { return }
   @stages[ticket.task] =
-    :fired(Work { due: work.due, is_acknowledged: true, quiet_since: work.due })
+    :fired(Work { ..work, is_acknowledged: true, quiet_since: work.due, reminders: 0 })
 }
 
 pub spec fn owes_reply(stage: Stage, now: Time, patience: Duration) -> Bool {
@@ -188,6 +192,7 @@ pub fn Board.remind(edit self, task: Size, now: Time, patience: Duration) -> Wor
   claim if result is some(work) and (old @stages)[task] is :fired(was) {
     @stages == (old @stages).with_item_at(task, :fired(work))
       and work.is_acknowledged == was.is_acknowledged
+      and work.fired_at == was.fired_at
       and work.quiet_since == now
       and work.reminders == was.reminders + 1
       and (was.is_acknowledged or work.due == now + @menu.tasks[task].takes)

@@ -53,14 +53,20 @@ fn Caller.acknowledge(edit self, ticket: Ticket) {
 fn Caller.finish(edit self, ticket: Ticket, finished: Time, now: Time) {
   require ticket.task < @board.menu.tasks.size
 
-  // A report of work that's under way is taken at its word, unless it would make the food fresher
-  // than any food can be.
-  claim if is_current(ticket, old @board) and (old @board.stages)[ticket.task] is :fired(_) {
-    succeeds == (finished <= now) and (fails or @board.stages[ticket.task] == :done(finished))
+  // A report of work that's under way is taken at its word, unless its time is impossible.
+  claim if is_current(ticket, old @board) and (old @board.stages)[ticket.task] is :fired(work) {
+    succeeds == (work.fired_at.round_down(1m) <= finished <= now)
+      and (fails or @board.stages[ticket.task] == :done(finished))
   }
 
   if not @board.was_fired(ticket) { fail Refusal.no_such_ticket }
   if finished > now { fail Refusal.not_yet }
+
+  // Taking 7:40 for 19:40 would throw out a fresh dish. But a cook may leave off the seconds.
+  if @board.work_for(ticket) is some(work) and finished < work.fired_at.round_down(1m) {
+    fail Refusal.before_fired
+  }
+
   @board.finish(ticket, finished)
 }
 

@@ -305,3 +305,21 @@ test "a handover names a remade dish by its new batch" {
     == "19:15:00 chef: holding scallops#2 until 19:18:31"
   expect evening.caller.handover(at("19:19")).last() == "19:19:00 chef: spoiled scallops#2"
 }
+
+test "a report from before its ticket was fired is refused, and spoils nothing" {
+  var evening = Evening { ignored: ["blanch#1"] }
+  _ = evening.run_until("19:37")
+  evening.say("ack blanch#1")
+  _ = evening.run_until("19:40")
+  expect evening.say("done blanch#1 {each("7:40", "00:10", "19:36:59")}") fails Refusal.before_fired
+  expect evening.run_until("19:40:30") == ["19:40:30 stove: check blanch#1"]
+  evening.say("done blanch#1 19:37")
+  expect evening.run_until("19:41") == ["19:40:30 captain: serve main beef#1 greens#1"]
+}
+
+test "a report can give the minute in which its ticket was first fired" {
+  var evening = Evening { ignored: ["stock#1"], now: at("18:15:40") }
+  expect evening.run_until("18:16:10").has("18:16:10 stove: repeat stock#1 due 18:46:10")
+  expect evening.say("done stock#1 18:14:59") fails Refusal.before_fired
+  expect evening.say("done stock#1 18:15") succeeds
+}

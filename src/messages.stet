@@ -11,6 +11,7 @@ pub table Refusal | message: LogLine {
   not_understood  | "expected ack TICKET, done TICKET [TIME], or delay COURSE with a length or a time"
   no_such_ticket  | "no such ticket has been fired"
   not_yet         | "that time hasn't come yet"
+  before_fired    | "that's before the ticket was fired (past midnight is 24:30)"
   no_such_course  | "no such course is on the menu"
   already_served  | "that course has been served"
   too_early       | "that's before the course's time on the menu"
