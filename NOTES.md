@@ -14,6 +14,9 @@
   two tasks of a dish apart, make one a prerequisite of the other.
 - **Do later courses slip too?** Here they do: guests always get the menu's time between two
   courses, even if that costs a remake.
+- **What if the machine's clock is set back, and then put right?** The worker can't tell the second
+  change from a sleep, so it counts as time that has passed. That may cost a remake or bring a course
+  forward, but ignoring it could get a spoiled dish served.
 
 ## Rules that must always hold
 1. No task fires before its prerequisites have finished.

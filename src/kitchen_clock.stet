@@ -9,17 +9,30 @@ pub fn read() -> Reading { Reading { wall: Clock.now(), steady: Clock.monotonic(
 pub type KitchenClock {
   start: Reading,
   start_time: Time,
+  latest: MonotonicTime,  // of all the readings so far
   // The steady clock stops while the machine sleeps, but food goes on getting cold. So this is the
-  // furthest that the wall clock has been ahead of it.
+  // total of the wall clock's jumps forward.
   skipped: Duration = 0s,
+  lead: Duration = 0s,  // how far the wall clock is ahead of the steady one, or behind it
 }
 
 pub fn KitchenClock.new(start: Reading, start_time: Time) -> KitchenClock {
-  KitchenClock { start, start_time }
+  KitchenClock { start, start_time, latest: start.steady }
 }
 
+// The time of a reading, which may have waited while later ones were taken.
 pub fn KitchenClock.time_at(edit self, reading: Reading) -> Time {
-  @skipped = max(@skipped, (reading.wall - @start.wall) - (reading.steady - @start.steady))
+  lead = (reading.wall - @start.wall) - (reading.steady - @start.steady)
+  if reading.steady < @latest {
+    slept_since = max(@lead - lead, 0s)
+    return (@exact_time(reading) - slept_since).round_down(times.tick)
+  }
+
+  @latest = reading.steady
+  @skipped += max(lead - @lead, 0s)
+
+  // A smaller step back is only the gap between reading the two clocks, which mustn't add up.
+  if lead > @lead or lead <= @lead - times.tick { @lead = lead }
   @exact_time(reading).round_down(times.tick)
 }
 

@@ -60,6 +60,18 @@ test "time that the machine slept through counts against a dish" with scenarios 
   })
 }
 
+test "a sleep counts against a dish even after the machine's clock was set back" with scenarios {
+  in_kitchen(() => {
+    process = start_tea()
+    move_clock(-1h)
+    process.type_text("done brown#1\n")
+    wait(100ms)
+    move_clock(10m)
+    wait(1s)
+    expect process.stdout().contains("16:09:51 chef: remake toast#2")
+  })
+}
+
 test "setting the machine's clock back changes nothing" with scenarios {
   in_kitchen(() => {
     process = start_tea()
