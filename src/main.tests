@@ -120,6 +120,21 @@ test "--repeat sets how soon a call is repeated" with scenarios {
   })
 }
 
+test "without --repeat, a call is repeated after 30 seconds" with scenarios {
+  in_kitchen(() => {
+    process = start_command("tea --clock 15:59:40")
+    wait(30.5s)
+    expect calls_after_start(process) == ["16:00:10 urn: repeat brew#1 due 16:00:30"]
+  })
+}
+
+test "a worker that starts just as the first course is due plans it later" with scenarios {
+  in_kitchen(() => {
+    expect run_command("tea --clock 16:00").stdout
+      .starts_with("16:00:00 captain: plan tea 16:00:20\n")
+  })
+}
+
 table Stop     | exit_code: Int {
   end_of_input | 1
   ctrl_c       | 130
