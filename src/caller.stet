@@ -150,6 +150,9 @@ fn Caller.make_calls(edit self, now: Time) -> List<Call> {
   prove every call in remakes { is_safe(call, @board, now) }
   prove every call in reminders { is_safe(call, @board, now) }
   prove every call in serving { is_safe(call, @board, now) }
+  prove (remakes + reminders).count(call => call is :serve(_, _)) == 0
+  prove news.count(call => call is :serve(_, _)) == 0
+    and fires.count(call => call is :serve(_, _)) == 0
   remakes + reminders + serving + news + fires
 }
 
@@ -218,7 +221,6 @@ fn Caller.remind(edit self, now: Time) -> List<Call> {
 
   var calls = List<Call>()
   for task in 0..@board.stages.size {
-    invariant identical(@board.menu, old @board.menu) and @board.batches == old @board.batches
     invariant every later in task..@board.stages.size {
       @board.stages[later] == (old @board.stages)[later]
     }
@@ -240,6 +242,7 @@ fn Caller.remind(edit self, now: Time) -> List<Call> {
 
 fn Caller.serve(edit self, timing: Plan, now: Time) -> List<Call> {
   claim every call in result { call is :serve(_, _) and is_safe(call, @board, now) }
+  claim @board.served.size == old @board.served.size + result.size
 
   course = @board.served.size
   if @is_finished() or now < timing.serve_at[course] or not @board.serve(now) { return [] }

@@ -166,8 +166,6 @@ fn latest_starts(menu: Menu, serve_at: [Time]) -> List<Time> {
 
   var starts = menu.tasks.map(task => serve_at[task.course] - task.takes)
   for id, task in reverse menu.tasks {
-    invariant every later in id..menu.tasks.size { leaves_time_for_needs(menu, starts, later) }
-
     for done, need in task.needs {
       invariant every later in id + 1..menu.tasks.size {
         leaves_time_for_needs(menu, starts, later)
