@@ -43,4 +43,6 @@
   a change to or from summer time during the run.
 - Only calls to stations are repeated. Each call carries the time when it was made, which a reader
   that has fallen behind should look at before it acts on a `serve`.
+- A reply is timed when it arrives, even while the calls are stuck behind a slow reader. That holds
+  for 4,096 waiting lines and 8 more for each task, and any beyond those are timed when there's room.
 - A stop gives up on its report if nobody reads it within 5 seconds of the signal.

@@ -67,18 +67,54 @@ It exits with 0 when all is served, 1 if the input ends first, 2 for a bad menu 
 its calls can't be written. After a signal, it ends by that signal.
 
 ## What's proved
-These hold for the record of the kitchen in src/board.stet, whatever the plan asks of it, and going by
-the times that it's given:
+These hold for every menu and every order of events, going by the menu as it was read and the times
+that the caller is given.
 
+**The record of the kitchen** (src/board.stet)
 - A task fires only when its prerequisites are done, and no ticket is fired twice.
-- A repeated `done`, or one for an old batch, changes no task.
+- A repeated `ack` or `done`, or one for an old batch, changes no task.
+- Work that's under way is never called off. Once it's acknowledged it keeps its due time, even
+  through a `check`. A delay changes no task's state.
 - A course is served only in its turn, when the room is ready, with every task done and no dish past
   its holding limit.
-- A dish is remade only if it's unserved and past its limit, and then starts again as a new batch, so
-  one batch can't be remade twice. The check for spoiled dishes misses none.
-- Work that's under way is never called off, and a delay changes no task's state.
 
-The rest is only tested: the timing, including that dishes finish together and that every course gets
-served; repeats and stalls; reading menus and replies; writing the calls; the clock; and stopping.
-The tests play random banquets with lost, late and repeated lines before a referee who sees only the
-lines, and a script serves a menu of 200,000 tasks. That a station cooks a ticket once is up to it.
+**The calls** (src/caller.stet), each time that the caller looks at the kitchen
+- Each `fire` is for a new ticket, whose prerequisites are done. Each `repeat` is for a ticket that
+  has been fired and not acknowledged.
+- Every station whose reply is overdue gets a `repeat` or a `check` for that ticket.
+- Each unserved dish that's past its limit gets exactly one `remake`, for a new batch, and no other
+  dish gets any.
+- A `serve` is called just when the record serves a course, and names its dishes' latest batches.
+- A stop's report lists every fired task and every cooked dish of the unserved courses, each with its
+  ticket or batch, its state and any time, as the record has them.
+
+**The replies** (src/caller.stet), once they've been parsed
+- A `done` for work that's under way is taken, unless its time is impossible. So is a `delay` until a
+  time, unless the course has been served or that's before its time on the menu.
+- A line that's refused changes nothing.
+
+**The plan** (src/plan.stet)
+- No course is planned for the past, before the room is ready, before its fired work is due, or
+  sooner after the previous course than the menu has it.
+- Apart from a stall, each task is planned to end before what needs it, and the last tasks of a
+  course to end together, just as it's served.
+- A stall puts off the last tasks of the dishes in its course and the later ones, and nothing else.
+
+The proofs stop before the lines of text, and a time is only as true as the report that gave it.
+Nothing proves that a task does get fired or a course does get served.
+
+## What's checked at run time
+A menu's tasks are in order, and need no part of another dish. The proofs rely on that, and it's
+checked once, when the menu has been read. Indexes that aren't proved are checked where they're used.
+
+## What's only tested
+- That a course is planned no later than it has to be, and around its remakes; that tasks are fired
+  and courses served at their planned times; and the length of a `delay` that gives one.
+- What the captain is told of the plan, and when the chef is told of a stall.
+- Reading menus and replies, passing each reply and its time to the record, and writing the calls.
+- The clock, the timing of replies behind a slow reader, and stopping.
+
+The tests play random banquets with lost, late and repeated lines, delays and stops, both against the
+caller and through the whole command. A referee checks the rules from the lines alone, and a plain
+model says just which calls are due in each second. Scripts serve a menu of 200,000 tasks, and stop
+the program while its output is stuck. That a station cooks a ticket once is up to it.
