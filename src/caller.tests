@@ -323,3 +323,16 @@ test "a report can give the minute in which its ticket was first fired" {
   expect evening.say("done stock#1 18:14:59") fails Refusal.before_fired
   expect evening.say("done stock#1 18:15") succeeds
 }
+
+// The greens keep for 5m. The chef answers for the silent stove, which then gives the true time.
+test "a dish isn't served once a second report shows that it's too old" {
+  var evening = Evening { ignored: ["blanch#1"] }
+  _ = evening.run_until("19:46")
+  evening.say("done blanch#1")
+  evening.say("done blanch#1 19:40")
+  expect without_nagging(evening.run_until("19:49")) == [
+    "19:46:00 chef: remake greens#2",
+    "19:46:00 stove: fire blanch#2 due 19:49:00",
+    "19:49:00 captain: serve main beef#1 greens#2",
+  ]
+}
