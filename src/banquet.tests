@@ -119,7 +119,9 @@ fn Referee.wait_of(self, plate: Plate, now: Int) -> Int? {
 
 pub fn Referee.see_reply(edit self, verb: Str, ticket: Str, at: Int, now: Int) {
   @answered.add(ticket)
-  if verb != "done" or @done_at.has(ticket) { return }
+
+  // A report can be late, so the food is as old as the earliest one says.
+  if verb != "done" or (@done_at.get(ticket) is some(known) and known <= at) { return }
   @done_at[ticket] = at
   if @banquet.job(ticket).dish is some(dish) { @reported_at[dish] = now }
 }

@@ -53,6 +53,11 @@ fn Caller.acknowledge(edit self, ticket: Ticket) {
 fn Caller.finish(edit self, ticket: Ticket, finished: Time, now: Time) {
   require ticket.task < @board.menu.tasks.size
 
+  // Food is never taken for fresher than a report says, whatever was reported before.
+  claim if succeeds and is_current(ticket, @board) {
+    @board.stages[ticket.task] is :done(at) and at <= finished
+  }
+
   // A report of work that's under way is taken at its word, unless its time is impossible.
   claim if is_current(ticket, old @board) and (old @board.stages)[ticket.task] is :fired(work) {
     succeeds == (work.fired_at.round_down(1m) <= finished <= now)

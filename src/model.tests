@@ -37,11 +37,11 @@ fn Model.is_done(self, name: Str) -> Bool {
 
 pub fn Model.hear_reply(edit self, verb: Str, ticket: Str, at: Int) {
   job = @banquet.job(ticket)
-  if ticket != @label(job.name, job.dish) or @is_done(job.name) { return }
+  if ticket != @label(job.name, job.dish) { return }
   edit order = @orders.get(job.name) else panic("{ticket} wasn't fired")
   if verb == "done" {
-    order.done_at = at
-  } else if not order.is_started {
+    order.done_at = min(at, order.done_at else at)
+  } else if not order.is_started and order.done_at is none {
     order = Order { due: order.due, ask_at: order.due + patience, is_started: true }
   }
 }
