@@ -31,7 +31,8 @@
 - A dish can be served at exactly its holding limit. Times are whole seconds, rounded down.
 - A task's length counts from the last call before its `ack`. Finishing early brings nothing forward.
 - A `done` is refused if its time is still to come, or before the minute in which its ticket was
-  fired, as 7:40 is for 19:40. The station is then asked again as if it hadn't replied.
+  fired, as 7:40 is for 19:40. It's then as if the station hadn't replied. A time with no seconds
+  means the start of that minute, even if an earlier report was more exact.
 - The captain hears a course's time after each delay or remake of it, and otherwise only when it has
   moved by a minute or more.
 - A delay can't put a course before its time on the menu. A repeated `delay` with a length counts

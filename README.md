@@ -49,7 +49,7 @@ station cooks each ticket once,** however often it's called.
 |-|-|
 | `ack sear#1` | The station has started. |
 | `done sear#1` | It has just finished. |
-| `done sear#1 19:02` | It finished earlier, so the holding limit counts from then. |
+| `done sear#1 19:02` | It finished earlier, so the holding limit counts from then. Of several reports, the earliest time counts. |
 | `delay starter 10m` | Serve it that much later than is planned now. |
 | `delay starter 19:25` | The room is ready at that time. This can also shorten an earlier delay. |
 
@@ -72,7 +72,8 @@ that the caller is given.
 
 **The record of the kitchen** (src/board.stet)
 - A task fires only when its prerequisites are done, and no ticket is fired twice.
-- A repeated `ack` or `done`, or one for an old batch, changes no task.
+- A repeated `ack` changes no task, and nor does a reply for an old batch. A repeated `done` can only
+  make its task's time earlier.
 - Work that's under way is never called off. Once it's acknowledged it keeps its due time, even
   through a `check`. A delay changes no task's state.
 - A course is served only in its turn, when the room is ready, with every task done and no dish past
@@ -89,8 +90,10 @@ that the caller is given.
   ticket or batch, its state and any time, as the record has them.
 
 **The replies** (src/caller.stet), once they've been parsed
-- A `done` for work that's under way is taken, unless its time is impossible. So is a `delay` until a
-  time, unless the course has been served or that's before its time on the menu.
+- A `done` for a fired task of the latest batch is taken, unless its time is impossible. The task is
+  then on record as done no later than that.
+- A `delay` until a time is taken, unless the course has been served or that's before its time on the
+  menu.
 - A line that's refused changes nothing.
 
 **The plan** (src/plan.stet)

@@ -17,7 +17,10 @@ pub data Work {
 // After this many reminders, nobody can say when the work will be done.
 pub const reminders_to_stall = 3
 
-pub type Stage = waiting | fired(Work) | done(Time)
+// Finished work. A report can be late, so `at` is the earliest time that any has given.
+pub data Done { fired_at: Time, at: Time }
+
+pub type Stage = waiting | fired(Work) | done(Done)
 
 pub type Board {
   pub readonly menu: Menu,
@@ -65,9 +68,16 @@ pub type Board {
     }
   }
 
-  // Only a remake changes the time when something was cooked.
+  // Only a remake undoes finished work, and nothing else makes food fresher.
   claim every method except [remake] {
     @batches == old @batches and every id, stage in old @stages {
+      if stage is :done(was) { @stages[id] is :done(done) and done.at <= was.at }
+    }
+  }
+
+  // And only a report makes it older.
+  claim every method except [remake, finish] {
+    every id, stage in old @stages {
       if stage is :done(_) { @stages[id] == stage }
     }
   }
@@ -86,7 +96,7 @@ pub type Board {
 
 // Every task of the dish is done, and even the last was done longer ago than its holding limit.
 pub spec fn has_outlasted(dish: Dish, stages: [Stage], now: Time) -> Bool {
-  every task in dish.first..dish.end { stages[task] is :done(at) and at + dish.holds < now }
+  every task in dish.first..dish.end { stages[task] is :done(done) and done.at + dish.holds < now }
 }
 
 pub spec fn batch_of(menu: Menu, batches: [Int], task: Size) -> Int {
@@ -153,7 +163,7 @@ pub fn Board.was_fired(self, ticket: Ticket) -> Bool {
 }
 
 // The work that's under way for this ticket, if any.
-pub fn Board.work_for(self, ticket: Ticket) -> Work? {
+fn Board.work_for(self, ticket: Ticket) -> Work? {
   if ticket == @ticket(ticket.task) and @stages[ticket.task] is :fired(work) { work } else { none }
 }
 
@@ -214,15 +224,22 @@ pub fn Board.remind(edit self, task: Size, now: Time, patience: Duration) -> Wor
 pub fn Board.finish(edit self, ticket: Ticket, at: Time) {
   require ticket.task < @menu.tasks.size
 
-  // A repeated report doesn't make food fresher, and one about an old batch doesn't finish the new.
-  claim if old @stages[ticket.task] is :fired(_)
-      and ticket.batch == batch_of(@menu, @batches, ticket.task) {
-    @stages == (old @stages).with_item_at(ticket.task, :done(at))
-  } else {
-    @stages == old @stages
-  }
+  // A repeated report can only make food older, and one about an old batch doesn't finish the new.
+  claim @stages
+    == if ticket.batch == batch_of(@menu, @batches, ticket.task) {
+      (old @stages).with_item_at(ticket.task, match (old @stages)[ticket.task] {
+        :waiting => Stage.waiting
+        :fired(work) => :done(Done { fired_at: work.fired_at, at })
+        :done(was) => if at < was.at { :done(Done { ..was, at }) } else { :done(was) }
+      })
+    } else {
+      old @stages
+    }
 
-  if @work_for(ticket) is not none { @stages[ticket.task] = :done(at) }
+  if ticket != @ticket(ticket.task) { return }
+  stage = @stages[ticket.task]
+  fired_at = stage.fired_at() else return
+  @stages[ticket.task] = :done(Done { fired_at, at: min(at, stage.done_at() else at) })
 }
 
 pub spec fn is_cooked(dish: Dish, stages: [Stage]) -> Bool {
@@ -231,8 +248,12 @@ pub spec fn is_cooked(dish: Dish, stages: [Stage]) -> Bool {
 
 // The limit counts from whichever of the dish's tasks was done last.
 pub spec fn is_holding_limit(limit: Time, dish: Dish, stages: [Stage]) -> Bool {
-  (every task in dish.first..dish.end { stages[task] is :done(at) and at + dish.holds <= limit })
-    and any task in dish.first..dish.end { stages[task] is :done(at) and at + dish.holds == limit }
+  (every task in dish.first..dish.end {
+    stages[task] is :done(done) and done.at + dish.holds <= limit
+  })
+    and any task in dish.first..dish.end {
+      stages[task] is :done(done) and done.at + dish.holds == limit
+    }
 }
 
 // The last moment when the dish may be served. It's none until the dish is cooked.
@@ -248,7 +269,15 @@ pub fn Board.keeps_until(self, dish: Size) -> Time? {
 }
 
 fn Stage.done_at(self) -> Time? {
-  if self is :done(at) { at } else { none }
+  if self is :done(done) { done.at } else { none }
+}
+
+pub fn Stage.fired_at(self) -> Time? {
+  match self {
+    :waiting => none
+    :fired(work) => work.fired_at
+    :done(done) => done.fired_at
+  }
 }
 
 fn Board.is_spoiled(self, dish: Size, now: Time) -> Bool {
@@ -296,7 +325,7 @@ pub fn Board.serve(edit self, now: Time) -> Bool {
     if result and dish.course == next {
       every task in dish.first..dish.end { @stages[task] is :done(_) }
         and any task in dish.first..dish.end {
-          @stages[task] is :done(at) and now - at <= dish.holds
+          @stages[task] is :done(done) and now - done.at <= dish.holds
         }
     }
   }

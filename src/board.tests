@@ -12,14 +12,14 @@ test "a task can't fire until its prerequisite is done" {
   expect board.fire(task("sear"), 19h) == first_ticket("sear")
 }
 
-test "a task fires once, and a second report changes nothing" {
+test "a task fires once, and a later report changes nothing" {
   var board = Board.new(wedding())
   ticket = board.fire(task("shuck"), 18h) else panic("it needs nothing")
   expect board.fire(ticket.task, 18h) is none
   board.finish(ticket, 19h)
   board.finish(ticket, 20h)
   board.acknowledge(ticket)
-  expect board.stages[ticket.task] == :done(19h)
+  expect board.stages[ticket.task] == :done(Done { fired_at: 18h, at: 19h })
   expect board.fire(ticket.task, 21h) is none
 }
 
@@ -68,7 +68,7 @@ test "a dish can be served at its holding limit, and not a second later" {
 test "a remake redoes one dish, once, under new tickets" {
   var board = starter_cooked_at_seven()
   expect board.remake(scallops, 19h + 5m) and not board.remake(scallops, 19h + 5m)
-  expect not board.remake(soup, 19h + 5m) and board.stages[task("stock")] == :done(18h)
+  expect not board.remake(soup, 19h + 5m) and board.stages[task("stock")].done_at() == 18h
   expect board.fire(task("shuck"), 19h + 5m) == Ticket { task: task("shuck"), batch: 2 }
 
   board.finish(first_ticket("shuck"), 19h + 6m)

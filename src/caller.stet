@@ -55,20 +55,28 @@ fn Caller.finish(edit self, ticket: Ticket, finished: Time, now: Time) {
 
   // Food is never taken for fresher than a report says, whatever was reported before.
   claim if succeeds and is_current(ticket, @board) {
-    @board.stages[ticket.task] is :done(at) and at <= finished
+    @board.stages[ticket.task] is :done(done) and done.at <= finished
   }
 
   // A report of work that's under way is taken at its word, unless its time is impossible.
   claim if is_current(ticket, old @board) and (old @board.stages)[ticket.task] is :fired(work) {
     succeeds == (work.fired_at.round_down(1m) <= finished <= now)
-      and (fails or @board.stages[ticket.task] == :done(finished))
+      and (fails or @board.stages[ticket.task] is :done(done) and done.at == finished)
+  }
+
+  // So is a second report, though it only counts if it's earlier.
+  claim if is_current(ticket, old @board) and (old @board.stages)[ticket.task] is :done(was) {
+    succeeds == (was.fired_at.round_down(1m) <= finished <= now)
+      and (fails or @board.stages[ticket.task] is :done(done) and done.at == min(was.at, finished))
   }
 
   if not @board.was_fired(ticket) { fail Refusal.no_such_ticket }
   if finished > now { fail Refusal.not_yet }
 
   // Taking 7:40 for 19:40 would throw out a fresh dish. But a cook may leave off the seconds.
-  if @board.work_for(ticket) is some(work) and finished < work.fired_at.round_down(1m) {
+  if ticket == @board.ticket(ticket.task)
+      and @board.stages[ticket.task].fired_at() is some(fired_at)
+      and finished < fired_at.round_down(1m) {
     fail Refusal.before_fired
   }
 

@@ -336,3 +336,11 @@ test "a dish isn't served once a second report shows that it's too old" {
     "19:49:00 captain: serve main beef#1 greens#2",
   ]
 }
+
+test "a second report with an impossible time is refused too, and spoils nothing" {
+  var evening = Evening { ignored: ["blanch#1"] }
+  _ = evening.run_until("19:40")
+  evening.say("done blanch#1")
+  expect evening.say("done blanch#1 {each("7:40", "19:36:59")}") fails Refusal.before_fired
+  expect evening.run_until("19:40") == ["19:40:00 captain: serve main beef#1 greens#1"]
+}

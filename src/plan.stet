@@ -63,7 +63,7 @@ fn earliest_finishes(board: Board, now: Time) -> List<Time> {
   var finishes = List<Time>()
   for id, task in board.menu.tasks {
     finishes.push(match board.stages[id] {
-      :done(at) => at
+      :done(done) => done.at
       :fired(work) => max(work.due, now)
       :waiting => {
         var start = now
