@@ -20,6 +20,11 @@ fn inbox(take request: queue.Request<Heard>) -> queue.Response<Heard> { Inbox.ha
 // Returns when every course has been served, the input has ended, or the task is canceled. In the
 // last two cases it says what's still cooking. Fails if the calls can't be written.
 pub fn run(edit calling: Caller, edit clock: KitchenClock) {
+  // These stop every task while their reader is stuck, so a reply would be timed late.
+  claim never uses Log
+  claim never uses Stderr
+  claim never uses Console except [io.write_stdout]
+
   with Inbox = queue.Queue<Heard>.new(inbox_size(calling)) {
     tasks.cancel_when(
       () => call(edit calling, edit clock),
