@@ -46,4 +46,6 @@
   that has fallen behind should look at before it acts on a `serve`.
 - A reply is timed when it arrives, even while the calls are stuck behind a slow reader. That holds
   for 4,096 waiting lines and 8 more for each task, and any beyond those are timed when there's room.
+- The worker doesn't wait for standard error. If that's full, up to 1,000 messages are kept for later.
+  Any more are dropped, and so are those still waiting when it exits.
 - A stop gives up on its report if nobody reads it within 5 seconds of the signal.

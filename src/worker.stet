@@ -4,6 +4,7 @@ import io
 import queue
 import tasks
 import ./caller { Caller }
+import ./error_log { ErrorLog }
 import ./kitchen_clock { KitchenClock, Reading }
 
 data Heard { line: List<u8>, reading: Reading }
@@ -21,53 +22,62 @@ fn inbox(take request: queue.Request<Heard>) -> queue.Response<Heard> { Inbox.ha
 // last two cases it says what's still cooking. Fails if the calls can't be written.
 pub fn run(edit calling: Caller, edit clock: KitchenClock) {
   // These stop every task while their reader is stuck, so a reply would be timed late.
-  claim never uses Log
+  claim never uses Log except [error_log.log_without_stream]
   claim never uses Stderr
   claim never uses Console except [io.write_stdout]
 
+  var errors = ErrorLog.open(), read_error: io.Error? = none
   with Inbox = queue.Queue<Heard>.new(inbox_size(calling)) {
-    tasks.cancel_when(
-      () => call(edit calling, edit clock),
-      () => {
-        listen()
+    tasks.cancel_when_with(
+      edit read_error,
+      () => call(edit calling, edit clock, edit errors),
+      (edit failure) => {
+        failure = listen()
         queue.close(inbox)
         _ = tasks.sleep(forever)  // The other task still has the last lines to deal with.
       },
     )
   }
+
+  if read_error is some(cause) { errors.add("can't read replies: {cause}") }
+  errors.flush()
 }
 
 data Stopped {}
 
-fn listen() {
+// Returns when no more lines will be heard, with the error if the input couldn't be read.
+fn listen() -> io.Error? {
   io.each_stdin_line(line => {
     if not queue.put(inbox, Heard { line, reading: kitchen_clock.read() }) { fail Stopped {} }
   }) catch e {
-    if e is io.Error(cause) and not tasks.is_canceled() { Log.line("can't read replies: {cause}") }
+    if e is io.Error(cause) and not tasks.is_canceled() { return cause }
   }
+
+  none
 }
 
-fn call(edit calling: Caller, edit clock: KitchenClock) {
+fn call(edit calling: Caller, edit clock: KitchenClock, edit errors: ErrorLog) {
   while not tasks.is_canceled() {
     say(calling.advance(clock.time_at(kitchen_clock.read())))
     if calling.is_finished() { return }
 
+    errors.flush()
     pause = clock.until_next_tick(kitchen_clock.read())
     match tasks.limit_waits(pause, () => queue.pop_many(inbox, inbox_size(calling))) {
-      :ok(lines) => for heard in lines { hear(edit calling, edit clock, heard) }
+      :ok(lines) => for heard in lines { hear(edit calling, edit clock, edit errors, heard) }
       :not_yet => {}
       :done => break
     }
   }
 
-  for heard in queue.drain(inbox) { hear(edit calling, edit clock, heard) }
+  for heard in queue.drain(inbox) { hear(edit calling, edit clock, edit errors, heard) }
   say(calling.handover(clock.time_at(kitchen_clock.read())))
 }
 
-fn hear(edit calling: Caller, edit clock: KitchenClock, heard: Heard) {
+fn hear(edit calling: Caller, edit clock: KitchenClock, edit errors: ErrorLog, heard: Heard) {
   line = heard.line.utf8_lossy()
   calling.hear(line, clock.time_at(heard.reading)) catch refusal {
-    Log.line("ignored {line}: {refusal.message}")
+    errors.add("ignored {line}: {refusal.message}")
   }
 }
 

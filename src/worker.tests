@@ -1,4 +1,6 @@
 // These tests run the worker's two tasks behind a reader that's slow to take the calls.
+import exec { Exec, FakeExec }
+import fake_net
 import sim
 import system { FakeLog, FakeStdin }
 import ./fixtures { tea_json }
@@ -20,6 +22,7 @@ SlowReader is Stdout {
 }
 
 with Stdout = SlowReader {}, Stdin = FakeStdin { input: [], stays_open: true }, Log = FakeLog.new()
+with Exec = FakeExec(), fake_net
 
 // Runs the tea from 15:59:40, and cancels the worker as a signal would.
 fn run_tea(stop_after: Duration) {

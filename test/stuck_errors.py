@@ -38,3 +38,11 @@ read_until(worker.stdout, "fire")
 worker.stdin.write("done brown#1\n")
 assert read_until(worker.stdout, "serve", "remake").endswith("serve tea toast#1\n")
 assert worker.wait() == 0
+
+# A reader who falls behind by less than 1,000 lines gets them all in the end, in order.
+worker = start("15:00:00", subprocess.DEVNULL, subprocess.PIPE)
+sent = [f"line {number} {'x' * 500}" for number in range(900)]
+worker.stdin.write("\n".join(sent) + "\n")
+time.sleep(1)
+assert [worker.stderr.readline().split('"')[1] for _ in sent] == sent
+worker.communicate()
