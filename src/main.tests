@@ -260,3 +260,17 @@ test "the command runs a random banquet until it's served or stopped" (seed: u32
     expect process.stderr() == ""
   })
 }
+
+test "a delay that came while the worker was suspended is heard before it serves" with scenarios {
+  in_kitchen(() => {
+    process = start_tea()
+    wait(8s)
+    process.type_text("done brew#1\ndone brown#1\n")
+    wait(100ms)
+    scenarios.main_host().pause(3s)
+    wait(1s)
+    process.type_text("delay tea 16:00:03\n")
+    wait(2.2s)
+    expect calls_after_start(process) == ["16:00:01 captain: plan tea 16:00:03"]
+  })
+}
