@@ -94,6 +94,7 @@ pub data Referee {
   remakes: Map<Text, Int> = Map(),
   promised: Map<Int, Int> = Map(),  // for each course, the time that the captain last heard
   served_at: List<Int> = [],
+  resumed_at: Int = 0,    // when the worker last came back from being suspended
   longest_wait: Int = 0,  // of any dish that was served
 }
 
@@ -153,9 +154,10 @@ fn Referee.see_remake(edit self, batch: Str, now: Int) {
     else panic("{batch} isn't on the menu")
   expect plate.course >= @served_at.size
 
-  // It's ordered as soon as the dish is known to have spoiled, which a late report can put off.
+  // It's ordered as soon as the dish is known to have spoiled, which a late report can put off, or
+  // else as soon as the worker is running again.
   waited = @wait_of(plate, now) else panic("{plate.name} isn't cooked")
-  expect now == max(now - waited + plate.holds + 1, @reported_at[plate.name])
+  expect now == max(now - waited + plate.holds + 1, max(@reported_at[plate.name], @resumed_at))
   @remakes.increment(plate.name)
   expect batch == "{plate.name}#{@batch(plate.name)}"
 }

@@ -221,17 +221,34 @@ fn new_calls(process: HostProcess, edit bytes_read: Size) -> List<Text> {
   output[replace(edit bytes_read, output.size)..].lines().map(line => copy line)
 }
 
+// Types what the cooks and the captain have to say now, and returns whether there was anything.
+fn send_replies(process: HostProcess, edit staff: Kitchen) -> Bool {
+  var replies = staff.deliver_replies()
+  if staff.now > 200 and staff.rng.below(100) == 0 { replies.push(staff.delay()) }
+  for reply in replies { process.type_text("{reply}\n") }
+  not replies.is_empty()
+}
+
 // Hears the calls of one tick, and then those that follow from the kitchen's replies.
 fn play_second(process: HostProcess, edit staff: Kitchen, edit bytes_read: Size) {
   wait(250ms)
   staff.hear_calls(new_calls(process, edit bytes_read))
   if staff.is_finished() { return }
 
-  var replies = staff.deliver_replies()
-  if staff.now > 200 and staff.rng.below(100) == 0 { replies.push(staff.delay()) }
-  for reply in replies { process.type_text("{reply}\n") }
+  has_replied = send_replies(process, edit staff)
   wait(250ms)
-  if not replies.is_empty() { staff.hear_calls(new_calls(process, edit bytes_read)) }
+  if has_replied { staff.hear_calls(new_calls(process, edit bytes_read)) }
+}
+
+// Freezes the worker until just after a later tick. Its next calls must allow for all that was said
+// meanwhile.
+fn suspend(process: HostProcess, edit staff: Kitchen) {
+  seconds = 1 + staff.rng.below(10)
+  scenarios.main_host().pause(1s * seconds - 400ms)
+  wait(1s * seconds - 500ms)
+  staff.now += seconds
+  staff.referee.resumed_at = staff.now
+  _ = send_replies(process, edit staff)
 }
 
 test "the command runs a random banquet until it's served or stopped" (seed: u32, stop: Stop)
@@ -243,9 +260,13 @@ test "the command runs a random banquet until it's served or stopped" (seed: u32
     process = start_command("menu --clock 00:00 --repeat {patience}s")
     loop {
       play_second(process, edit staff, edit bytes_read)
-      if staff.is_finished() or staff.now == stop_at { break }
-      wait(500ms)
-      staff.now += 1
+      if staff.is_finished() or staff.now >= stop_at { break }
+      if staff.rng.below(30) == 0 {
+        suspend(process, edit staff)
+      } else {
+        wait(500ms)
+        staff.now += 1
+      }
     }
 
     if staff.is_finished() {
@@ -254,7 +275,7 @@ test "the command runs a random banquet until it's served or stopped" (seed: u32
     } else {
       stop.send(process)
       expect process.wait_for_exit(1s) == stop.exit_code
-      expect new_calls(process, edit bytes_read).sorted() == staff.model.handover(stop_at)
+      expect new_calls(process, edit bytes_read).sorted() == staff.model.handover(staff.now)
     }
 
     expect process.stderr() == ""
