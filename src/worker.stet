@@ -6,6 +6,7 @@ import tasks
 import ./caller { Caller }
 import ./error_log { ErrorLog }
 import ./kitchen_clock { KitchenClock, Reading }
+import ./times { Time }
 
 data Heard { line: List<u8>, reading: Reading }
 
@@ -57,8 +58,9 @@ fn listen() -> io.Error? {
 }
 
 fn call(edit calling: Caller, edit clock: KitchenClock, edit errors: ErrorLog) {
-  while not tasks.is_canceled() {
-    say(calling.advance(clock.time_at(kitchen_clock.read())))
+  while let_listener_catch_up(edit clock) is some(now) {
+    for heard in queue.drain(inbox) { hear(edit calling, edit clock, edit errors, heard) }
+    say(calling.advance(now))
     if calling.is_finished() { return }
 
     errors.flush()
@@ -72,6 +74,21 @@ fn call(edit calling: Caller, edit clock: KitchenClock, edit errors: ErrorLog) {
 
   for heard in queue.drain(inbox) { hear(edit calling, edit clock, edit errors, heard) }
   say(calling.handover(clock.time_at(kitchen_clock.read())))
+}
+
+// Long enough for the listener to read what's waiting, and too short for a cook to notice.
+const listening_time = 10ms
+
+// Returns the time, once the lines that were sent before it are in the inbox, or none at a stop.
+// They may still be unread when the process has been suspended, and one of them may be a delay.
+fn let_listener_catch_up(edit clock: KitchenClock) -> Time? {
+  loop {
+    now = clock.time_at(kitchen_clock.read())
+    if tasks.sleep(listening_time) is not :woke { return none }
+
+    // The process can be suspended during this sleep too.
+    if clock.time_at(kitchen_clock.read()) == now { return now }
+  }
 }
 
 fn hear(edit calling: Caller, edit clock: KitchenClock, edit errors: ErrorLog, heard: Heard) {
