@@ -3,13 +3,27 @@
 ## Open questions
 - **What if a remake waits too long as well?** "Exactly one remake order" is read as one for each
   batch that spoils. So a spoiled remake gets one order of its own. The other reading would leave
-  the course without that dish.
+  the course without that dish. There's no cap, so a dish that's always finished well ahead of the
+  menu's time can be remade again and again, and its course never go out.
 - **May a remake be ordered early,** once it's clear that a dish won't last? The spec orders remakes
   of dishes that "have waited too long", so the order waits until the limit has passed. That can
   make a course later than it had to be, but wastes nothing if the speeches end sooner.
 - **When is a dish "cooked"?** Here, when the last of its tasks is reported done. So a part that's
   finished earlier, such as a roast that waits to be carved, has no limit of its own, however long
-  the speeches run. A late `done` that gives no time is taken to mean just now.
+  the speeches run. That goes for fish that waits for its chips too, unless they're two dishes.
+- **What if a `done` with no time is heard late?** It's taken to mean just now, so a spoiled dish can
+  be served. Besides a slow cook, that happens to lines that wait while the worker is suspended, or
+  that overflow its inbox. It could refuse those and ask for the time, which would hold up the course.
+- **What if a `serve` reaches the captain late,** as on a paused terminal? The course counts as served
+  when the call was made, so a dish that spoils meanwhile gets no remake. The other way is for the
+  captain to acknowledge each `serve`.
+- **What does 24:30 mean to a worker that's started at 00:05?** Here, the next night, so it fires
+  nothing for a day, and its `plan` line looks right. It could refuse a first course that's a day or
+  more away, but that would rule out a task that takes a day.
+- **Should it follow a change to or from summer time?** It doesn't, so for the rest of that night
+  its times are an hour off the kitchen's wall clock, in the replies as well as the calls.
+- **Should a restart carry on?** It doesn't. It fires the first batch's tickets again, knows of no
+  delay or remake, and refuses a `done` with a time from before the restart.
 - **How much can a station do at once?** The spec gives no capacity, so there's no limit. To keep
   two tasks of a dish apart, make one a prerequisite of the other.
 - **Do later courses slip too?** Here they do: guests always get the menu's time between two
@@ -29,7 +43,8 @@
 
 ## Other rules
 - A dish can be served at exactly its holding limit. Times are whole seconds, rounded down.
-- A task's length counts from the last call before its `ack`. Finishing early brings nothing forward.
+- A task's length counts from the last call before its `ack`. Finishing early can only bring forward
+  a course that's running late.
 - A `done` is refused if its time is still to come, or before the minute in which its ticket was
   fired, as 7:40 is for 19:40. It's then as if the station hadn't replied. A time with no seconds
   means the start of that minute, even if an earlier report was more exact.
@@ -40,12 +55,13 @@
 - The worker won't start once the first course's time has passed. If there's merely too little time,
   it plans the courses later.
 - Courses are listed in order, at rising times, and each has a dish. Each dish has a task.
-- The kitchen's clock follows the machine's forward, as after a sleep, but never backward. It ignores
-  a change to or from summer time during the run.
+- The kitchen's clock follows the machine's forward, as after a sleep, but never backward.
 - Only calls to stations are repeated. Each call carries the time when it was made, which a reader
   that has fallen behind should look at before it acts on a `serve`.
 - A reply is timed when it arrives, even while the calls are stuck behind a slow reader. That holds
   for 4,096 waiting lines and 8 more for each task, and any beyond those are timed when there's room.
+- After it has been suspended, the worker hears the lines that are waiting, up to that many, before it
+  makes any call. But if a signal stops it first, its report leaves them out.
 - The worker doesn't wait for standard error. If that's full, up to 1,000 messages are kept for later.
   Any more are dropped, and so are those still waiting when it exits.
 - A stop gives up on its report if nobody reads it within 5 seconds of the signal.

@@ -29,7 +29,8 @@ before it asks again, which is 30s otherwise.
 done. A task `takes` a length of time at a `station`, and can come `after` other tasks of its dish,
 or the prep of its course or an earlier one. Prep never spoils, so a remake doesn't repeat it.
 
-Names are single words, and no two tasks share one. Write half past midnight as `24:30`.
+Names are single words, and no two tasks share one. Times count from the midnight before the worker
+starts. So write half past midnight as `24:30`, or as `00:30` if you start it after midnight.
 
 ## Calls and replies
 Each is one line. A *ticket*, such as `sear#1`, is a task and the number of its dish's batch. **A
@@ -103,7 +104,8 @@ that the caller is given.
   course to end together, just as it's served.
 - A stall puts off the last tasks of the dishes in its course and the later ones, and nothing else.
 
-The proofs stop before the lines of text, and a time is only as true as the report that gave it.
+The proofs stop before the lines of text, and a time is only as true as the report that gave it. A
+dish's limit counts from its last task, so a part that's done earlier can be served at any age.
 Nothing proves that a task does get fired or a course does get served.
 
 ## What's checked at run time
@@ -115,9 +117,11 @@ checked once, when the menu has been read. Indexes that aren't proved are checke
   and courses served at their planned times; and the length of a `delay` that gives one.
 - What the captain is told of the plan, and when the chef is told of a stall.
 - Reading menus and replies, passing each reply and its time to the record, and writing the calls.
-- The clock, the timing of replies behind a slow reader, and stopping.
+- The clock, the timing of replies behind a slow reader, hearing the lines that waited while the
+  worker was suspended, and stopping.
 
 The tests play random banquets with lost, late and repeated lines, delays and stops, both against the
-caller and through the whole command. A referee checks the rules from the lines alone, and a plain
-model says just which calls are due in each second. Scripts serve a menu of 200,000 tasks, and stop
-the program while its output is stuck. That a station cooks a ticket once is up to it.
+caller and through the whole command, which they also suspend. A referee checks the rules from the
+lines alone, and a plain model says just which calls are due in each second. Scripts serve a menu of
+200,000 tasks, stop the program while its output is stuck, and run it while its standard error is.
+That a station cooks a ticket once is up to it.
