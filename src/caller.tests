@@ -1,4 +1,4 @@
-import ./fixtures { wedding, wedding_json }
+import ./fixtures { fish_and_chips_json, wedding, wedding_json }
 import ./menu_file
 import ./times
 
@@ -9,6 +9,7 @@ type Evening {
   caller: Caller = Caller.new(wedding(), 30s),
   now: Time = 18h,
   ignored: List<Text> = [],  // The cooks leave these tickets for the test to answer.
+  really_takes: Map<Text, Duration> = Map(),  // for the tasks that the menu is wrong about
   cooking: List<(Text, Time)> = [],
 }
 
@@ -26,7 +27,8 @@ fn Evening.run_until(edit self, end: Str) -> List<Text> {
     for line in @caller.advance(@now) {
       if line.words().list() is [_, _, "fire", ticket, _, due] and not @ignored.has(ticket) {
         @say("ack {ticket}")
-        @cooking.push((ticket, at(due)))
+        takes = @really_takes.get(ticket.cut('#').0) else (at(due) - @now)
+        @cooking.push((ticket, @now + takes))
       }
 
       calls.push(line)
@@ -343,4 +345,50 @@ test "a second report with an impossible time is refused too, and spoils nothing
   evening.say("done blanch#1")
   expect evening.say("done blanch#1 {each("7:40", "19:36:59")}") fails Refusal.before_fired
   expect evening.run_until("19:40") == ["19:40:00 captain: serve main beef#1 greens#1"]
+}
+
+// The menu gives the fish and the chips 15m each, and both hold for 3m.
+fn fish_and_chips(bake_takes: Duration) -> Evening {
+  menu = menu_file.parse(fish_and_chips_json) catch e { panic("{e.message}") }
+  Evening {
+    caller: Caller.new(menu, 30s),
+    now: at("18:40"),
+    really_takes: Map.of_pairs([("bake", bake_takes)]),
+  }
+}
+
+test "a course goes out although the oven is always slower than the menu says" {
+  var evening = fish_and_chips(bake_takes: 20m)
+  expect without_nagging(evening.run_until("20:00")) == [
+    "18:45:00 oven: fire bake#1 due 19:00:00",
+    "18:45:00 fryer: fire fry#1 due 19:00:00",
+    "19:01:30 chef: stalled bake#1 at oven",
+    "19:03:01 chef: remake chips#2",
+    "19:08:01 chef: remake fish#2",
+    "19:08:01 oven: fire bake#2 due 19:23:01",
+    "19:08:01 fryer: fire fry#2 due 19:23:01",
+    "19:24:31 chef: stalled bake#2 at oven",
+    "19:26:02 chef: remake chips#3",
+    "19:31:02 chef: remake fish#3",
+    "19:31:02 oven: fire bake#3 due 19:51:02",
+    "19:36:02 fryer: fire fry#3 due 19:51:02",
+    "19:51:02 captain: serve main fish#3 chips#3",
+  ]
+}
+
+test "a course goes out although the oven is always quicker than the menu says" {
+  var evening = fish_and_chips(bake_takes: 11m)
+  expect without_nagging(evening.run_until("20:00")) == [
+    "18:45:00 oven: fire bake#1 due 19:00:00",
+    "18:45:00 fryer: fire fry#1 due 19:00:00",
+    "18:59:01 chef: remake fish#2",
+    "19:03:01 chef: remake chips#2",
+    "19:03:01 oven: fire bake#2 due 19:18:01",
+    "19:03:01 fryer: fire fry#2 due 19:18:01",
+    "19:17:02 chef: remake fish#3",
+    "19:21:02 chef: remake chips#3",
+    "19:21:02 fryer: fire fry#3 due 19:36:02",
+    "19:25:02 oven: fire bake#3 due 19:36:02",
+    "19:36:02 captain: serve main fish#3 chips#3",
+  ]
 }

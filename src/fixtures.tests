@@ -1,4 +1,4 @@
-// The sample menu, which most of the tests use, and a short one.
+// The sample menu, which most of the tests use, and some short ones.
 import ./menu { Menu }
 import ./menu_file
 
@@ -8,6 +8,13 @@ pub const tea_json = """
   \{"courses": [\{"name": "tea", "serve_at": "16:00", "dishes": [
     \{"name": "pot", "holds": "1m", "tasks": [\{"name": "brew", "station": "urn", "takes": "20s"}]},
     \{"name": "toast", "holds": "5s", "tasks": [\{"name": "brown", "station": "grill", "takes": "10s"}]}
+  ]}]}
+  """
+
+pub const fish_and_chips_json = """
+  \{"courses": [\{"name": "main", "serve_at": "19:00", "dishes": [
+    \{"name": "fish", "holds": "3m", "tasks": [\{"name": "bake", "station": "oven", "takes": "15m"}]},
+    \{"name": "chips", "holds": "3m", "tasks": [\{"name": "fry", "station": "fryer", "takes": "15m"}]}
   ]}]}
   """
 
