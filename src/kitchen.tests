@@ -13,6 +13,7 @@ pub data Kitchen {
   now: Int = 0,
   // Until then, lines are lost, late or repeated, and cooks are slow or quick.
   chaos_until: Int = 0,
+  really_takes: Map<Text, Int> = Map(),  // for the jobs that the menu is wrong about
   done_at: Map<Text, Int> = Map(),  // for each ticket that a cook has started
   replies: List<Reply> = [],
 }
@@ -25,6 +26,13 @@ pub fn Kitchen.new(seed: u32, chaos_until: Int = 0) -> Kitchen {
 
 pub fn Kitchen.is_finished(self) -> Bool {
   @referee.served_at.size == @referee.banquet.serve_at.size
+}
+
+// From now on, about half of the jobs always take some other time than the menu gives.
+pub fn Kitchen.ignore_menu(edit self) {
+  for job in @referee.banquet.jobs {
+    if @rng.below(2) == 0 { @really_takes[job.name] = 1 + @rng.below(90) }
+  }
 }
 
 fn Kitchen.goes_wrong(edit self) -> Bool { @now < @chaos_until and @rng.below(3) == 0 }
@@ -42,7 +50,8 @@ fn Kitchen.cook_hears(edit self, ticket: Str) {
     return @send(if at <= @now { "done" } else { "ack" }, ticket, @now)
   }
 
-  takes = @referee.banquet.job(ticket).takes
+  job = @referee.banquet.job(ticket)
+  takes = @really_takes.get(job.name) else job.takes
   at = @now + if @goes_wrong() { 1 + @rng.below(3 * takes) } else { takes }
   @done_at[ticket] = at
   @send("ack", ticket, @now)

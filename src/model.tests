@@ -5,6 +5,8 @@ import ./banquet { Banquet, Job, Plate, clock_text }
 pub const patience = 5
 
 data Order {
+  fired_at: Int,
+  called_at: Int,  // the last time that it was fired or repeated
   due: Int,
   ask_at: Int,
   is_started: Bool = false,
@@ -17,14 +19,28 @@ pub type Model {
   pub readonly room_ready: List<Int>,
   orders: Map<Text, Order> = Map(),  // for each job that has been fired in its dish's latest batch
   remakes: Map<Text, Int> = Map(),
+  took: Map<Text, Int> = Map(),  // for each job of a remade dish, its length in the batch before
   served_at: List<Int> = [],
   told: Map<Int, Int> = Map(),  // for each course, the time that the captain can still go by
 }
 
 pub fn Model.new(banquet: Banquet) -> Model { Model { banquet, room_ready: banquet.serve_at } }
 
-fn Model.label(self, name: Str, dish: Text?) -> Text {
-  "{name}#{if dish is some(plate) { 1 + (@remakes.get(plate) else 0) } else { 1 }}"
+fn Model.batch(self, dish: Text?) -> Int {
+  if dish is some(plate) { 1 + (@remakes.get(plate) else 0) } else { 1 }
+}
+
+fn Model.label(self, name: Str, dish: Text?) -> Text { "{name}#{@batch(dish)}" }
+
+// The length that the job is given in its dish's latest batch.
+fn Model.takes(self, job: Job) -> Int {
+  if @batch(job.dish) <= 2 { job.takes } else { @took[job.name] }
+}
+
+// How long the job took in that batch, if it's done.
+fn Model.time_taken(self, job: Job) -> Int? {
+  order = try @orders.get(job.name)
+  max(1, (try order.done_at) - if order.is_started { order.called_at } else { order.fired_at })
 }
 
 fn Model.jobs_of(self, plate: Plate) -> List<Job> {
@@ -42,7 +58,7 @@ pub fn Model.hear_reply(edit self, verb: Str, ticket: Str, at: Int) {
   if verb == "done" {
     order.done_at = min(at, order.done_at else at)
   } else if not order.is_started and order.done_at is none {
-    order = Order { due: order.due, ask_at: order.due + patience, is_started: true }
+    order = Order { ..order, ask_at: order.due + patience, is_started: true, reminders: 0 }
   }
 }
 
@@ -58,7 +74,7 @@ fn Model.ends(self, now: Int) -> Map<Text, Int> {
     ends[job.name] = if @orders.get(job.name) is some(order) {
       order.done_at else max(order.due, now)
     } else {
-      max(now, job.after.map(name => ends[name]).max() else now) + job.takes
+      max(now, job.after.map(name => ends[name]).max() else now) + @takes(job)
     }
   }
 
@@ -67,7 +83,8 @@ fn Model.ends(self, now: Int) -> Map<Text, Int> {
 
 fn Model.time_to_remake(self, job: Job) -> Int {
   parts = job.after.map(name => @banquet.job(name)).filter(part => part.dish == job.dish)
-  job.takes + (parts.map(part => @time_to_remake(part)).max() else 0)
+  takes = if @batch(job.dish) == 1 { job.takes } else { @time_taken(job) else @takes(job) }
+  takes + (parts.map(part => @time_to_remake(part)).max() else 0)
 }
 
 // For each dish of the course that's fully fired, when it will spoil and when its remake is ready.
@@ -112,7 +129,7 @@ fn Model.deadlines(self, times: [Int]) -> Map<Text, Int> {
   var deadlines = Map.of(@banquet.jobs, job => (job.name, times[job.course]))
   for job in reverse @banquet.jobs {
     for name in job.after {
-      deadlines[name] = min(deadlines[name], deadlines[job.name] - job.takes)
+      deadlines[name] = min(deadlines[name], deadlines[job.name] - @takes(job))
     }
   }
 
@@ -143,7 +160,11 @@ fn Model.remake_calls(edit self, now: Int) -> List<Text> {
   for plate in copy @banquet.plates {
     if plate.course >= @served_at.size and @keeps_until(plate) is some(limit) and now > limit {
       @remakes.increment(plate.name)
-      for job in @jobs_of(plate) { _ = @orders.swap_remove(job.name) }
+      for job in @jobs_of(plate) {
+        @took[job.name] = @time_taken(job) else panic("the dish was cooked")
+        _ = @orders.swap_remove(job.name)
+      }
+
       _ = @told.swap_remove(plate.course)
       calls.push("chef: remake {@label(plate.name, plate.name)}")
     }
@@ -158,7 +179,8 @@ fn Model.reminder_calls(edit self, now: Int) -> List<Text> {
     if order.done_at is not none or now < order.ask_at { continue }
     job = @banquet.job(name)
     ticket = @label(name, job.dish)
-    due = if order.is_started { order.due } else { now + job.takes }
+    called_at = if order.is_started { order.called_at } else { now }
+    due = called_at + @takes(job)
     calls.push(
       if order.is_started {
         "stove: check {ticket}"
@@ -167,7 +189,7 @@ fn Model.reminder_calls(edit self, now: Int) -> List<Text> {
       }
     )
     if order.reminders == 2 { calls.push("chef: stalled {ticket} at stove") }
-    @orders[name] = Order { ..order, due, ask_at: now + patience, reminders: order.reminders + 1 }
+    @orders[name] = Order { ..order, called_at, due, ask_at: now + patience, reminders: order.reminders + 1 }
   }
 
   calls
@@ -201,10 +223,10 @@ fn Model.fire_calls(edit self, now: Int) -> List<Text> {
   var calls = List<Text>()
   deadlines = @deadlines(@serving_times(now))
   for job in copy @banquet.jobs {
-    due = now + job.takes
+    due = now + @takes(job)
     if @orders.has(job.name) or due < deadlines[job.name] { continue }
     if @is_held(job) or not job.after.all(name => @is_done(name)) { continue }
-    @orders[job.name] = Order { due, ask_at: now + patience }
+    @orders[job.name] = Order { fired_at: now, called_at: now, due, ask_at: now + patience }
     calls.push("stove: fire {@label(job.name, job.dish)} due {clock_text(due)}")
   }
 

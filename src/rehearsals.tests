@@ -76,6 +76,17 @@ test "if the cooks keep to their times, a course goes out when the captain was t
   expect promised.all((course, at) => (served_at[course] - at).abs() < 60)
 }
 
+test "every course goes out, however wrong the menu's lengths are" (seed: u32) {
+  var rehearsal = Rehearsal.new(seed)
+  rehearsal.kitchen.ignore_menu()
+  for end in 200..1000 by 100 {
+    rehearsal.run_until(end)
+    if rehearsal.kitchen.rng.below(3) == 0 { rehearsal.delay() }
+  }
+
+  rehearsal.finish()
+}
+
 test "a stop at any second reports the whole kitchen" (seed: u32) {
   var rehearsal = Rehearsal.new(seed, chaos_until: 700)
   for end in 200..700 {
