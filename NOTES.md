@@ -3,8 +3,7 @@
 ## Open questions
 - **What if a remake waits too long as well?** "Exactly one remake order" is read as one for each
   batch that spoils. So a spoiled remake gets one order of its own. The other reading would leave
-  the course without that dish. There's no cap, so a dish that's always finished well ahead of the
-  menu's time can be remade again and again, and its course never go out.
+  the course without that dish.
 - **May a remake be ordered early,** once it's clear that a dish won't last? The spec orders remakes
   of dishes that "have waited too long", so the order waits until the limit has passed. That can
   make a course later than it had to be, but wastes nothing if the speeches end sooner.
@@ -40,11 +39,16 @@
 5. When a course slips, only unstarted work moves.
 6. A course goes out whole, in its turn, and never while the captain has it delayed.
 7. If the cooks keep to their times, every dish of a course is ready just as it's served.
+8. If each task takes the same time whenever it's cooked, every call is answered promptly, and the
+   captain's delays end, every course goes out, however wrong the menu's lengths are.
 
 ## Other rules
 - A dish can be served at exactly its holding limit. Times are whole seconds, rounded down.
 - A task's length counts from the last call before its `ack`. Finishing early can only bring forward
   a course that's running late.
+- In measuring a task for the next batch, an `ack` counts if it was heard before the first `done`,
+  whatever time that gives. Until the task is done, a plan that foresees its dish's remake gives it
+  the length that it has now.
 - A `done` is refused if its time is still to come, or before the minute in which its ticket was
   fired, as 7:40 is for 19:40. It's then as if the station hadn't replied. A time with no seconds
   means the start of that minute, even if an earlier report was more exact.

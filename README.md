@@ -60,6 +60,17 @@ Other lines are ignored, with a message on standard error.
 course and the later ones is held back, so that no more food is finished only to spoil. Anyone, such
 as the chef, may answer for the station.
 
+**If the menu's lengths are wrong,** dishes can spoil in turn, each while another is being remade. So
+only a dish's first two batches are timed by the menu. From its third on, each of its tasks is given
+the length that it took in the batch before, in plans, firing times and `due` times. That runs from the
+last call before the task's `ack`, or from its `fire` if no `ack` came before it was done, to its done
+time on record, and is at least 1s. Prep and holding limits don't change.
+
+With that, every course goes out if each task takes the same time whenever it's cooked, every call is
+answered promptly, and the captain's delays end. But nobody can know how long the next batch will take,
+and remakes have no cap. A task whose time keeps changing, by more than the dishes hold, can still keep
+its course from going out.
+
 **To stop,** end the input, or send SIGINT, SIGTERM or SIGHUP. The chef is told which tasks of the
 unserved courses are `finished`, `cooking` or `unanswered`, and which dishes are `holding` or
 `spoiled`. Nothing is saved, so the chef takes over from that list.
@@ -77,6 +88,8 @@ that the caller is given.
   make its task's time earlier.
 - Work that's under way is never called off. Once it's acknowledged it keeps its due time, even
   through a `check`. A delay changes no task's state.
+- Prep and a dish's first two batches are given the menu's lengths. In a later batch, each task is
+  given the time that the record says it took in the one before, or 1s if that's more.
 - A course is served only in its turn, when the room is ready, with every task done and no dish past
   its holding limit.
 
@@ -115,6 +128,7 @@ checked once, when the menu has been read. Indexes that aren't proved are checke
 ## What's only tested
 - That a course is planned no later than it has to be, and around its remakes; that tasks are fired
   and courses served at their planned times; and the length of a `delay` that gives one.
+- That every course goes out, however wrong the menu's lengths are, if the cooks are consistent.
 - What the captain is told of the plan, and when the chef is told of a stall.
 - Reading menus and replies, passing each reply and its time to the record, and writing the calls.
 - The clock, the timing of replies behind a slow reader, hearing the lines that waited while the

@@ -1,13 +1,14 @@
 // What has happened in the kitchen so far. Other modules decide when things should happen, but they
 // can only act through these methods, which refuse anything that would break a rule.
 import ./menu { Dish, Menu }
-import ./times { Time }
+import ./times { Length, Time }
 
 // An order to do one task once. Every call and reply about that work names the same ticket.
 pub data Ticket { task: Size, batch: Int }
 
 pub data Work {
   fired_at: Time,
+  called_at: Time,  // when it was last fired or repeated
   due: Time,
   is_acknowledged: Bool = false,
   quiet_since: Time,   // when the wait for the next reply began
@@ -18,13 +19,18 @@ pub data Work {
 pub const reminders_to_stall = 3
 
 // Finished work. A report can be late, so `at` is the earliest time that any has given.
-pub data Done { fired_at: Time, at: Time }
+pub data Done { fired_at: Time, started_at: Time, at: Time }
+
+// A dish's later batches go by how long its tasks really took, or a wrong length on the menu could
+// have its course's dishes spoil in turn forever.
+const batches_timed_by_menu = 2
 
 pub type Stage = waiting | fired(Work) | done(Done)
 
 pub type Board {
   pub readonly menu: Menu,
   pub readonly stages: List<Stage>,      // for each task
+  pub readonly lengths: List<Length>,    // for each task, the time that it's given in this batch
   pub readonly batches: List<Int>,       // for each dish, counting from 1
   pub readonly room_ready: List<Time>,   // for each course, when the dining room can take it
   pub readonly served: List<Time> = [],  // for each course that has gone out, when it did
@@ -32,6 +38,11 @@ pub type Board {
 }
   claim @stages.size == @menu.tasks.size and @batches.size == @menu.dishes.size
   claim @served.size <= @room_ready.size == @menu.courses.size
+
+  // Prep, and the first two batches of a dish, are timed by the menu.
+  claim @lengths.size == @menu.tasks.size and every id, task in @menu.tasks {
+    batch_of(@menu, @batches, id) > 2 or @lengths[id] == task.takes
+  }
 
   // Nothing has been started whose prerequisites aren't finished.
   claim every id, task in @menu.tasks {
@@ -91,6 +102,9 @@ pub type Board {
 
   claim every method except [serve] { @served == old @served }
 
+  // A task keeps its length for the whole of a batch.
+  claim every method except [remake] { @lengths == old @lengths }
+
   // Only the captain says when the room is ready.
   claim every method except [delay] { @room_ready == old @room_ready }
 
@@ -111,6 +125,7 @@ pub fn Board.new(take menu: Menu) -> Board {
 
   Board {
     stages: List.filled(menu.tasks.size, Stage.waiting),
+    lengths: menu.tasks.map(task => task.takes),
     batches: List.filled(menu.dishes.size, 1),
     room_ready: menu.courses.map(course => course.serve_at),
     menu,
@@ -139,7 +154,8 @@ pub fn Board.fire(edit self, task: Size, now: Time) -> Ticket? {
     ticket.batch == batch_of(@menu, @batches, task)
       and @stages == (old @stages).with_item_at(task, :fired(Work {
         fired_at: now,
-        due: now + @menu.tasks[task].takes,
+        called_at: now,
+        due: now + @lengths[task],
         quiet_since: now,
       }))
   } else {
@@ -151,7 +167,7 @@ pub fn Board.fire(edit self, task: Size, now: Time) -> Ticket? {
 
   ticket = @ticket(task)
   @stages[task] =
-    :fired(Work { fired_at: now, due: now + @menu.tasks[task].takes, quiet_since: now })
+    :fired(Work { fired_at: now, called_at: now, due: now + @lengths[task], quiet_since: now })
   @issued = proof_only(@issued + [ticket])
   ticket
 }
@@ -205,7 +221,8 @@ pub fn Board.remind(edit self, task: Size, now: Time, patience: Duration) -> Wor
       and work.fired_at == was.fired_at
       and work.quiet_since == now
       and work.reminders == was.reminders + 1
-      and (was.is_acknowledged or work.due == now + @menu.tasks[task].takes)
+      and work.called_at == (if was.is_acknowledged { was.called_at } else { now })
+      and (was.is_acknowledged or work.due == now + @lengths[task])
   } else {
     @stages == old @stages
   }
@@ -213,9 +230,13 @@ pub fn Board.remind(edit self, task: Size, now: Time, patience: Duration) -> Wor
   :fired(work) = @stages[task] else return none
   if now < work.quiet_since + patience { return none }
 
-  // A station that hasn't answered may only be starting now.
-  due = if work.is_acknowledged { work.due } else { now + @menu.tasks[task].takes }
-  reminded = Work { ..work, due, quiet_since: now, reminders: work.reminders + 1 }
+  var reminded = Work { ..work, quiet_since: now, reminders: work.reminders + 1 }
+  if not work.is_acknowledged {
+    // A station that hasn't answered may only be starting now.
+    reminded.called_at = now
+    reminded.due = now + @lengths[task]
+  }
+
   @stages[task] = :fired(reminded)
   reminded
 }
@@ -229,7 +250,11 @@ pub fn Board.finish(edit self, ticket: Ticket, at: Time) {
     == if ticket.batch == batch_of(@menu, @batches, ticket.task) {
       (old @stages).with_item_at(ticket.task, match (old @stages)[ticket.task] {
         :waiting => Stage.waiting
-        :fired(work) => :done(Done { fired_at: work.fired_at, at })
+        :fired(work) => :done(Done {
+          fired_at: work.fired_at,
+          started_at: if work.is_acknowledged { work.called_at } else { work.fired_at },
+          at,
+        })
         :done(was) => if at < was.at { :done(Done { ..was, at }) } else { :done(was) }
       })
     } else {
@@ -237,9 +262,14 @@ pub fn Board.finish(edit self, ticket: Ticket, at: Time) {
     }
 
   if ticket != @ticket(ticket.task) { return }
-  stage = @stages[ticket.task]
-  fired_at = stage.fired_at() else return
-  @stages[ticket.task] = :done(Done { fired_at, at: min(at, stage.done_at() else at) })
+  @stages[ticket.task] = :done(match @stages[ticket.task] {
+    :waiting => return
+    :fired(work) => {
+      started_at = if work.is_acknowledged { work.called_at } else { work.fired_at }
+      Done { fired_at: work.fired_at, started_at, at }
+    }
+    :done(done) => Done { ..done, at: min(at, done.at) }
+  })
 }
 
 pub spec fn is_cooked(dish: Dish, stages: [Stage]) -> Bool {
@@ -287,6 +317,17 @@ fn Board.is_spoiled(self, dish: Size, now: Time) -> Bool {
   @keeps_until(dish) is some(limit) and limit < now
 }
 
+// The length that the task will be given if its dish is remade, as far as that's known yet.
+pub fn Board.next_length(self, task: Size) -> Length {
+  require task < @menu.tasks.size
+
+  if @ticket(task).batch >= batches_timed_by_menu and @stages[task] is :done(done) {
+    max(done.at - done.started_at, times.tick)
+  } else {
+    @lengths[task]
+  }
+}
+
 // If the dish has waited too long, throws it out and sets up its next batch.
 pub fn Board.remake(edit self, dish: Size, now: Time) -> Bool {
   require dish < @menu.dishes.size
@@ -303,11 +344,25 @@ pub fn Board.remake(edit self, dish: Size, now: Time) -> Bool {
       }
   }
 
+  // From the third batch on, each task is given the time that it took in the batch before.
+  claim every id, task in @menu.tasks {
+    if result and task.dish == dish and @batches[dish] >= 3 {
+      (old @stages)[id] is :done(done) and @lengths[id] == max(done.at - done.started_at, 1s)
+    } else {
+      @lengths[id] == (old @lengths)[id]
+    }
+  }
+
   Dish { course, first, end, .. } = @menu.dishes[dish]
   if course < @served.size or not @is_spoiled(dish, now) { return false }
 
+  lengths = List.filled_by(end - first, part => @next_length(first + part))
   @batches[dish] += 1
-  for task in first..end { @stages[task] = :waiting }
+  for task in first..end {
+    @stages[task] = :waiting
+    @lengths[task] = lengths[task - first]
+  }
+
   true
 }
 

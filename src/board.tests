@@ -19,7 +19,7 @@ test "a task fires once, and a later report changes nothing" {
   board.finish(ticket, 19h)
   board.finish(ticket, 20h)
   board.acknowledge(ticket)
-  expect board.stages[ticket.task] == :done(Done { fired_at: 18h, at: 19h })
+  expect board.stages[ticket.task] == :done(Done { fired_at: 18h, started_at: 18h, at: 19h })
   expect board.fire(ticket.task, 21h) is none
 }
 

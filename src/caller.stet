@@ -300,7 +300,7 @@ fn Caller.fire_tasks(edit self, timing: Plan, now: Time) -> List<Call> {
   var calls = List<Call>()
   for task, start in timing.start_at {
     if start <= now and @board.fire(task, now) is some(ticket) {
-      calls.push(:fire(ticket, now + @board.menu.tasks[task].takes))
+      calls.push(:fire(ticket, now + @board.lengths[task]))
     }
   }
 

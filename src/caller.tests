@@ -392,3 +392,27 @@ test "a course goes out although the oven is always quicker than the menu says" 
     "19:36:02 captain: serve main fish#3 chips#3",
   ]
 }
+
+// Plays the oven from 19:03:01, when bake#2 is fired, and returns the length that bake#3 is given.
+fn third_bake(replies: [(Str, Str)]) -> Duration {
+  var evening = Evening { ..fish_and_chips(bake_takes: 11m), ignored: ["bake#2"] }
+  for (time, line) in replies {
+    _ = evening.run_until(time)
+    evening.say(line)
+  }
+
+  call = evening.run_until("20:00").first_where(line => line.contains("fire bake#3"))
+    else panic("the fish is remade")
+  words = call.words().list()
+  at(words[5]) - at(words[0])
+}
+
+// The call is repeated every 30s until it's answered, and overdue work is checked on.
+test third_bake {
+  [("19:03:01", "ack bake#2"), ("19:10:01", "done bake#2")]           => 7m
+  [("19:04:10", "ack bake#2"), ("19:10:01", "done bake#2")]           => 6m
+  [("19:10:01", "done bake#2"), ("19:10:01", "ack bake#2")]           => 7m
+  [("19:03:01", "ack bake#2"), ("19:25:01", "done bake#2")]           => 22m
+  [("19:10:01", "done bake#2"), ("19:11:00", "done bake#2 19:09:01")] => 6m
+  [("19:03:20", "done bake#2 19:03")]                                 => 1s
+}

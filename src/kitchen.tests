@@ -14,7 +14,7 @@ pub data Kitchen {
   // Until then, lines are lost, late or repeated, and cooks are slow or quick.
   chaos_until: Int = 0,
   really_takes: Map<Text, Int> = Map(),  // for the jobs that the menu is wrong about
-  done_at: Map<Text, Int> = Map(),  // for each ticket that a cook has started
+  done_at: Map<Text, Int> = Map(),       // for each ticket that a cook has started
   replies: List<Reply> = [],
 }
 

@@ -189,7 +189,13 @@ fn Model.reminder_calls(edit self, now: Int) -> List<Text> {
       }
     )
     if order.reminders == 2 { calls.push("chef: stalled {ticket} at stove") }
-    @orders[name] = Order { ..order, called_at, due, ask_at: now + patience, reminders: order.reminders + 1 }
+    @orders[name] = Order {
+      ..order,
+      called_at,
+      due,
+      ask_at: now + patience,
+      reminders: order.reminders + 1,
+    }
   }
 
   calls

@@ -11,7 +11,7 @@ pub data Plan {
 
 pub fn make(board: Board, now: Time) -> Plan {
   // A stall holds back just the tasks that it should, and the rest keep their times.
-  claim every id, start in latest_starts(board.menu, result.serve_at) {
+  claim every id, start in latest_starts(board, result.serve_at) {
     result.start_at[id] == if is_held(board, id) { max(start, now + times.tick) } else { start }
   }
 
@@ -31,7 +31,7 @@ pub fn make(board: Board, now: Time) -> Plan {
   claim leaves_gaps(result.serve_at, board)
 
   serve_at = serving_times(board, earliest_finishes(board, now), now)
-  var start_at = latest_starts(board.menu, serve_at)
+  var start_at = latest_starts(board, serve_at)
   spec latest = start_at
   held = held_back(board)
   for done, task in held {
@@ -68,7 +68,7 @@ fn earliest_finishes(board: Board, now: Time) -> List<Time> {
       :waiting => {
         var start = now
         for need in task.needs { start = max(start, finishes[need]) }
-        start + task.takes
+        start + board.lengths[id]
       }
     })
   }
@@ -127,7 +127,7 @@ fn possible_remakes(board: Board, finishes: [Time]) -> List<List<Remake>> {
     ordered_at = cooked_at + dish.holds + times.tick
     remakes[dish.course].push(Remake {
       ordered_at,
-      ready_at: ordered_at + remake_time(board.menu, dish),
+      ready_at: ordered_at + remake_time(board, dish),
     })
   }
 
@@ -135,55 +135,59 @@ fn possible_remakes(board: Board, finishes: [Time]) -> List<List<Remake>> {
   remakes
 }
 
-// The length of the dish's longest chain of tasks. The prep that it needs is done already.
-fn remake_time(menu: Menu, dish: Dish) -> Duration {
+// The length of the longest chain of tasks in the dish's next batch. Its prep is done already.
+fn remake_time(board: Board, dish: Dish) -> Duration {
   var chains = List<Duration>()
-  for task in menu.tasks[dish.first..dish.end] {
+  for task in dish.first..dish.end {
     var before = 0s
-    for need in task.needs {
+    for need in board.menu.tasks[task].needs {
       if need >= dish.first { before = max(before, chains[need - dish.first]) }
     }
 
-    chains.push(before + task.takes)
+    chains.push(before + board.next_length(task))
   }
 
   chains.max() else panic("a dish has tasks")
 }
 
 // Works backward, so that each task ends just as the next one or its course needs it.
-fn latest_starts(menu: Menu, serve_at: [Time]) -> List<Time> {
-  claim result.size == menu.tasks.size
+fn latest_starts(board: Board, serve_at: [Time]) -> List<Time> {
+  claim result.size == board.menu.tasks.size
 
   // Each task has time to finish before its course, and before whatever needs it.
-  claim every id, task in menu.tasks {
-    result[id] <= serve_at[task.course] - task.takes and leaves_time_for_needs(menu, result, id)
+  claim every id, task in board.menu.tasks {
+    result[id] <= serve_at[task.course] - board.lengths[id]
+      and leaves_time_for_needs(board, result, id)
   }
 
   // The last tasks of a course all end together, just as it's served.
-  claim every id, task in menu.tasks {
-    if is_last(menu, id) { result[id] == serve_at[task.course] - task.takes }
+  claim every id, task in board.menu.tasks {
+    if is_last(board.menu, id) { result[id] == serve_at[task.course] - board.lengths[id] }
   }
 
-  var starts = menu.tasks.map(task => serve_at[task.course] - task.takes)
-  for id, task in reverse menu.tasks {
+  tasks = board.menu.tasks
+  var starts = List.filled_by(tasks.size, id => serve_at[tasks[id].course] - board.lengths[id])
+  for id, task in reverse tasks {
     for done, need in task.needs {
-      invariant every later in id + 1..menu.tasks.size {
-        leaves_time_for_needs(menu, starts, later)
+      invariant starts.size == tasks.size and every other in 0..tasks.size {
+        starts[other] <= serve_at[tasks[other].course] - board.lengths[other]
       }
+
+      invariant every later in id + 1..tasks.size { leaves_time_for_needs(board, starts, later) }
 
       invariant every seen in task.needs[..done] {
-        starts[seen] <= starts[id] - menu.tasks[seen].takes
+        starts[seen] <= starts[id] - board.lengths[seen]
       }
 
-      starts[need] = min(starts[need], starts[id] - menu.tasks[need].takes)
+      starts[need] = min(starts[need], starts[id] - board.lengths[need])
     }
   }
 
   starts
 }
 
-spec fn leaves_time_for_needs(menu: Menu, starts: [Time], task: Int) -> Bool {
-  every need in menu.tasks[task].needs { starts[need] <= starts[task] - menu.tasks[need].takes }
+spec fn leaves_time_for_needs(board: Board, starts: [Time], task: Int) -> Bool {
+  every need in board.menu.tasks[task].needs { starts[need] <= starts[task] - board.lengths[need] }
 }
 
 // While a task is stalled, its course and the later ones have no time that can be trusted. So the
