@@ -11,6 +11,12 @@ pub const tea_json = """
   ]}]}
   """
 
+pub const toast_json = """
+  \{"courses": [\{"name": "tea", "serve_at": "16:00", "dishes": [
+    \{"name": "toast", "holds": "3s", "tasks": [\{"name": "brown", "station": "grill", "takes": "2s"}]}
+  ]}]}
+  """
+
 pub const fish_and_chips_json = """
   \{"courses": [\{"name": "main", "serve_at": "19:00", "dishes": [
     \{"name": "fish", "holds": "3m", "tasks": [\{"name": "bake", "station": "oven", "takes": "15m"}]},

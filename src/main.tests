@@ -1,12 +1,17 @@
 // These tests run the real main on a simulated machine, whose clock starts at about 09:00.
 import tasks
 import server/scenarios { CommandResult, HostProcess, move_clock, run_command, start_command, wait }
-import ./fixtures { tea_json, wedding_json }
+import ./fixtures { tea_json, toast_json, wedding_json }
 import ./kitchen { Kitchen }
 import ./model { patience }
 
 fn in_kitchen(scene: fn()) {
-  files = [("wedding", wedding_json), ("tea", tea_json.bytes), ("empty", `{"courses": []}`.bytes)]
+  files = [
+    ("wedding", wedding_json),
+    ("tea", tea_json.bytes),
+    ("toast", toast_json.bytes),
+    ("empty", `{"courses": []}`.bytes),
+  ]
   scenarios.run(main, autostart: false, files: files, scene)
 }
 
@@ -293,5 +298,29 @@ test "a delay that came while the worker was suspended is heard before it serves
     process.type_text("delay tea 16:00:03\n")
     wait(2.2s)
     expect calls_after_start(process) == ["16:00:01 captain: plan tea 16:00:03"]
+  })
+}
+
+fn too_old(line: Str) -> Text {
+  "ignored \"{line}\": it may have waited more than 5s for the worker, so say when it was done\n"
+}
+
+test "a done that waited through a suspend is refused, and the station gives the time"
+    with scenarios {
+  in_kitchen(() => {
+    process = start_command("toast --clock 15:59:58 --repeat 2s")
+    wait(500ms)
+    process.type_text("ack brown#1\n")
+    wait(500ms)
+    scenarios.main_host().pause(9s)
+    wait(1s)
+    process.type_text("done brown#1\n")
+    wait(8.5s)
+    expect process.stdout().lines()[2..] == ["16:00:08 grill: check brown#1"]
+    expect process.stderr().ends_with(too_old("done brown#1"))
+
+    process.type_text("done brown#1 16:00:00\n")
+    wait(100ms)
+    expect process.stdout().lines()[3] == "16:00:08 chef: remake toast#2"
   })
 }
