@@ -16,6 +16,7 @@ pub data Kitchen {
   really_takes: Map<Text, Int> = Map(),  // for the jobs that the menu is wrong about
   done_at: Map<Text, Int> = Map(),       // for each ticket that a cook has started
   replies: List<Reply> = [],
+  refused: List<Text> = [],  // the lines that the worker must ignore, since they may have waited
 }
 
 pub fn Kitchen.new(seed: u32, chaos_until: Int = 0) -> Kitchen {
@@ -58,13 +59,18 @@ fn Kitchen.cook_hears(edit self, ticket: Str) {
   @send("done", ticket, at)
 }
 
-// The cooks' lines that reach the worker now.
-pub fn Kitchen.deliver_replies(edit self) -> List<Text> {
+// The cooks' lines that reach the worker now, after it has been away for this many seconds.
+pub fn Kitchen.deliver_replies(edit self, away_for: Int = 0) -> List<Text> {
   now = @now
   var lines = List<Text>()
   for reply in @replies.filter(reply => reply.at <= now) {
     time = if reply.finished is some(at) { " {clock_text(at)}" } else { "" }
     lines.push("{reply.verb} {reply.ticket}{time}")
+    if away_for > 5 and reply.verb == "done" and reply.finished is none {
+      @refused.push("done {reply.ticket}")
+      continue
+    }
+
     @referee.see_reply(reply.verb, reply.ticket, reply.finished else now, now)
     @model.hear_reply(reply.verb, reply.ticket, reply.finished else now)
   }

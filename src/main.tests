@@ -1,6 +1,7 @@
 // These tests run the real main on a simulated machine, whose clock starts at about 09:00.
 import tasks
 import server/scenarios { CommandResult, HostProcess, move_clock, run_command, start_command, wait }
+import ./banquet { clock_text }
 import ./fixtures { tea_json, toast_json, wedding_json }
 import ./kitchen { Kitchen }
 import ./model { patience }
@@ -227,8 +228,8 @@ fn new_calls(process: HostProcess, edit bytes_read: Size) -> List<Text> {
 }
 
 // Types what the cooks and the captain have to say now, and returns whether there was anything.
-fn send_replies(process: HostProcess, edit staff: Kitchen) -> Bool {
-  var replies = staff.deliver_replies()
+fn send_replies(process: HostProcess, edit staff: Kitchen, away_for: Int = 0) -> Bool {
+  var replies = staff.deliver_replies(away_for)
   if staff.now > 200 and staff.rng.below(100) == 0 { replies.push(staff.delay()) }
   for reply in replies { process.type_text("{reply}\n") }
   not replies.is_empty()
@@ -253,7 +254,11 @@ fn suspend(process: HostProcess, edit staff: Kitchen) {
   wait(1s * seconds - 500ms)
   staff.now += seconds
   staff.referee.resumed_at = staff.now
-  _ = send_replies(process, edit staff)
+  _ = send_replies(process, edit staff, away_for: seconds)
+}
+
+fn too_old(line: Str) -> Text {
+  "ignored \"{line}\": it may have waited more than 5s for the worker, so say when it was done\n"
 }
 
 test "the command runs a random banquet until it's served or stopped" (seed: u32, stop: Stop)
@@ -283,7 +288,7 @@ test "the command runs a random banquet until it's served or stopped" (seed: u32
       expect new_calls(process, edit bytes_read).sorted() == staff.model.handover(staff.now)
     }
 
-    expect process.stderr() == ""
+    expect process.stderr() == staff.refused.map(line => too_old(line)).join("")
   })
 }
 
@@ -301,10 +306,6 @@ test "a delay that came while the worker was suspended is heard before it serves
   })
 }
 
-fn too_old(line: Str) -> Text {
-  "ignored \"{line}\": it may have waited more than 5s for the worker, so say when it was done\n"
-}
-
 test "a done that waited through a suspend is refused, and the station gives the time"
     with scenarios {
   in_kitchen(() => {
@@ -317,10 +318,80 @@ test "a done that waited through a suspend is refused, and the station gives the
     process.type_text("done brown#1\n")
     wait(8.5s)
     expect process.stdout().lines()[2..] == ["16:00:08 grill: check brown#1"]
-    expect process.stderr().ends_with(too_old("done brown#1"))
+    expect process.stderr() == too_old("done brown#1")
 
     process.type_text("done brown#1 16:00:00\n")
     wait(100ms)
     expect process.stdout().lines()[3] == "16:00:08 chef: remake toast#2"
+  })
+}
+
+type Absence = suspend | sleep | sleep_after_clock_is_set_back
+type Millis = Int where 0 <= it <= 6000
+
+// Keeps the worker away, and sends it these lines on the way. Returns once it has heard them.
+fn Absence.play(self, process: HostProcess, before: Duration, lines: Str, after: Duration) {
+  if self is :suspend {
+    scenarios.main_host().pause(before + after)
+    wait(before)
+    process.type_text(lines)
+    wait(after)
+  } else {
+    move_clock(before + after)
+    process.type_text(lines)
+  }
+
+  wait(200ms)
+}
+
+test "however a done waits, its dish never seems more than 5 seconds fresher" (
+  absence: Absence,
+  phase: Millis,
+  before: Millis,
+  after: Millis,
+  lines_ahead: u8,
+) with scenarios {
+  in_kitchen(() => {
+    process = start_tea()
+    if absence is :sleep_after_clock_is_set_back { move_clock(-1h) }
+    wait(1s + 1ms * phase)
+    lines = "ack brew#1\n".repeat(Int(lines_ahead)) + "done brew#1\n"
+    absence.play(process, 1ms * before, lines, 1ms * after)
+    process.close_input()
+    expect process.wait_for_exit(1s) == 1
+
+    // The pot holds for a minute.
+    sent = 16h - 8.5s + 1ms * (phase + before)
+    if process.stdout().cut_text("holding pot#1 until ").1 is some(limit) {
+      expect limit.trim() <= clock_text((sent + 5s + 1m).seconds())
+      expect after <= 5000 and process.stderr() == ""
+    } else {
+      expect before + after > 4800 and process.stderr() == too_old("done brew#1")
+    }
+  })
+}
+
+test "a done that didn't wait is taken, whether the input was quiet or busy" with scenarios {
+  line = each("", "ack brew#1\n")
+  in_kitchen(() => {
+    process = start_tea()
+    for _ in 0..1000 {
+      process.type_text(line)
+      wait(10ms)
+    }
+
+    process.type_text("done brew#1\ndone brown#1\n")
+    expect process.wait_for_exit(1s) == 0 and process.stderr() == ""
+  })
+}
+
+test "a prompt answer to the first calls after a suspend is taken" with scenarios {
+  in_kitchen(() => {
+    process = start_tea()
+    scenarios.main_host().pause(1m)
+    wait(1m)
+    while not process.stdout().contains("check") { wait(1ms) }
+    process.type_text("done brew#1\ndone brown#1\n")
+    expect process.wait_for_exit(1s) == 0 and process.stderr() == ""
   })
 }

@@ -60,3 +60,17 @@ test "a stop's report has the replies that were still in the inbox" {
     "16:00:05 chef: holding toast#1 until 16:00:06",
   ]
 }
+
+type Tenths = Int where 0 <= it <= 140
+
+// The reader is stuck until 16:00:05, and the brew's pot holds for a minute.
+test "a done behind a full inbox is refused if it waited more than 5 seconds" (early: Tenths) {
+  waited = 50ms + 100ms * early
+  Stdin.after(25s - waited, "ack brew#1\n".repeat(each(5000, 10_000)) + "done brew#1\n")
+  run_tea(25.9s)
+  if waited > 5s {
+    expect Stdout.lines.has("16:00:05 chef: cooking brew#1 at urn due 16:00:00")
+  } else if waited < 4.8s {
+    expect Stdout.lines.has("16:00:05 chef: holding pot#1 until 16:01:05")
+  }
+}
