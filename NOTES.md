@@ -10,9 +10,6 @@
 - **When is a dish "cooked"?** Here, when the last of its tasks is reported done. So a part that's
   finished earlier, such as a roast that waits to be carved, has no limit of its own, however long
   the speeches run. That goes for fish that waits for its chips too, unless they're two dishes.
-- **What if a `done` with no time is heard late?** It's taken to mean just now, so a spoiled dish can
-  be served. Besides a slow cook, that happens to lines that wait while the worker is suspended, or
-  that overflow its inbox. It could refuse those and ask for the time, which would hold up the course.
 - **What if a `serve` reaches the captain late,** as on a paused terminal? The course counts as served
   when the call was made, so a dish that spoils meanwhile gets no remake. The other way is for the
   captain to acknowledge each `serve`.
@@ -41,6 +38,8 @@
 7. If the cooks keep to their times, every dish of a course is ready just as it's served.
 8. If each task takes the same time whenever it's cooked, every call is answered promptly, and the
    captain's delays end, every course goes out, however wrong the menu's lengths are.
+9. Time that a reply spent waiting for the worker never makes a dish seem more than 5 seconds fresher
+   than it is.
 
 ## Other rules
 - A dish can be served at exactly its holding limit. Times are whole seconds, rounded down.
@@ -64,6 +63,9 @@
   that has fallen behind should look at before it acts on a `serve`.
 - A reply is timed when it arrives, even while the calls are stuck behind a slow reader. That holds
   for 4,096 waiting lines and 8 more for each task, and any beyond those are timed when there's room.
+- A line may have waited since the input was last found empty, which an idle worker checks every
+  50 ms. Once that's more than 5 seconds ago, each `done` with no time is refused until the input has
+  been quiet for 50 ms. So is one in a flood that keeps the input from ever being empty for 5 seconds.
 - After it has been suspended, the worker hears the lines that are waiting, up to that many, before it
   makes any call. But if a signal stops it first, its report leaves them out.
 - The worker doesn't wait for standard error. If that's full, up to 1,000 messages are kept for later.

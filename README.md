@@ -56,6 +56,11 @@ station cooks each ticket once,** however often it's called.
 
 Other lines are ignored, with a message on standard error.
 
+**A `done` with no time is refused if it may have waited more than 5 seconds** before the worker could
+time it, as during a suspend, a sleep of the machine, or behind a full inbox. Standard error says so.
+It's as if the station hadn't replied, so a `check` or a `repeat` follows, and the station should answer
+with the time. The worker only sees the wait at its own input, and not any on the way there.
+
 **A silent station** goes on being called. While a task is stalled, the last task of each dish in its
 course and the later ones is held back, so that no more food is finished only to spoil. Anyone, such
 as the chef, may answer for the station.
@@ -104,8 +109,10 @@ that the caller is given.
   ticket or batch, its state and any time, as the record has them.
 
 **The replies** (src/caller.stet), once they've been parsed
-- A `done` for a fired task of the latest batch is taken, unless its time is impossible. The task is
-  then on record as done no later than that.
+- A `done` with no time is refused if it may have waited more than 5 seconds, and otherwise stands
+  for the time when it was heard. Finding how long it may have waited is only tested.
+- Any other `done` for a fired task of the latest batch is taken, unless its time is impossible. The
+  task is then on record as done no later than that.
 - A `delay` until a time is taken, unless the course has been served or that's before its time on the
   menu.
 - A line that's refused changes nothing.
@@ -137,5 +144,5 @@ checked once, when the menu has been read. Indexes that aren't proved are checke
 The tests play random banquets with lost, late and repeated lines, delays and stops, both against the
 caller and through the whole command, which they also suspend. A referee checks the rules from the
 lines alone, and a plain model says just which calls are due in each second. Scripts serve a menu of
-200,000 tasks, stop the program while its output is stuck, and run it while its standard error is.
-That a station cooks a ticket once is up to it.
+200,000 tasks, stop the program while its output is stuck, run it while its standard error is, and
+suspend it while replies wait in a pipe or a terminal. That a station cooks a ticket once is up to it.

@@ -12,6 +12,10 @@ import ./times { Time }
 // Slow cooks move a course a second at a time, and the captain needn't hear of each.
 const drift_worth_telling = 1m
 
+// A `done` with no time means just now, so it can't be taken once it may have waited longer than
+// this.
+pub const max_wait = 5s
+
 pub type Caller {
   pub readonly board: Board,
   patience: Duration,  // how long to wait for a reply before asking again
@@ -29,8 +33,9 @@ pub fn Caller.new(take menu: Menu, patience: Duration) -> Caller {
 
 pub fn Caller.is_finished(self) -> Bool { @board.served.size == @board.menu.courses.size }
 
-// Takes note of a line from a cook or the captain, or fails with a Refusal.
-pub fn Caller.hear(edit self, line: Str, at: Time) {
+// Takes note of a line from a cook or the captain, or fails with a Refusal. It was timed at `at`,
+// and may have been sent as much as `waited` before that.
+pub fn Caller.hear(edit self, line: Str, at: Time, waited: Duration) {
   // No line, whatever it says, starts a task, orders a remake or sends out a course.
   claim @board.issued == old @board.issued
     and @board.batches == old @board.batches
@@ -40,7 +45,7 @@ pub fn Caller.hear(edit self, line: Str, at: Time) {
   if line.is_blank() { return }
   match messages.parse_report(@board.menu, line) {
     :ack(ticket) => @acknowledge(ticket)
-    :done(ticket, finished) => @finish(ticket, finished else at, at)
+    :done(ticket, finished) => @finish(ticket, time_of_done(finished, at, waited), at)
     :delay(course, slip) => @delay(course, slip, at)
   }
 }
@@ -48,6 +53,16 @@ pub fn Caller.hear(edit self, line: Str, at: Time) {
 fn Caller.acknowledge(edit self, ticket: Ticket) {
   if not @board.was_fired(ticket) { fail Refusal.no_such_ticket }
   @board.acknowledge(ticket)
+}
+
+fn time_of_done(given: Time?, at: Time, waited: Duration) -> Time {
+  claim if given is some(time) { succeeds and result == time } else { succeeds == (waited <= 5s) }
+
+  // Waiting for the worker never makes food seem more than 5 seconds fresher.
+  claim if succeeds and given is none { result == at and result <= at - waited + 5s }
+
+  if given is none and waited > max_wait { fail Refusal.waited_too_long }
+  given else at
 }
 
 fn Caller.finish(edit self, ticket: Ticket, finished: Time, now: Time) {

@@ -13,7 +13,7 @@ type Evening {
   cooking: List<(Text, Time)> = [],
 }
 
-fn Evening.say(edit self, line: Str) { @caller.hear(line, @now) }
+fn Evening.say(edit self, line: Str) { @caller.hear(line, @now, waited: 0s) }
 
 // Moves the clock on, and returns the calls that were made meanwhile.
 fn Evening.run_until(edit self, end: Str) -> List<Text> {
@@ -415,4 +415,17 @@ test third_bake {
   [("19:03:01", "ack bake#2"), ("19:25:01", "done bake#2")]           => 22m
   [("19:10:01", "done bake#2"), ("19:11:00", "done bake#2 19:09:01")] => 6m
   [("19:03:20", "done bake#2 19:03")]                                 => 1s
+}
+
+test "of the lines that waited more than 5 seconds, only a done with no time is refused" {
+  var evening = Evening { ignored: ["stock#1"] }
+  _ = evening.run_until("18:15:20")
+  expect evening.caller.hear(
+    "done stock#1",
+    evening.now,
+    waited: 5001ms,
+  ) fails Refusal.waited_too_long
+  expect evening.caller.hear("done stock#1", evening.now, waited: 5s) succeeds
+  line = each("ack stock#1", "done stock#1 18:15:10", "delay starter 1m")
+  expect evening.caller.hear(line, evening.now, waited: 1h) succeeds
 }

@@ -22,10 +22,14 @@ pub fn KitchenClock.new(start: Reading, start_time: Time) -> KitchenClock {
 
 // The time of a reading, which may have waited while later ones were taken.
 pub fn KitchenClock.time_at(edit self, reading: Reading) -> Time {
+  @exact_time_at(reading).round_down(times.tick)
+}
+
+pub fn KitchenClock.exact_time_at(edit self, reading: Reading) -> Time {
   lead = (reading.wall - @start.wall) - (reading.steady - @start.steady)
   if reading.steady < @latest {
     slept_since = max(@lead - lead, 0s)
-    return (@exact_time(reading) - slept_since).round_down(times.tick)
+    return @exact_time(reading) - slept_since
   }
 
   @latest = reading.steady
@@ -33,7 +37,7 @@ pub fn KitchenClock.time_at(edit self, reading: Reading) -> Time {
 
   // A smaller step back is only the gap between reading the two clocks, which mustn't add up.
   if lead > @lead or lead <= @lead - times.tick { @lead = lead }
-  @exact_time(reading).round_down(times.tick)
+  @exact_time(reading)
 }
 
 pub fn KitchenClock.until_next_tick(self, reading: Reading) -> Duration {

@@ -55,6 +55,16 @@ test "a line that makes no sense is logged, and the work goes on" with scenarios
   })
 }
 
+test "a line can come in pieces, and the first can have a byte-order mark" with scenarios {
+  in_kitchen(() => {
+    process = start_command("toast --clock 15:59:58")
+    process.type_text("\u{feff}done bro")
+    wait(10s)
+    process.type_text("wn#1\n")
+    expect process.wait_for_exit(1s) == 0 and process.stderr() == ""
+  })
+}
+
 test "time that the machine slept through counts against a dish" with scenarios {
   in_kitchen(() => {
     process = start_tea()

@@ -12,6 +12,7 @@ pub table Refusal | message: LogLine {
   no_such_ticket  | "no such ticket has been fired"
   not_yet         | "that time hasn't come yet"
   before_fired    | "that's before the ticket was fired (past midnight is 24:30)"
+  waited_too_long | "it may have waited more than 5s for the worker, so say when it was done"
   no_such_course  | "no such course is on the menu"
   already_served  | "that course has been served"
   too_early       | "that's before the course's time on the menu"

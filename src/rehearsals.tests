@@ -15,7 +15,7 @@ fn Rehearsal.new(seed: u32, chaos_until: Int = 0) -> Rehearsal {
 fn Rehearsal.run_until(edit self, end: Int) {
   while @kitchen.now < end and not @caller.is_finished() {
     now = 1s * @kitchen.now
-    for line in @kitchen.deliver_replies() { @caller.hear(line, now) }
+    for line in @kitchen.deliver_replies() { @caller.hear(line, now, waited: 0s) }
     @kitchen.hear_calls(@caller.advance(now))
     @kitchen.now += 1
   }
@@ -28,7 +28,9 @@ fn Rehearsal.run_until_nearly_served(edit self) {
 }
 
 fn Rehearsal.delay(edit self) {
-  if not @kitchen.is_finished() { @caller.hear(@kitchen.delay(), 1s * @kitchen.now) }
+  if not @kitchen.is_finished() {
+    @caller.hear(@kitchen.delay(), 1s * @kitchen.now, waited: 0s)
+  }
 }
 
 fn Rehearsal.finish(edit self) {

@@ -2,13 +2,17 @@
 // so a reply is timed as it arrives, even while the calls are stuck behind a slow reader.
 import io
 import queue
+import streams
+import system
 import tasks
-import ./caller { Caller }
+import ./caller { Caller, max_wait }
 import ./error_log { ErrorLog }
+import ./input { Input }
 import ./kitchen_clock { KitchenClock, Reading }
 import ./times { Time }
 
-data Heard { line: List<u8>, reading: Reading }
+// The line may have been sent as much as `waited` before the reading.
+data Heard { line: List<u8>, reading: Reading, waited: Duration }
 
 // When this many lines are waiting, the rest stay in the pipe. There's room for several replies to
 // every call of one tick, or a cook who answers before reading on could wait for us as we wait for
@@ -44,21 +48,30 @@ pub fn run(edit calling: Caller, edit clock: KitchenClock) {
   errors.flush()
 }
 
-data Stopped {}
+const byte_order_mark = "\u{feff}"
 
 // Returns when no more lines will be heard, with the error if the input couldn't be read.
 fn listen() -> io.Error? {
-  io.each_stdin_line(line => {
-    if not queue.put(inbox, Heard { line, reading: kitchen_clock.read() }) { fail Stopped {} }
-  }) catch e {
-    if e is io.Error(cause) and not tasks.is_canceled() { return cause }
-  }
+  var replies = Input.new(), lines = streams.LineReader.new(system.no_limit)
+  loop {
+    has_line = lines.next(() => replies.next_chunk()) catch e {
+      return if e is io.Error(cause) and not tasks.is_canceled() { cause } else { none }
+    }
 
-  none
+    if not has_line { return none }
+
+    var line = lines.line()
+    if lines.number == 1 { line = line.strip_prefix(byte_order_mark) else line }
+    reading = kitchen_clock.read()
+    if not queue.put(inbox, Heard { line, reading, waited: replies.wait_at(reading) }) {
+      return none
+    }
+  }
 }
 
 fn call(edit calling: Caller, edit clock: KitchenClock, edit errors: ErrorLog) {
-  while let_listener_catch_up(edit clock) is some(now) {
+  var last_look = clock.time_at(kitchen_clock.read())
+  while let_listener_catch_up(edit clock, edit last_look) is some(now) {
     for heard in queue.drain(inbox) { hear(edit calling, edit clock, edit errors, heard) }
     say(calling.advance(now))
     if calling.is_finished() { return }
@@ -81,10 +94,13 @@ const listening_time = 10ms
 
 // Returns the time, once the lines that were sent before it are in the inbox, or none at a stop.
 // They may still be unread when the process has been suspended, and one of them may be a delay.
-fn let_listener_catch_up(edit clock: KitchenClock) -> Time? {
+fn let_listener_catch_up(edit clock: KitchenClock, edit last_look: Time) -> Time? {
   loop {
     now = clock.time_at(kitchen_clock.read())
-    if tasks.sleep(listening_time) is not :woke { return none }
+
+    // After a long wait the input has to be found empty, or answers to new calls would be refused.
+    extra = if now - replace(edit last_look, now) >= max_wait { input.time_to_catch_up } else { 0s }
+    if tasks.sleep(listening_time + extra) is not :woke { return none }
 
     // The process can be suspended during this sleep too.
     if clock.time_at(kitchen_clock.read()) == now { return now }
@@ -93,7 +109,7 @@ fn let_listener_catch_up(edit clock: KitchenClock) -> Time? {
 
 fn hear(edit calling: Caller, edit clock: KitchenClock, edit errors: ErrorLog, heard: Heard) {
   line = heard.line.utf8_lossy()
-  calling.hear(line, clock.time_at(heard.reading)) catch refusal {
+  calling.hear(line, clock.time_at(heard.reading), heard.waited) catch refusal {
     errors.add("ignored {line}: {refusal.message}")
   }
 }
