@@ -405,3 +405,48 @@ test "a prompt answer to the first calls after a suspend is taken" with scenario
     expect process.wait_for_exit(1s) == 0 and process.stderr() == ""
   })
 }
+
+// Starts a supper whose pie takes 25m, with no input.
+fn supper(serve_at: Str, options: Str) -> CommandResult {
+  bake = `{"name": "bake", "station": "oven", "takes": "25m"}`
+  pie = "\{\"name\": \"pie\", \"holds\": \"10m\", \"tasks\": [{bake}]}"
+  course = "\{\"name\": \"supper\", \"serve_at\": \"{serve_at}\", \"dishes\": [{pie}]}"
+  scenarios.write_file("supper", "\{\"courses\": [{course}]}")
+  run_command("supper {options}")
+}
+
+fn stopped_with(calls: [Str]) -> CommandResult {
+  CommandResult { exit_code: 1, stdout: calls.join("\n") + "\n" }
+}
+
+test "a start after midnight is in the same night as a course at 24:00 or later" with scenarios {
+  in_kitchen(() => {
+    expect supper("24:30", "--clock 00:05") == stopped_with([
+      "24:05:00 captain: plan supper 24:30:00",
+      "24:05:00 oven: fire bake#1 due 24:30:00",
+      "24:05:00 chef: stopped before supper",
+      "24:05:00 chef: unanswered bake#1 at oven",
+    ])
+    expect supper("24:30", "--clock 00:40")
+      == refusal("supper was due at 24:30:00, and it's 24:40:00")
+    expect supper("30:30", "--clock 05:59") == stopped_with([
+      "29:59:00 captain: plan supper 30:30:00",
+      "29:59:00 chef: stopped before supper",
+    ])
+  })
+}
+
+test "a start from 06:00 on, or for a course before 24:00, keeps its time" with scenarios {
+  in_kitchen(() => {
+    expect supper("24:30", "--clock 06:00") == stopped_with([
+      "06:00:00 captain: plan supper 24:30:00",
+      "06:00:00 chef: stopped before supper",
+    ])
+    expect supper("00:30", "--clock 00:05") == stopped_with([
+      "00:05:00 captain: plan supper 00:30:00",
+      "00:05:00 oven: fire bake#1 due 00:30:00",
+      "00:05:00 chef: stopped before supper",
+      "00:05:00 chef: unanswered bake#1 at oven",
+    ])
+  })
+}
