@@ -1,5 +1,6 @@
 // These tests run the real main on a simulated machine, whose clock starts at about 09:00.
 import tasks
+import time
 import server/scenarios { CommandResult, HostProcess, move_clock, run_command, start_command, wait }
 import ./banquet { clock_text }
 import ./fixtures { tea_json, toast_json, wedding_json }
@@ -448,5 +449,35 @@ test "a start from 06:00 on, or for a course before 24:00, keeps its time" with 
       "00:05:00 chef: stopped before supper",
       "00:05:00 chef: unanswered bake#1 at oven",
     ])
+  })
+}
+
+// A kitchen's day runs from 06:00 until 06:00 the next morning. These are seconds on its clock.
+type DuringDay = Int where 6 * 3600 <= it < 30 * 3600
+type AfterMidnight = Int where 24 * 3600 <= it < 36 * 3600
+
+test "at any time of its day, a worker knows how far off a course after midnight is" (
+  start: DuringDay,
+  serve_at: AfterMidnight,
+  uses_local_time: Bool,
+) with scenarios {
+  in_kitchen(() => {
+    on_wall = start % (24 * 3600)
+    if uses_local_time {
+      move_clock(1s * on_wall - 1ms * time.time_of_day(Clock.now()).ms_since_midnight())
+    }
+
+    options = if uses_local_time { "" } else { "--clock {clock_text(on_wall)}" }
+    result = supper(clock_text(serve_at), options)
+    if start > serve_at {
+      expect result
+        == refusal("supper was due at {clock_text(serve_at)}, and it's {clock_text(start)}")
+    } else {
+      ready_at = max(serve_at, start + 25 * 60)
+      expect result.stdout.starts_with(
+        "{clock_text(start)} captain: plan supper {clock_text(ready_at)}"
+      )
+      expect result.stdout.contains("fire bake#1") == (serve_at - start <= 25 * 60)
+    }
   })
 }
