@@ -13,9 +13,6 @@
 - **What if a `serve` reaches the captain late,** as on a paused terminal? The course counts as served
   when the call was made, so a dish that spoils meanwhile gets no remake. The other way is for the
   captain to acknowledge each `serve`.
-- **What does 24:30 mean to a worker that's started at 00:05?** Here, the next night, so it fires
-  nothing for a day, and its `plan` line looks right. It could refuse a first course that's a day or
-  more away, but that would rule out a task that takes a day.
 - **Should it follow a change to or from summer time?** It doesn't, so for the rest of that night
   its times are an hour off the kitchen's wall clock, in the replies as well as the calls.
 - **Should a restart carry on?** It doesn't. It fires the first batch's tickets again, knows of no

@@ -29,8 +29,11 @@ before it asks again, which is 30s otherwise.
 done. A task `takes` a length of time at a `station`, and can come `after` other tasks of its dish,
 or the prep of its course or an earlier one. Prep never spoils, so a remake doesn't repeat it.
 
-Names are single words, and no two tasks share one. Times count from the midnight before the worker
-starts. So write half past midnight as `24:30`, or as `00:30` if you start it after midnight.
+Names are single words, and no two tasks share one. Times carry on past midnight, so write half past
+midnight as `24:30`. If the worker is started before 06:00:00, by the local time or by `--clock`,
+and the first course is at 24:00 or later, its clock starts 24 hours on. So 00:05 is 24:05, in calls
+and replies alike, and a first course that has then passed is refused as usual. At any other start,
+times count from the midnight before it.
 
 ## Calls and replies
 Each is one line. A *ticket*, such as `sear#1`, is a task and the number of its dish's batch. **A
@@ -56,25 +59,26 @@ station cooks each ticket once,** however often it's called.
 
 Other lines are ignored, with a message on standard error.
 
-**A `done` with no time is refused if it may have waited more than 5 seconds** before the worker could
-time it, as during a suspend, a sleep of the machine, or behind a full inbox. Standard error says so.
-It's as if the station hadn't replied, so a `check` or a `repeat` follows, and the station should answer
-with the time. The worker only sees the wait at its own input, and not any on the way there.
+**A `done` with no time is refused if it may have waited more than 5 seconds** before the worker
+could time it, as during a suspend, a sleep of the machine, or behind a full inbox. Standard error
+says so. It's as if the station hadn't replied, so a `check` or a `repeat` follows, and the station
+should answer with the time. The worker only sees the wait at its own input, and not any on the way
+there.
 
 **A silent station** goes on being called. While a task is stalled, the last task of each dish in its
 course and the later ones is held back, so that no more food is finished only to spoil. Anyone, such
 as the chef, may answer for the station.
 
-**If the menu's lengths are wrong,** dishes can spoil in turn, each while another is being remade. So
-only a dish's first two batches are timed by the menu. From its third on, each of its tasks is given
-the length that it took in the batch before, in plans, firing times and `due` times. That runs from the
-last call before the task's `ack`, or from its `fire` if no `ack` came before it was done, to its done
-time on record, and is at least 1s. Prep and holding limits don't change.
+**If the menu's lengths are wrong,** dishes can spoil in turn, each while another is being remade.
+So only a dish's first two batches are timed by the menu. From its third on, each of its tasks is
+given the length that it took in the batch before, in plans, firing times and `due` times. That runs
+from the last call before the task's `ack`, or from its `fire` if no `ack` came before it was done,
+to its done time on record, and is at least 1s. Prep and holding limits don't change.
 
-With that, every course goes out if each task takes the same time whenever it's cooked, every call is
-answered promptly, and the captain's delays end. But nobody can know how long the next batch will take,
-and remakes have no cap. A task whose time keeps changing, by more than the dishes hold, can still keep
-its course from going out.
+With that, every course goes out if each task takes the same time whenever it's cooked, every call
+is answered promptly, and the captain's delays end. But nobody can know how long the next batch will
+take, and remakes have no cap. A task whose time keeps changing, by more than the dishes hold, can
+still keep its course from going out.
 
 **To stop,** end the input, or send SIGINT, SIGTERM or SIGHUP. The chef is told which tasks of the
 unserved courses are `finished`, `cooking` or `unanswered`, and which dishes are `holding` or
@@ -138,8 +142,8 @@ checked once, when the menu has been read. Indexes that aren't proved are checke
 - That every course goes out, however wrong the menu's lengths are, if the cooks are consistent.
 - What the captain is told of the plan, and when the chef is told of a stall.
 - Reading menus and replies, passing each reply and its time to the record, and writing the calls.
-- The clock, the timing of replies behind a slow reader, hearing the lines that waited while the
-  worker was suspended, and stopping.
+- The clock and its start, the timing of replies behind a slow reader, hearing the lines that waited
+  while the worker was suspended, and stopping.
 
 The tests play random banquets with lost, late and repeated lines, delays and stops, both against the
 caller and through the whole command, which they also suspend. A referee checks the rules from the

@@ -8,7 +8,7 @@ import system
 import zone
 import ./caller { Caller }
 import ./kitchen_clock { KitchenClock, Reading }
-import ./menu { Menu }
+import ./menu { Course, Menu }
 import ./menu_file
 import ./times { Time }
 import ./worker
@@ -41,25 +41,35 @@ fn starting_time(options: Options, start: Reading) -> Time {
   1ms * local.to_local(start.wall).time.ms_since_midnight()
 }
 
-fn load_menu(file: cli.File, now: Time) -> Menu {
+fn load_menu(file: cli.File) -> Menu {
   source = io.read(file.path()) catch e { fail CannotStart { message: "{e}" } }
-  loaded = menu_file.parse(source) catch e { fail CannotStart { message: "{file}: {e.message}" } }
+  menu_file.parse(source) catch e { fail CannotStart { message: "{file}: {e.message}" } }
+}
+
+// Until this time of day, a menu that begins at 24:00 or later is for the night that's under way.
+const end_of_night = 6h
+
+// The time to start the kitchen's clock at. Fails if the first course has passed.
+fn kitchen_time(time_of_day: Time, first: Course) -> Time {
+  is_same_night = time_of_day < end_of_night and first.serve_at >= 24h
+  now = if is_same_night { time_of_day + 24h } else { time_of_day }
 
   // This is likelier to be a mistyped time or a second run than a banquet to be cooked at once.
-  first = loaded.courses[0]
   if first.serve_at < now {
     fail CannotStart {
       message: "{first.name} was due at {times.show(first.serve_at)}, and it's {times.show(now)}",
     }
   }
 
-  loaded
+  now
 }
 
 fn run(options: Options) -> u8 {
   start = kitchen_clock.read()
-  start_time = starting_time(options, start)
-  var calling = Caller.new(load_menu(options.menu, start_time), options.repeat)
+  time_of_day = starting_time(options, start)
+  loaded = load_menu(options.menu)
+  start_time = kitchen_time(time_of_day, loaded.courses[0])
+  var calling = Caller.new(loaded, options.repeat)
   var clock = KitchenClock.new(start, start_time)
   worker.run(edit calling, edit clock) catch e {
     return io.report(3, "course-caller: the calls can't be sent: {e}")

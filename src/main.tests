@@ -407,12 +407,17 @@ test "a prompt answer to the first calls after a suspend is taken" with scenario
   })
 }
 
-// Starts a supper whose pie takes 25m, with no input.
-fn supper(serve_at: Str, options: Str) -> CommandResult {
+// Its pie takes 25m.
+fn write_supper(serve_at: Str) {
   bake = `{"name": "bake", "station": "oven", "takes": "25m"}`
   pie = "\{\"name\": \"pie\", \"holds\": \"10m\", \"tasks\": [{bake}]}"
   course = "\{\"name\": \"supper\", \"serve_at\": \"{serve_at}\", \"dishes\": [{pie}]}"
   scenarios.write_file("supper", "\{\"courses\": [{course}]}")
+}
+
+// Runs the supper with no input.
+fn supper(serve_at: Str, options: Str) -> CommandResult {
+  write_supper(serve_at)
   run_command("supper {options}")
 }
 
@@ -479,5 +484,28 @@ test "at any time of its day, a worker knows how far off a course after midnight
       )
       expect result.stdout.contains("fire bake#1") == (serve_at - start <= 25 * 60)
     }
+  })
+}
+
+test "the clock starts a day on only before 06:00:00, and for a first course from 24:00"
+    with scenarios {
+  in_kitchen(() => {
+    expect supper("31:00", "--clock 05:59:59").stdout.starts_with("29:59:59 ")
+    expect supper("24:00", "--clock 00:00").stdout.starts_with("24:00:00 ")
+    expect supper("23:59:59", "--clock 00:00").stdout.starts_with("00:00:00 ")
+    expect supper("24:30", "--clock 24:05").stdout.starts_with("24:05:00 ")
+  })
+}
+
+test "after a start past midnight, the replies' times are 24 hours on too" with scenarios {
+  in_kitchen(() => {
+    write_supper("24:30")
+    process = start_command("supper --clock 00:05")
+    wait(500ms)
+    process.type_text("ack bake#1\ndelay supper 24:31\n")
+    wait(25m)
+    process.type_text("done bake#1 24:29\n")
+    expect process.wait_for_exit(1m) == 0 and process.stderr() == ""
+    expect process.stdout().ends_with("24:31:00 captain: serve supper pie#1\n")
   })
 }

@@ -1,8 +1,8 @@
 // Times and lengths of time, as the kitchen writes them. All of them are whole seconds.
 import time
 
-// A time on the kitchen's clock, counted from the midnight before the worker started. It carries on
-// past 24:00, so that a late course is still after an early one.
+// A time on the kitchen's clock, counted from the midnight that began the banquet's day. It carries
+// on past 24:00, so that a late course is still after an early one.
 pub type Time = Duration
 
 pub type Length = Duration where it > 0s
