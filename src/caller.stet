@@ -42,6 +42,11 @@ pub fn Caller.hear(edit self, line: Str, at: Time, waited: Duration) {
     and @board.served == old @board.served
   claim if fails { identical(self, old self) }
 
+  // A `done` with no time is never taken once it may have waited more than 5 seconds.
+  claim if succeeds and waited > 5s and not line.is_blank() {
+    messages.parse_report(@board.menu, line) is not :done(_, none)
+  }
+
   if line.is_blank() { return }
   match messages.parse_report(@board.menu, line) {
     :ack(ticket) => @acknowledge(ticket)
