@@ -1,29 +1,10 @@
 # Notes
 
 ## Open questions
-- **What if a remake waits too long as well?** "Exactly one remake order" is read as one for each
-  batch that spoils. So a spoiled remake gets one order of its own. The other reading would leave
-  the course without that dish.
-- **May a remake be ordered early,** once it's clear that a dish won't last? The spec orders remakes
-  of dishes that "have waited too long", so the order waits until the limit has passed. That can
-  make a course later than it had to be, but wastes nothing if the speeches end sooner.
-- **When is a dish "cooked"?** Here, when the last of its tasks is reported done. So a part that's
-  finished earlier, such as a roast that waits to be carved, has no limit of its own, however long
-  the speeches run. That goes for fish that waits for its chips too, unless they're two dishes.
-- **What if a `serve` reaches the captain late,** as on a paused terminal? The course counts as served
-  when the call was made, so a dish that spoils meanwhile gets no remake. The other way is for the
-  captain to acknowledge each `serve`.
-- **Should it follow a change to or from summer time?** It doesn't, so for the rest of that night
-  its times are an hour off the kitchen's wall clock, in the replies as well as the calls.
-- **Should a restart carry on?** It doesn't. It fires the first batch's tickets again, knows of no
-  delay or remake, and refuses a `done` with a time from before the restart.
-- **How much can a station do at once?** The spec gives no capacity, so there's no limit. To keep
-  two tasks of a dish apart, make one a prerequisite of the other.
-- **Do later courses slip too?** Here they do: guests always get the menu's time between two
-  courses, even if that costs a remake.
-- **What if the machine's clock is set back, and then put right?** The worker can't tell the second
-  change from a sleep, so it counts as time that has passed. That may cost a remake or bring a course
-  forward, but ignoring it could get a spoiled dish served.
+- **Should the calls wait while the inbox is overflowing?** They don't, or a flood would stop them. So
+  if a `done` with a time corrects an earlier report, and waits behind more than 4,096 other lines,
+  the course can be served before it's heard. That's a gap in rule 9, but the owner asked for such
+  lines to be handled as they were.
 
 ## Rules that must always hold
 1. No task fires before its prerequisites have finished.
@@ -39,6 +20,9 @@
    than it is.
 
 ## Other rules
+- "Exactly one remake order" is one for each batch that spoils, so a spoiled remake gets its own.
+- No remake is ordered until the limit has passed, even if it's clear that the dish won't last.
+- Later courses slip too. Guests get the menu's time between two courses, even if that costs a remake.
 - A dish can be served at exactly its holding limit. Times are whole seconds, rounded down.
 - A task's length counts from the last call before its `ack`. Finishing early can only bring forward
   a course that's running late.

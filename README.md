@@ -87,6 +87,19 @@ unserved courses are `finished`, `cooking` or `unanswered`, and which dishes are
 It exits with 0 when all is served, 1 if the input ends first, 2 for a bad menu or option, and 3 if
 its calls can't be written. After a signal, it ends by that signal.
 
+## Limits
+- A dish's limit counts from its last task. So a part that's done earlier, such as fish that waits for
+  its chips, can be served at any age, unless it's a dish of its own.
+- Stations have no capacity. To keep two tasks of a dish apart, make one come after the other.
+- A course is served when `serve` is called. If that reaches the captain late, as on a paused terminal,
+  a dish that spoils meanwhile gets no remake.
+- Summer time isn't followed. For the rest of the night that it changes, the times in calls and replies
+  are an hour off the wall clock.
+- A restart begins afresh. It fires the first batch's tickets again, knows of no delay or remake, and
+  refuses a `done` with a time from before the restart.
+- If the machine's clock is set back and then put right, that counts as a sleep. It may cost a remake
+  or bring a course forward.
+
 ## What's proved
 These hold for every menu and every order of events, going by the menu as it was read and the times
 that the caller is given.
@@ -128,8 +141,7 @@ that the caller is given.
   course to end together, just as it's served.
 - A stall puts off the last tasks of the dishes in its course and the later ones, and nothing else.
 
-The proofs stop before the lines of text, and a time is only as true as the report that gave it. A
-dish's limit counts from its last task, so a part that's done earlier can be served at any age.
+The proofs stop before the lines of text, and a time is only as true as the report that gave it.
 Nothing proves that a task does get fired or a course does get served.
 
 ## What's checked at run time
