@@ -1,27 +1,43 @@
 # Notes
 
 ## Open questions
-- **Should the calls wait while the inbox is overflowing?** They don't, or a flood would stop them. So
-  if a `done` with a time corrects an earlier report, and waits behind more than 4,096 other lines,
-  the course can be served before it's heard. That's a gap in rule 9, but the owner asked for such
-  lines to be handled as they were.
+- **Should a `due` with a length be refused once it may have waited more than 5 seconds?** It isn't,
+  since the ticket counts the length from when the line is heard. So after a suspend, the due time, and
+  a warning that goes by it, can be late until the `done` comes. I don't take that to break rule 9,
+  because the age of cooked food comes only from a `done`.
 
 ## Rules that must always hold
 1. No task fires before its prerequisites have finished.
 2. A repeated call, or a repeated answer, never gets a dish cooked twice.
-3. A dish that has outlasted its holding limit is never served.
-4. Such a dish gets exactly one remake order, and no other dish gets any.
-5. When a course slips, only unstarted work moves.
+3. A batch that has outlasted its holding limit, or has been scrapped, is never served.
+4. Each such batch gets exactly one remake order, even if it both spoils and is scrapped, or the
+   `scrap` is repeated. No other batch gets any.
+5. When a course slips, only unstarted work moves. Started work is called off only by a `scrap` of its
+   own batch. Once it's acknowledged, only a `due` for its own ticket moves its due time.
 6. A course goes out whole, in its turn, and never while the captain has it delayed.
 7. If the cooks keep to their times, every dish of a course is ready just as it's served.
-8. If each task takes the same time whenever it's cooked, every call is answered promptly, and the
-   captain's delays end, every course goes out, however wrong the menu's lengths are.
+8. If each task takes the same time whenever it's cooked, every call is answered promptly, each `due`
+   is true, and the scraps and the captain's delays end, every course goes out, however wrong the
+   menu's lengths are.
 9. Time that a reply spent waiting for the worker never makes a dish seem more than 5 seconds fresher
    than it is.
+10. While a batch is at risk, the chef's last warning about it is a `risk`, with a time no later than
+    its limit.
 
 ## Other rules
 - "Exactly one remake order" is one for each batch that spoils, so a spoiled remake gets its own.
-- No remake is ordered until the limit has passed, even if it's clear that the dish won't last.
+- A warning changes nothing in the kitchen. Unless the chef scraps a batch, no remake is ordered until
+  its limit has passed, even if it's clear that it won't last.
+- A batch's risk goes by its course's time in the plan, even if that has moved too little for the
+  captain to be told. Lines that are heard together bring only the warnings that hold after the last.
+- For a `hurry`, a course still can't go before its time on the menu, or too soon after the course
+  before it, which keeps its own delay.
+- A `scrap` counts from when it's heard, so a `done` just behind it doesn't save its task from a
+  `cancel`. If the worker stops before the `cancel`, its report ends with the batch's tasks as they
+  were at the `scrap`, since their stations are still at work, and then the batch as `spoiled`.
+- If a batch was scrapped before one of its tickets was fired, a reply about that ticket is refused.
+- A `due` can give the present second. One whose time has passed is refused even for a finished task or
+  an older batch, and a refused `due` isn't an `ack`.
 - Later courses slip too. Guests get the menu's time between two courses, even if that costs a remake.
 - A dish can be served at exactly its holding limit. Times are whole seconds, rounded down.
 - A task's length counts from the last call before its `ack`. Finishing early can only bring forward

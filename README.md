@@ -93,6 +93,9 @@ its calls can't be written. After a signal, it ends by that signal.
 - Stations have no capacity. To keep two tasks of a dish apart, make one come after the other.
 - A course is served when `serve` is called. If that reaches the captain late, as on a paused terminal,
   a dish that spoils meanwhile gets no remake.
+- Calls don't wait for an overflowing inbox, or a flood would stop them. So if a line waits behind more
+  than 4,096 others, such as a `done` that corrects an earlier report, the course can be served before
+  it's heard.
 - Summer time isn't followed. For the rest of the night that it changes, the times in calls and replies
   are an hour off the wall clock.
 - A restart begins afresh. It fires the first batch's tickets again, knows of no delay or remake, and
