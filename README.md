@@ -52,6 +52,8 @@ station cooks each ticket once,** however often it's called.
 | Reply, on standard input | Meaning |
 |-|-|
 | `ack sear#1` | The station has started. |
+| `due sear#1 19:05` | It will be done then, whether that's earlier or later. The latest line counts. |
+| `due sear#1 5m` | It will be done that long after this line is heard. |
 | `done sear#1` | It has just finished. |
 | `done sear#1 19:02` | It finished earlier, so the holding limit counts from then. Of several reports, the earliest time counts. |
 | `delay starter 10m` | Serve it that much later than is planned now. |
@@ -64,6 +66,10 @@ could time it, as during a suspend, a sleep of the machine, or behind a full inb
 says so. It's as if the station hadn't replied, so a `check` or a `repeat` follows, and the station
 should answer with the time. The worker only sees the wait at its own input, and not any on the way
 there.
+
+**A `due` is also an `ack`.** The plan moves unstarted work to suit, any stall of that task ends, and
+its checks start afresh from the new time. It's refused if the time has passed, or the ticket was never
+fired. For a finished task or an older batch, it changes nothing.
 
 **A silent station** goes on being called. While a task is stalled, the last task of each dish in its
 course and the later ones is held back, so that no more food is finished only to spoil. Anyone, such

@@ -70,8 +70,8 @@ pub type Board {
     }
   }
 
-  // Work that a station has started keeps its due time until it's done, whatever else happens.
-  claim every method {
+  // Work that a station has started keeps its due time, until the station gives another.
+  claim every method except [set_due] {
     every id, stage in old @stages {
       if stage is :fired(was) and was.is_acknowledged and @stages[id] is :fired(work) {
         work.is_acknowledged and work.due == was.due
@@ -205,6 +205,29 @@ pub fn Board.acknowledge(edit self, ticket: Ticket) {
   if work.is_acknowledged { return }
   @stages[ticket.task] =
     :fired(Work { ..work, is_acknowledged: true, quiet_since: work.due, reminders: 0 })
+}
+
+// Records when the station says the work will be done. That answers whatever it has been asked.
+pub fn Board.set_due(edit self, ticket: Ticket, due: Time) {
+  require ticket.task < @menu.tasks.size
+
+  // No other task changes, and nor does this one if it's finished or the ticket is an old one.
+  claim if (old @stages)[ticket.task] is :fired(was)
+      and ticket.batch == batch_of(@menu, @batches, ticket.task) {
+    @stages == (old @stages).with_item_at(ticket.task, :fired(Work {
+      ..was,
+      due,
+      is_acknowledged: true,
+      quiet_since: due,
+      reminders: 0,
+    }))
+  } else {
+    @stages == old @stages
+  }
+
+  work = @work_for(ticket) else return
+  @stages[ticket.task] =
+    :fired(Work { ..work, due, is_acknowledged: true, quiet_since: due, reminders: 0 })
 }
 
 pub spec fn owes_reply(stage: Stage, now: Time, patience: Duration) -> Bool {

@@ -47,9 +47,20 @@ pub fn Caller.hear(edit self, line: Str, at: Time, waited: Duration) {
     messages.parse_report(@board.menu, line) is not :done(_, none)
   }
 
+  // Once work is acknowledged, only a `due` for its own ticket moves its due time.
+  claim every task, stage in old @board.stages {
+    if stage is :fired(was) and was.is_acknowledged and @board.stages[task] is :fired(work) {
+      work.due == was.due
+        or messages.parse_report(@board.menu, line) is :due(ticket, _)
+          and ticket.task == task
+          and is_current(ticket, @board)
+    }
+  }
+
   if line.is_blank() { return }
   match messages.parse_report(@board.menu, line) {
     :ack(ticket) => @acknowledge(ticket)
+    :due(ticket, slip) => @set_due(ticket, slip, at)
     :done(ticket, finished) => @finish(ticket, time_of_done(finished, at, waited), at)
     :delay(course, slip) => @delay(course, slip, at)
   }
@@ -58,6 +69,36 @@ pub fn Caller.hear(edit self, line: Str, at: Time, waited: Duration) {
 fn Caller.acknowledge(edit self, ticket: Ticket) {
   if not @board.was_fired(ticket) { fail Refusal.no_such_ticket }
   @board.acknowledge(ticket)
+}
+
+fn Caller.set_due(edit self, ticket: Ticket, slip: Slip, now: Time) {
+  require ticket.task < @board.menu.tasks.size
+  spec given = match slip {
+    :by(length) => now + length
+    :until(time) => time
+  }
+
+  // The station's word is taken unless that time has passed. It's an answer, and ends any stall.
+  claim if is_current(ticket, old @board) and (old @board.stages)[ticket.task] is :fired(_) {
+    succeeds == (given >= now)
+      and (fails
+        or @board.stages[ticket.task] is :fired(work)
+          and work.due == given
+          and work.is_acknowledged
+          and work.quiet_since == given
+          and work.reminders == 0)
+  } else {
+    @board.stages == old @board.stages
+  }
+
+  due = match slip {
+    :by(length) => now + length
+    :until(time) => time
+  }
+
+  if not @board.was_fired(ticket) { fail Refusal.no_such_ticket }
+  if due < now { fail Refusal.time_passed }
+  @board.set_due(ticket, due)
 }
 
 fn time_of_done(given: Time?, at: Time, waited: Duration) -> Time {

@@ -4,6 +4,7 @@ import random { Rng }
 import ./banquet { Banquet, Referee, clock_text }
 import ./model { Model }
 
+// In a `due`, `finished` is the time that the cook expects.
 pub data Reply { at: Int, verb: Text, ticket: Text, finished: Int? }
 
 pub data Kitchen {
@@ -16,7 +17,7 @@ pub data Kitchen {
   really_takes: Map<Text, Int> = Map(),  // for the jobs that the menu is wrong about
   done_at: Map<Text, Int> = Map(),       // for each ticket that a cook has started
   replies: List<Reply> = [],
-  refused: List<Text> = [],  // the lines that the worker must ignore, since they may have waited
+  refused: List<Text> = [],  // what the worker must say of the lines that it ignores
 }
 
 pub fn Kitchen.new(seed: u32, chaos_until: Int = 0) -> Kitchen {
@@ -39,24 +40,45 @@ pub fn Kitchen.ignore_menu(edit self) {
 fn Kitchen.goes_wrong(edit self) -> Bool { @now < @chaos_until and @rng.below(3) == 0 }
 
 fn Kitchen.send(edit self, verb: Str, ticket: Str, at: Int) {
-  gives_time = verb == "done" and @rng.below(2) == 0
-  reply = Reply { at, verb, ticket, finished: if gives_time { @done_at[ticket] } else { none } }
+  gives_time = verb == "due" or (verb == "done" and @rng.below(2) == 0)
+  error = if verb == "due" and @goes_wrong() { @rng.below(41) - 20 } else { 0 }
+  finished = if gives_time { @done_at[ticket] + error } else { none }
+  reply = Reply { at, verb, ticket, finished }
   if not @goes_wrong() { @replies.push(reply) }
   if @goes_wrong() { @replies.push(Reply { ..reply, at: at + @rng.below(90) }) }
+}
+
+fn Kitchen.word_for_started(edit self) -> Text {
+  if @rng.below(4) == 0 { "due" } else { "ack" }
 }
 
 // A cook starts a ticket the first time that it's heard, and after that only says how it's going.
 fn Kitchen.cook_hears(edit self, ticket: Str) {
   if @done_at.get(ticket) is some(at) {
-    return @send(if at <= @now { "done" } else { "ack" }, ticket, @now)
+    verb: Text = if at <= @now { "done" } else { @word_for_started() }
+    return @send(verb, ticket, @now)
   }
 
   job = @referee.banquet.job(ticket)
   takes = @really_takes.get(job.name) else job.takes
   at = @now + if @goes_wrong() { 1 + @rng.below(3 * takes) } else { takes }
   @done_at[ticket] = at
-  @send("ack", ticket, @now)
+  @send(@word_for_started(), ticket, @now)
+  if @rng.below(4) == 0 { @send("due", ticket, @now + @rng.below(at - @now)) }
   @send("done", ticket, at)
+}
+
+fn Kitchen.line_for(edit self, reply: Reply) -> Text {
+  start = "{reply.verb} {reply.ticket}"
+  at = reply.finished else return start
+  is_length = reply.verb == "due" and at > @now and @rng.below(2) == 0
+  if is_length { "{start} {at - @now}s" } else { "{start} {clock_text(at)}" }
+}
+
+pub fn ignored(line: Str, reason: Str) -> Text { "ignored \"{line}\": {reason}\n" }
+
+pub fn too_old(line: Str) -> Text {
+  ignored(line, "it may have waited more than 5s for the worker, so say when it was done")
 }
 
 // The cooks' lines that reach the worker now, after it has been away for this many seconds.
@@ -64,10 +86,15 @@ pub fn Kitchen.deliver_replies(edit self, away_for: Int = 0) -> List<Text> {
   now = @now
   var lines = List<Text>()
   for reply in @replies.filter(reply => reply.at <= now) {
-    time = if reply.finished is some(at) { " {clock_text(at)}" } else { "" }
-    lines.push("{reply.verb} {reply.ticket}{time}")
+    line = @line_for(reply)
+    lines.push(line)
     if away_for > 5 and reply.verb == "done" and reply.finished is none {
-      @refused.push("done {reply.ticket}")
+      @refused.push(too_old(line))
+      continue
+    }
+
+    if reply.verb == "due" and reply.finished is some(at) and at < now {
+      @refused.push(ignored(line, "that time has passed (past midnight is 24:30)"))
       continue
     }
 

@@ -4,7 +4,7 @@ import time
 import server/scenarios { CommandResult, HostProcess, move_clock, run_command, start_command, wait }
 import ./banquet { clock_text }
 import ./fixtures { tea_json, toast_json, wedding_json }
-import ./kitchen { Kitchen }
+import ./kitchen { Kitchen, ignored, too_old }
 import ./model { patience }
 
 fn in_kitchen(scene: fn()) {
@@ -268,10 +268,6 @@ fn suspend(process: HostProcess, edit staff: Kitchen) {
   _ = send_replies(process, edit staff, away_for: seconds)
 }
 
-fn too_old(line: Str) -> Text {
-  "ignored \"{line}\": it may have waited more than 5s for the worker, so say when it was done\n"
-}
-
 test "the command runs a random banquet until it's served or stopped" (seed: u32, stop: Stop)
     with scenarios {
   var staff = Kitchen.new(seed, chaos_until: 700), bytes_read: Size = 0
@@ -299,7 +295,7 @@ test "the command runs a random banquet until it's served or stopped" (seed: u32
       expect new_calls(process, edit bytes_read).sorted() == staff.model.handover(staff.now)
     }
 
-    expect process.stderr() == staff.refused.map(line => too_old(line)).join("")
+    expect process.stderr() == staff.refused.join("")
   })
 }
 
@@ -507,5 +503,23 @@ test "after a start past midnight, the replies' times are 24 hours on too" with 
     process.type_text("done bake#1 24:29\n")
     expect process.wait_for_exit(1m) == 0 and process.stderr() == ""
     expect process.stdout().ends_with("24:31:00 captain: serve supper pie#1\n")
+  })
+}
+
+// Sends these lines at 18:00, long before the pie is fired, and returns what's said of them.
+fn refusals_before_supper(lines: [Str]) -> Text {
+  write_supper("19:00")
+  result = run_command("supper --clock 18:00", input: lines.join("\n") + "\n")
+  expect result.exit_code == 1
+  expect result.stdout.lines()
+    == ["18:00:00 captain: plan supper 19:00:00", "18:00:00 chef: stopped before supper"]
+  result.stderr
+}
+
+test "a due is refused if its ticket hasn't been fired" with scenarios {
+  in_kitchen(() => {
+    lines = ["due bake#1 19:10", "due bake#1 2h"]
+    expect refusals_before_supper(lines)
+      == lines.map(line => ignored(line, "no such ticket has been fired")).join("")
   })
 }

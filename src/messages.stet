@@ -3,14 +3,20 @@ import ./board { Ticket }
 import ./menu { Menu }
 import ./times { Time }
 
-pub type Report = ack(Ticket) | done(Ticket, at: Time?) | delay(course: Size, Slip)
+pub type Report =
+  | ack(Ticket)
+  | due(Ticket, Slip)
+  | done(Ticket, at: Time?)
+  | delay(course: Size, Slip)
+
 pub type Slip = by(Duration) | until(Time)
 
 // The reasons why a line is ignored.
 pub table Refusal | message: LogLine {
-  not_understood  | "expected ack TICKET, done TICKET [TIME], or delay COURSE with a length or a time"
+  not_understood  | "expected ack TICKET, done TICKET [TIME], or due TICKET or delay COURSE with a length or a time"
   no_such_ticket  | "no such ticket has been fired"
   not_yet         | "that time hasn't come yet"
+  time_passed     | "that time has passed (past midnight is 24:30)"
   before_fired    | "that's before the ticket was fired (past midnight is 24:30)"
   waited_too_long | "it may have waited more than 5s for the worker, so say when it was done"
   no_such_course  | "no such course is on the menu"
@@ -21,6 +27,10 @@ pub table Refusal | message: LogLine {
 pub fn parse_report(menu: Menu, line: Str) -> Report {
   match line.words().list() {
     ["ack", ticket] => :ack(parse_ticket(menu, ticket) else fail Refusal.no_such_ticket)
+    ["due", ticket, slip] => :due(
+      parse_ticket(menu, ticket) else fail Refusal.no_such_ticket,
+      parse_slip(slip) else fail Refusal.not_understood,
+    )
     ["done", ticket] => :done(parse_ticket(menu, ticket) else fail Refusal.no_such_ticket, none)
     ["done", ticket, time] => :done(
       parse_ticket(menu, ticket) else fail Refusal.no_such_ticket,

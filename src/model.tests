@@ -57,6 +57,8 @@ pub fn Model.hear_reply(edit self, verb: Str, ticket: Str, at: Int) {
   edit order = @orders.get(job.name) else panic("{ticket} wasn't fired")
   if verb == "done" {
     order.done_at = min(at, order.done_at else at)
+  } else if verb == "due" and order.done_at is none {
+    order = Order { ..order, due: at, ask_at: at + patience, is_started: true, reminders: 0 }
   } else if not order.is_started and order.done_at is none {
     order = Order { ..order, ask_at: order.due + patience, is_started: true, reminders: 0 }
   }
@@ -180,7 +182,7 @@ fn Model.reminder_calls(edit self, now: Int) -> List<Text> {
     job = @banquet.job(name)
     ticket = @label(name, job.dish)
     called_at = if order.is_started { order.called_at } else { now }
-    due = called_at + @takes(job)
+    due = if order.is_started { order.due } else { now + @takes(job) }
     calls.push(
       if order.is_started {
         "stove: check {ticket}"

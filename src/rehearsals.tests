@@ -1,10 +1,10 @@
 // Whole banquets, with these tests playing the cooks, the captain and the clock.
 import ./caller { Caller }
-import ./kitchen { Kitchen }
+import ./kitchen { Kitchen, ignored }
 import ./menu_file
 import ./model { patience }
 
-type Rehearsal { kitchen: Kitchen, caller: Caller }
+type Rehearsal { kitchen: Kitchen, caller: Caller, refused: List<Text> = [] }
 
 fn Rehearsal.new(seed: u32, chaos_until: Int = 0) -> Rehearsal {
   staff = Kitchen.new(seed, chaos_until)
@@ -12,11 +12,17 @@ fn Rehearsal.new(seed: u32, chaos_until: Int = 0) -> Rehearsal {
   Rehearsal { kitchen: staff, caller: Caller.new(menu, 1s * patience) }
 }
 
+fn Rehearsal.say(edit self, line: Str) {
+  @caller.hear(line, 1s * @kitchen.now, waited: 0s) catch refusal {
+    @refused.push(ignored(line, "{refusal.message}"))
+  }
+}
+
 fn Rehearsal.run_until(edit self, end: Int) {
   while @kitchen.now < end and not @caller.is_finished() {
-    now = 1s * @kitchen.now
-    for line in @kitchen.deliver_replies() { @caller.hear(line, now, waited: 0s) }
-    @kitchen.hear_calls(@caller.advance(now))
+    for line in @kitchen.deliver_replies() { @say(line) }
+    expect @refused == @kitchen.refused
+    @kitchen.hear_calls(@caller.advance(1s * @kitchen.now))
     @kitchen.now += 1
   }
 }
