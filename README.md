@@ -44,6 +44,7 @@ station cooks each ticket once,** however often it's called.
 | `grill: fire sear#1 due TIME` | Start this now. |
 | `grill: repeat sear#1 due TIME` | No answer came. Start it only if you haven't, and answer either way. |
 | `grill: check sear#1` | It's overdue. Report when it's done. If it's done already, say so again, with the time. |
+| `grill: cancel sear#1` | Stop, since its batch was scrapped. It's called once, and needs no answer. |
 | `chef: stalled sear#1 at grill` | That was the third repeat or check. |
 | `chef: remake scallops#2` | Throw out the last batch. The new one's tasks will be fired in their turn. |
 | `captain: plan starter TIME` | The course is now expected at this time. |
@@ -56,6 +57,7 @@ station cooks each ticket once,** however often it's called.
 | `due sear#1 5m` | It will be done that long after this line is heard. |
 | `done sear#1` | It has just finished. |
 | `done sear#1 19:02` | It finished earlier, so the holding limit counts from then. Of several reports, the earliest time counts. |
+| `scrap scallops#1` | Throw out that batch, cooked or not. |
 | `delay starter 10m` | Serve it that much later than is planned now. |
 | `delay starter 19:25` | The room is ready at that time. This can also shorten an earlier delay. |
 
@@ -71,6 +73,11 @@ there.
 its checks start afresh from the new time. It's refused if the time has passed, or the ticket was never
 fired. For a finished task or an older batch, it changes nothing.
 
+**A `scrap`** brings a `cancel` for each task of the batch that's fired and not done, and then the usual
+`remake`. It's refused for an unknown dish, a course that has been served, or a batch with no task
+fired. Otherwise, for an older batch, it changes nothing. If the worker stops before those calls, its
+report lists the batch as `spoiled`.
+
 **A silent station** goes on being called. While a task is stalled, the last task of each dish in its
 course and the later ones is held back, so that no more food is finished only to spoil. Anyone, such
 as the chef, may answer for the station.
@@ -79,12 +86,13 @@ as the chef, may answer for the station.
 So only a dish's first two batches are timed by the menu. From its third on, each of its tasks is
 given the length that it took in the batch before, in plans, firing times and `due` times. That runs
 from the last call before the task's `ack`, or from its `fire` if no `ack` came before it was done,
-to its done time on record, and is at least 1s. Prep and holding limits don't change.
+to its done time on record, and is at least 1s. A scrapped batch counts too, and a task that wasn't
+done in it keeps the length that it had. Prep and holding limits don't change.
 
 With that, every course goes out if each task takes the same time whenever it's cooked, every call
-is answered promptly, and the captain's delays end. But nobody can know how long the next batch will
-take, and remakes have no cap. A task whose time keeps changing, by more than the dishes hold, can
-still keep its course from going out.
+is answered promptly, each `due` is true, and the scraps and the captain's delays end. But nobody can
+know how long the next batch will take, and remakes have no cap. A task whose time keeps changing, by
+more than the dishes hold, can still keep its course from going out.
 
 **To stop,** end the input, or send SIGINT, SIGTERM or SIGHUP. The chef is told which tasks of the
 unserved courses are `finished`, `cooking` or `unanswered`, and which dishes are `holding` or

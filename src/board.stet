@@ -34,6 +34,7 @@ pub type Board {
   pub readonly batches: List<Int>,       // for each dish, counting from 1
   pub readonly room_ready: List<Time>,   // for each course, when the dining room can take it
   pub readonly served: List<Time> = [],  // for each course that has gone out, when it did
+  skipped: Set<Ticket> = Set(),          // those whose batch was scrapped before they were fired
   pub readonly issued: ProofOnly<List<Ticket>> = proof_only([]),
 }
   claim @stages.size == @menu.tasks.size and @batches.size == @menu.dishes.size
@@ -60,9 +61,11 @@ pub type Board {
         or @stages[ticket.task] is not :waiting)
   }
 
-  // Work that's under way is never called off, and it keeps its ticket.
-  claim every method {
-    identical(@menu, old @menu) and every id, stage in old @stages {
+  claim every method { identical(@menu, old @menu) }
+
+  // Only a scrap calls off work that's under way. Otherwise it keeps its ticket.
+  claim every method except [scrap] {
+    every id, stage in old @stages {
       if stage is :fired(_) {
         @stages[id] is not :waiting
           and batch_of(@menu, @batches, id) == batch_of(@menu, old @batches, id)
@@ -79,15 +82,15 @@ pub type Board {
     }
   }
 
-  // Only a remake undoes finished work, and nothing else makes food fresher.
-  claim every method except [remake] {
+  // Only a new batch undoes finished work, and nothing else makes food fresher.
+  claim every method except [remake, scrap] {
     @batches == old @batches and every id, stage in old @stages {
       if stage is :done(was) { @stages[id] is :done(done) and done.at <= was.at }
     }
   }
 
   // And only a report makes it older.
-  claim every method except [remake, finish] {
+  claim every method except [remake, scrap, finish] {
     every id, stage in old @stages {
       if stage is :done(_) { @stages[id] == stage }
     }
@@ -103,7 +106,7 @@ pub type Board {
   claim every method except [serve] { @served == old @served }
 
   // A task keeps its length for the whole of a batch.
-  claim every method except [remake] { @lengths == old @lengths }
+  claim every method except [remake, scrap] { @lengths == old @lengths }
 
   // Only the captain says when the room is ready.
   claim every method except [delay] { @room_ready == old @room_ready }
@@ -175,7 +178,8 @@ pub fn Board.fire(edit self, task: Size, now: Time) -> Ticket? {
 // Whether the ticket was ever fired. A reply about any other is a mistake.
 pub fn Board.was_fired(self, ticket: Ticket) -> Bool {
   current = @ticket(ticket.task).batch
-  1 <= ticket.batch < current or (ticket.batch == current and @stages[ticket.task] is not :waiting)
+  if ticket.batch == current { return @stages[ticket.task] is not :waiting }
+  1 <= ticket.batch < current and not @skipped.has(ticket)
 }
 
 // The work that's under way for this ticket, if any.
@@ -376,17 +380,59 @@ pub fn Board.remake(edit self, dish: Size, now: Time) -> Bool {
     }
   }
 
-  Dish { course, first, end, .. } = @menu.dishes[dish]
-  if course < @served.size or not @is_spoiled(dish, now) { return false }
+  if @menu.dishes[dish].course < @served.size or not @is_spoiled(dish, now) { return false }
+  @set_up_next_batch(dish)
+  true
+}
 
+pub spec fn is_started(dish: Dish, stages: [Stage]) -> Bool {
+  any task in dish.first..dish.end { stages[task] is not :waiting }
+}
+
+// Throws out the dish's batch, cooked or not, and sets up the next. It's refused if the course has
+// been served, or none of the batch has been fired.
+pub fn Board.scrap(edit self, dish: Size) -> Bool {
+  require dish < @menu.dishes.size
+  claim result
+    == (@menu.dishes[dish].course >= @served.size and is_started(@menu.dishes[dish], old @stages))
+  claim if not result { identical(self, old self) }
+
+  // No prep is repeated, and no other dish's work is called off.
+  claim if result {
+    @batches == (old @batches).with_item_at(dish, old @batches[dish] + 1)
+      and every id, task in @menu.tasks {
+        @stages[id] == if task.dish == dish { :waiting } else { (old @stages)[id] }
+      }
+  }
+
+  // It counts as a batch, and a task that wasn't done in it keeps its length.
+  claim every id, task in @menu.tasks {
+    if result and task.dish == dish and @batches[dish] >= 3 and (old @stages)[id] is :done(done) {
+      @lengths[id] == max(done.at - done.started_at, 1s)
+    } else {
+      @lengths[id] == (old @lengths)[id]
+    }
+  }
+
+  Dish { course, first, end, .. } = @menu.dishes[dish]
+  if course < @served.size or @stages[first..end].all(stage => stage is :waiting) { return false }
+
+  for task in first..end {
+    if @stages[task] is :waiting { @skipped.add(@ticket(task)) }
+  }
+
+  @set_up_next_batch(dish)
+  true
+}
+
+fn Board.set_up_next_batch(edit self, dish: Size) {
+  Dish { first, end, .. } = @menu.dishes[dish]
   lengths = List.filled_by(end - first, part => @next_length(first + part))
   @batches[dish] += 1
   for task in first..end {
     @stages[task] = :waiting
     @lengths[task] = lengths[task - first]
   }
-
-  true
 }
 
 // Sends out the next course, if the room is ready for it and all of it is cooked and fresh.

@@ -1,10 +1,12 @@
 // Decides what to call, and when. It's told the time, and uses no ports.
-import ./board { Board, Ticket, batch_of, has_outlasted, is_cooked, owes_reply, reminders_to_stall }
+import ./board {
+  Board, Stage, Ticket, batch_of, has_outlasted, is_cooked, owes_reply, reminders_to_stall,
+}
 import ./call_rules {
   asks_after, fired_tickets, is_accurate, is_current, is_safe, needs_remake, orders_remake,
   reports_dish, reports_task,
 }
-import ./menu { Menu }
+import ./menu { Dish, Menu }
 import ./messages { Batch, Call, Refusal, Slip }
 import ./plan { Plan }
 import ./times { Time }
@@ -16,16 +18,23 @@ const drift_worth_telling = 1m
 // this.
 pub const max_wait = 5s
 
+// A ticket of a scrapped batch, and how far it had come.
+data Scrapped { ticket: Ticket, stage: Stage }
+
 pub type Caller {
   pub readonly board: Board,
   patience: Duration,  // how long to wait for a reply before asking again
   // For each course, the time that the captain last heard, or none if a new one is owed.
   announced: List<Time?>,
+  // The board drops a batch as soon as its `scrap` is heard. These last until the kitchen is told.
+  is_remake_owed: List<Bool>,  // for each dish
+  scrapped: List<Scrapped> = [],
 }
 
 pub fn Caller.new(take menu: Menu, patience: Duration) -> Caller {
   Caller {
     announced: List<Time?>.filled(menu.courses.size, none),
+    is_remake_owed: List.filled(menu.dishes.size, false),
     board: Board.new(menu),
     patience,
   }
@@ -33,14 +42,23 @@ pub fn Caller.new(take menu: Menu, patience: Duration) -> Caller {
 
 pub fn Caller.is_finished(self) -> Bool { @board.served.size == @board.menu.courses.size }
 
-// Takes note of a line from a cook or the captain, or fails with a Refusal. It was timed at `at`,
-// and may have been sent as much as `waited` before that.
+// Takes note of a line from a cook, the chef or the captain, or fails with a Refusal. It was timed
+// at `at`, and may have been sent as much as `waited` before that.
 pub fn Caller.hear(edit self, line: Str, at: Time, waited: Duration) {
-  // No line, whatever it says, starts a task, orders a remake or sends out a course.
-  claim @board.issued == old @board.issued
-    and @board.batches == old @board.batches
-    and @board.served == old @board.served
+  // No line, whatever it says, starts a task or sends out a course.
+  claim @board.issued == old @board.issued and @board.served == old @board.served
   claim if fails { identical(self, old self) }
+
+  // Only a `scrap` of that very batch ends one, and it's then owed a remake order.
+  claim every dish, batch in old @board.batches {
+    if @board.batches[dish] == batch {
+      @is_remake_owed[dish] == (old @is_remake_owed)[dish]
+    } else {
+      messages.parse_report(@board.menu, line) == :scrap(Batch { dish, number: batch })
+        and @board.batches[dish] == batch + 1
+        and @is_remake_owed[dish]
+    }
+  }
 
   // A `done` with no time is never taken once it may have waited more than 5 seconds.
   claim if succeeds and waited > 5s and not line.is_blank() {
@@ -62,6 +80,7 @@ pub fn Caller.hear(edit self, line: Str, at: Time, waited: Duration) {
     :ack(ticket) => @acknowledge(ticket)
     :due(ticket, slip) => @set_due(ticket, slip, at)
     :done(ticket, finished) => @finish(ticket, time_of_done(finished, at, waited), at)
+    :scrap(batch) => @scrap(batch)
     :delay(course, slip) => @delay(course, slip, at)
   }
 }
@@ -144,6 +163,23 @@ fn Caller.finish(edit self, ticket: Ticket, finished: Time, now: Time) {
   @board.finish(ticket, finished)
 }
 
+fn Caller.scrap(edit self, batch: Batch) {
+  require batch.dish < @board.menu.dishes.size
+
+  Dish { course, first, end, .. } = @board.menu.dishes[batch.dish]
+  latest = @board.batches[batch.dish]
+  if course < @board.served.size { fail Refusal.already_served }
+  if 1 <= batch.number < latest { return }
+
+  tickets = List.filled_by(end - first, part => {
+    Scrapped { ticket: @board.ticket(first + part), stage: @board.stages[first + part] }
+  })
+
+  if batch.number != latest or not @board.scrap(batch.dish) { fail Refusal.not_started }
+  @scrapped += tickets
+  @is_remake_owed[batch.dish] = true
+}
+
 fn Caller.delay(edit self, course: Size, slip: Slip, now: Time) {
   require course < @board.menu.courses.size
 
@@ -174,10 +210,11 @@ pub fn Caller.advance(edit self, now: Time) -> List<Text> {
 }
 
 fn Caller.make_calls(edit self, now: Time) -> List<Call> {
-  // A dish that has waited too long gets exactly one order, for a new batch. No other gets any.
-  claim every dish in 0..@board.menu.dishes.size {
+  // A dish that was scrapped or has waited too long gets exactly one order, for a new batch. No
+  // other gets any.
+  claim every dish, was_scrapped in old @is_remake_owed {
     result.count(call => orders_remake(call, dish))
-      == if needs_remake(old @board, dish, now) { 1 } else { 0 }
+      == if was_scrapped or needs_remake(old @board, dish, now) { 1 } else { 0 }
   }
 
   claim every dish, batch in old @board.batches {
@@ -200,6 +237,7 @@ fn Caller.make_calls(edit self, now: Time) -> List<Call> {
   // The board issues each ticket once in a whole run, and only those tickets are fired.
   claim @board.issued == old @board.issued + fired_tickets(result)
 
+  cancels = @cancel_scrapped()
   remakes = @order_remakes(now)
   prove every task, stage in old @board.stages {
     if stage is :fired(_) {
@@ -227,7 +265,17 @@ fn Caller.make_calls(edit self, now: Time) -> List<Call> {
   prove (remakes + reminders).count(call => call is :serve(_, _)) == 0
   prove news.count(call => call is :serve(_, _)) == 0
     and fires.count(call => call is :serve(_, _)) == 0
-  remakes + reminders + serving + news + fires
+  cancels + remakes + reminders + serving + news + fires
+}
+
+fn Caller.cancel_scrapped(edit self) -> List<Call> {
+  var calls = List<Call>()
+  for each_one in @scrapped {
+    if each_one.stage is :fired(_) { calls.push(:cancel(each_one.ticket)) }
+  }
+
+  @scrapped.clear()
+  calls
 }
 
 fn Caller.order_remakes(edit self, now: Time) -> List<Call> {
@@ -236,9 +284,9 @@ fn Caller.order_remakes(edit self, now: Time) -> List<Call> {
     dish.course < @board.served.size or not has_outlasted(dish, @board.stages, now)
   }
 
-  claim every dish in 0..@board.menu.dishes.size {
+  claim every dish, was_scrapped in old @is_remake_owed {
     result.count(call => orders_remake(call, dish))
-      == if needs_remake(old @board, dish, now) { 1 } else { 0 }
+      == if was_scrapped or needs_remake(old @board, dish, now) { 1 } else { 0 }
   }
 
   claim every dish, batch in old @board.batches {
@@ -268,12 +316,17 @@ fn Caller.order_remakes(edit self, now: Time) -> List<Call> {
         == if other < dish and needs_remake(old @board, other, now) { batch + 1 } else { batch }
     }
 
-    invariant every other in 0..@board.menu.dishes.size {
+    invariant every other, was_scrapped in old @is_remake_owed {
       calls.count(call => orders_remake(call, other))
-        == if other < dish and needs_remake(old @board, other, now) { 1 } else { 0 }
+        == if other < dish and (was_scrapped or needs_remake(old @board, other, now)) {
+          1
+        } else {
+          0
+        }
     }
 
-    if @board.remake(dish, now) {
+    if @is_remake_owed[dish] or @board.remake(dish, now) {
+      @is_remake_owed[dish] = false
       calls.push(:remake(@batch(dish)))
       @announced[@board.menu.dishes[dish].course] = none
     }
@@ -370,7 +423,7 @@ fn Caller.fire_tasks(edit self, timing: Plan, now: Time) -> List<Call> {
 
 // What a chef needs to take over by hand: the state of all that has been fired and not yet served.
 pub fn Caller.handover(self, now: Time) -> List<Text> {
-  @take_stock(now).map(call => call.line(@board.menu, now))
+  (@take_stock(now) + @report_scrapped()).map(call => call.line(@board.menu, now))
 }
 
 fn Caller.take_stock(self, now: Time) -> List<Call> {
@@ -396,13 +449,7 @@ fn Caller.take_stock(self, now: Time) -> List<Call> {
   var calls: List<Call> = [:stopped(unserved)]
   for task, stage in @board.stages {
     if @board.menu.tasks[task].course < next_course { continue }
-    ticket = @board.ticket(task)
-    match stage {
-      :waiting => {}
-      :fired(work) if work.is_acknowledged => calls.push(:cooking(ticket, work.due))
-      :fired(_) => calls.push(:unanswered(ticket))
-      :done(_) => calls.push(:finished(ticket))
-    }
+    if task_report(@board.ticket(task), stage) is some(call) { calls.push(call) }
   }
 
   for id, dish in @board.menu.dishes {
@@ -412,6 +459,27 @@ fn Caller.take_stock(self, now: Time) -> List<Call> {
   }
 
   calls
+}
+
+// The batches that the kitchen hasn't yet been told to drop, so its stations are still at work.
+fn Caller.report_scrapped(self) -> List<Call> {
+  var calls = @scrapped.filter_map(each_one => task_report(each_one.ticket, each_one.stage))
+  for dish, is_owed in @is_remake_owed {
+    if is_owed {
+      calls.push(:spoiled(Batch { dish, number: @board.batches[dish] - 1 }))
+    }
+  }
+
+  calls
+}
+
+fn task_report(ticket: Ticket, stage: Stage) -> Call? {
+  match stage {
+    :waiting => none
+    :fired(work) if work.is_acknowledged => :cooking(ticket, work.due)
+    :fired(_) => :unanswered(ticket)
+    :done(_) => :finished(ticket)
+  }
 }
 
 fn Caller.batch(self, dish: Size) -> Batch { Batch { dish, number: @board.batches[dish] } }

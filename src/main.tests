@@ -523,3 +523,15 @@ test "a due is refused if its ticket hasn't been fired" with scenarios {
       == lines.map(line => ignored(line, "no such ticket has been fired")).join("")
   })
 }
+
+test "a scrap is refused unless it names a batch that has been started" with scenarios {
+  in_kitchen(() => {
+    expect refusals_before_supper(["scrap pie#1"])
+      == ignored("scrap pie#1", "no task of that batch has been fired")
+
+    lines = [
+      "scrap tart#1", "scrap bake#1", "scrap pie#2", "scrap pie#0", "scrap pie", "due bake#1",
+    ]
+    expect refusals_before_supper(lines).count("ignored") == lines.size
+  })
+}

@@ -27,6 +27,7 @@ pub data Menu {
   courses: List<Course>,
   dishes: List<Dish>,
   tasks: List<Task>,
+  dish_ids: Map<Text, Size>,
   task_ids: Map<Text, Size>,
 } where owns_its_tasks(dishes, tasks, courses.size) and are_in_order(tasks, dishes, courses.size)
 
@@ -60,4 +61,5 @@ pub fn Menu.find_course(self, name: Str) -> Size? {
   @courses.find_where(course => course.name == name)
 }
 
+pub fn Menu.find_dish(self, name: Str) -> Size? { @dish_ids.get(name) }
 pub fn Menu.find_task(self, name: Str) -> Size? { @task_ids.get(name) }

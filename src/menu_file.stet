@@ -31,6 +31,7 @@ type Draft {
   courses: List<Course> = [],
   dishes: List<Dish> = [],
   tasks: List<Task> = [],
+  dish_ids: Map<Text, Size> = Map(),
   task_ids: Map<Text, Size> = Map(),
 }
 
@@ -47,6 +48,7 @@ pub fn parse(source: [u8]) -> Menu {
     courses: draft.courses,
     dishes: draft.dishes,
     tasks: draft.tasks,
+    dish_ids: draft.dish_ids,
     task_ids: draft.task_ids,
   }
 }
@@ -74,6 +76,7 @@ fn Draft.add_dish(edit self, written: WrittenDish, course: Size) {
   holds = read_length(name, "holds", written.holds)
   first = @tasks.size
   @add_tasks(written.tasks, course, @dishes.size)
+  @dish_ids[name] = @dishes.size
   @dishes.push(Dish { name, course, holds, first, end: @tasks.size })
 }
 

@@ -7,18 +7,21 @@ pub type Report =
   | ack(Ticket)
   | due(Ticket, Slip)
   | done(Ticket, at: Time?)
+  | scrap(Batch)
   | delay(course: Size, Slip)
 
 pub type Slip = by(Duration) | until(Time)
 
 // The reasons why a line is ignored.
 pub table Refusal | message: LogLine {
-  not_understood  | "expected ack TICKET, done TICKET [TIME], or due TICKET or delay COURSE with a length or a time"
+  not_understood  | "expected ack TICKET, done TICKET [TIME], scrap DISH#N, or due TICKET or delay COURSE with a length or a time"
   no_such_ticket  | "no such ticket has been fired"
   not_yet         | "that time hasn't come yet"
   time_passed     | "that time has passed (past midnight is 24:30)"
   before_fired    | "that's before the ticket was fired (past midnight is 24:30)"
   waited_too_long | "it may have waited more than 5s for the worker, so say when it was done"
+  no_such_dish    | "no such dish is on the menu"
+  not_started     | "no task of that batch has been fired"
   no_such_course  | "no such course is on the menu"
   already_served  | "that course has been served"
   too_early       | "that's before the course's time on the menu"
@@ -36,6 +39,7 @@ pub fn parse_report(menu: Menu, line: Str) -> Report {
       parse_ticket(menu, ticket) else fail Refusal.no_such_ticket,
       times.parse_time(time) else fail Refusal.not_understood,
     )
+    ["scrap", batch] => :scrap(parse_batch(menu, batch))
     ["delay", course, slip] => :delay(
       menu.find_course(course) else fail Refusal.no_such_course,
       parse_slip(slip) else fail Refusal.not_understood,
@@ -54,6 +58,14 @@ fn parse_ticket(menu: Menu, text: Str) -> Ticket? {
   Ticket { task: try menu.find_task(name), batch: try (try batch).to_int() }
 }
 
+fn parse_batch(menu: Menu, text: Str) -> Batch {
+  (name, some(number)) = text.cut('#') else fail Refusal.not_understood
+  Batch {
+    dish: menu.find_dish(name) else fail Refusal.no_such_dish,
+    number: number.to_int() else fail Refusal.not_understood,
+  }
+}
+
 // One cooking of a dish.
 pub data Batch { dish: Size, number: Int }
 
@@ -61,6 +73,7 @@ pub type Call =
   | fire(Ticket, due: Time)
   | repeat(Ticket, due: Time)
   | check(Ticket)
+  | cancel(Ticket)
   | stalled(Ticket)
   | remake(Batch)
   | plan(course: Size, at: Time)
@@ -78,6 +91,7 @@ pub fn Call.line(self, menu: Menu, now: Time) -> Text {
     :fire(ticket, due) => "{to_station(menu, "fire", ticket)} due {times.show(due)}"
     :repeat(ticket, due) => "{to_station(menu, "repeat", ticket)} due {times.show(due)}"
     :check(ticket) => to_station(menu, "check", ticket)
+    :cancel(ticket) => to_station(menu, "cancel", ticket)
     :stalled(ticket) => "chef: stalled {whereabouts(menu, ticket)}"
     :remake(batch) => "chef: remake {batch_label(menu, batch)}"
     :plan(course, at) => "captain: plan {menu.courses[course].name} {times.show(at)}"

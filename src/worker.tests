@@ -74,3 +74,14 @@ test "a done behind a full inbox is refused if it waited more than 5 seconds" (e
     expect Stdout.lines.has("16:00:05 chef: holding pot#1 until 16:01:05")
   }
 }
+
+test "a stop's report has a batch as spoiled if its scrap was still in the inbox" {
+  Stdin.after(21.5s, "scrap toast#1\n")
+  run_tea(22s)
+  expect Stdout.lines[3..] == [
+    "16:00:05 chef: stopped before tea",
+    "16:00:05 chef: unanswered brew#1 at urn",
+    "16:00:05 chef: unanswered brown#1 at grill",
+    "16:00:05 chef: spoiled toast#1",
+  ]
+}
