@@ -92,6 +92,9 @@ pub data Referee {
   done_at: Map<Text, Int> = Map(),
   reported_at: Map<Text, Int> = Map(),  // for each dish, when a part was last heard to be done
   remakes: Map<Text, Int> = Map(),
+  scrapped: Set<Text> = Set(),
+  to_cancel: Set<Text> = Set(),
+  skipped: Int = 0,                 // how many tickets a scrap kept from being fired
   promised: Map<Int, Int> = Map(),  // for each course, the time that the captain last heard
   served_at: List<Int> = [],
   resumed_at: Int = 0,    // when the worker last came back from being suspended
@@ -102,7 +105,7 @@ pub fn Referee.new(banquet: Banquet) -> Referee {
   Referee { banquet, room_ready: banquet.serve_at }
 }
 
-fn Referee.batch(self, dish: Text?) -> Int {
+pub fn Referee.batch(self, dish: Text?) -> Int {
   if dish is some(name) { 1 + (@remakes.get(name) else 0) } else { 1 }
 }
 
@@ -127,10 +130,40 @@ pub fn Referee.see_reply(edit self, verb: Str, ticket: Str, at: Int, now: Int) {
   if @banquet.job(ticket).dish is some(dish) { @reported_at[dish] = now }
 }
 
+fn Referee.is_scrapped(self, dish: Text?) -> Bool {
+  dish is some(name) and @scrapped.has("{name}#{@batch(dish)}")
+}
+
+// Whether the ticket's work is still wanted.
+fn Referee.is_live(self, ticket: Str) -> Bool {
+  job = @banquet.job(ticket)
+  ticket == @ticket(job) and not @is_scrapped(job.dish)
+}
+
+pub fn Referee.was_started(self, plate: Plate, batch: Int) -> Bool {
+  @banquet.jobs.any(job => job.dish == plate.name and @fired.has("{job.name}#{batch}"))
+}
+
+// Returns whether that's the end of the batch, and not a repeated or late line.
+pub fn Referee.see_scrap(edit self, plate: Plate, batch: Int) -> Bool {
+  if batch != @batch(plate.name) or not @scrapped.add("{plate.name}#{batch}") { return false }
+  for job in @banquet.jobs.filter(job => job.dish == plate.name) {
+    ticket = @ticket(job)
+    if not @fired.has(ticket) {
+      @skipped += 1
+    } else if not @done_at.has(ticket) {
+      @to_cancel.add(ticket)
+    }
+  }
+
+  true
+}
+
 pub fn Referee.see_call(edit self, line: Str, now: Int) {
   words = line.words().list()
   subject = words[3]
   expect words[0] == clock_text(now)
+  if words[2] is "fire" | "repeat" | "check" | "stalled" { expect @is_live(subject) }
   match words[2] {
     "fire" => {
       job = @banquet.job(subject)
@@ -140,6 +173,7 @@ pub fn Referee.see_call(edit self, line: Str, now: Int) {
     }
     "repeat" => expect @fired.has(subject) and not @answered.has(subject)
     "check" | "stalled" => expect @fired.has(subject) and not @done_at.has(subject)
+    "cancel" => expect @to_cancel.swap_remove(subject)
     "remake" => @see_remake(subject, now)
     "serve" => @see_serve(subject, words[4..], now)
     else => {
@@ -154,10 +188,13 @@ fn Referee.see_remake(edit self, batch: Str, now: Int) {
     else panic("{batch} isn't on the menu")
   expect plate.course >= @served_at.size
 
-  // It's ordered as soon as the dish is known to have spoiled, which a late report can put off, or
-  // else as soon as the worker is running again.
-  waited = @wait_of(plate, now) else panic("{plate.name} isn't cooked")
-  expect now == max(now - waited + plate.holds + 1, max(@reported_at[plate.name], @resumed_at))
+  if not @is_scrapped(plate.name) {
+    // It's ordered as soon as the dish is known to have spoiled, which a late report can put off,
+    // or else as soon as the worker is running again.
+    waited = @wait_of(plate, now) else panic("{plate.name} isn't cooked")
+    expect now == max(now - waited + plate.holds + 1, max(@reported_at[plate.name], @resumed_at))
+  }
+
   @remakes.increment(plate.name)
   expect batch == "{plate.name}#{@batch(plate.name)}"
 }
@@ -174,15 +211,16 @@ fn Referee.see_serve(edit self, name: Str, batches: [Str], now: Int) {
   expect @banquet.jobs.all(job => job.course != course or @done_at.has(@ticket(job)))
   for plate in plates {
     waited = @wait_of(plate, now) else panic("its jobs are done")
-    expect waited <= plate.holds
+    expect waited <= plate.holds and not @is_scrapped(plate.name)
     @longest_wait = max(@longest_wait, waited)
   }
 
   @served_at.push(now)
 }
 
-// Each task was fired once for the first batch and once for each remake, and no more.
+// Each task was fired once for the first batch and once for each remake, unless a scrap came first.
 pub fn Referee.see_end(self) {
   expect @served_at.size == @banquet.serve_at.size
-  expect @fired.size == @banquet.jobs.sum(job => @batch(job.dish))
+  expect @to_cancel.is_empty()
+  expect @fired.size + @skipped == @banquet.jobs.sum(job => @batch(job.dish))
 }

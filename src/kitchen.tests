@@ -1,5 +1,5 @@
-// The cooks and the captain of a random banquet. All that they hear is checked, by a referee for
-// the rules and by a model for the timing.
+// The cooks, the chef and the captain of a random banquet. All that they hear is checked, by a
+// referee for the rules and by a model for the timing.
 import random { Rng }
 import ./banquet { Banquet, Referee, clock_text }
 import ./model { Model }
@@ -135,4 +135,20 @@ pub fn Kitchen.delay(edit self) -> Text {
   @referee.room_ready[course] = until
   @model.hear_delay(course, until)
   "delay course{course} {slip}"
+}
+
+// The chef's line that scraps some dish's latest batch, or by mistake the one before or after.
+pub fn Kitchen.scrap(edit self) -> Text {
+  plate = @referee.banquet.plates[@rng.below(@referee.banquet.plates.size)]
+  batch = @referee.batch(plate.name) + if @rng.below(3) == 0 { @rng.below(3) - 1 } else { 0 }
+  line = "scrap {plate.name}#{batch}"
+  if plate.course < @referee.served_at.size {
+    @refused.push(ignored(line, "that course has been served"))
+  } else if not @referee.was_started(plate, batch) {
+    @refused.push(ignored(line, "no task of that batch has been fired"))
+  } else if @referee.see_scrap(plate, batch) {
+    @model.hear_scrap(plate)
+  }
+
+  line
 }

@@ -238,9 +238,11 @@ fn new_calls(process: HostProcess, edit bytes_read: Size) -> List<Text> {
   output[replace(edit bytes_read, output.size)..].lines().map(line => copy line)
 }
 
-// Types what the cooks and the captain have to say now, and returns whether there was anything.
+// Types what the cooks, the chef and the captain have to say now, and returns whether there was
+// anything.
 fn send_replies(process: HostProcess, edit staff: Kitchen, away_for: Int = 0) -> Bool {
   var replies = staff.deliver_replies(away_for)
+  while staff.now > 200 and staff.rng.below(40) == 0 { replies.push(staff.scrap()) }
   if staff.now > 200 and staff.rng.below(100) == 0 { replies.push(staff.delay()) }
   for reply in replies { process.type_text("{reply}\n") }
   not replies.is_empty()

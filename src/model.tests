@@ -22,6 +22,9 @@ pub type Model {
   took: Map<Text, Int> = Map(),  // for each job of a remade dish, its length in the batch before
   served_at: List<Int> = [],
   told: Map<Int, Int> = Map(),  // for each course, the time that the captain can still go by
+  // What the scraps that were just heard will bring at the next calls, or else at a stop.
+  scrap_calls: List<Text> = [],
+  scrap_report: List<Text> = [],
 }
 
 pub fn Model.new(banquet: Banquet) -> Model { Model { banquet, room_ready: banquet.serve_at } }
@@ -67,6 +70,19 @@ pub fn Model.hear_reply(edit self, verb: Str, ticket: Str, at: Int) {
 pub fn Model.hear_delay(edit self, course: Int, until: Int) {
   @room_ready[course] = until
   _ = @told.swap_remove(course)
+}
+
+pub fn Model.hear_scrap(edit self, plate: Plate) {
+  for job in @jobs_of(plate) {
+    order = @orders.get(job.name) else continue
+    ticket = @label(job.name, job.dish)
+    if order.done_at is none { @scrap_calls.push("stove: cancel {ticket}") }
+    @scrap_report.push(order.report(ticket))
+  }
+
+  @scrap_report.push("chef: spoiled {@label(plate.name, plate.name)}")
+  remake = @remake(plate)
+  @scrap_calls.push(remake)
 }
 
 // The soonest that each job could be done, if everything that's waiting began as soon as it could.
@@ -157,18 +173,23 @@ fn Model.keeps_until(self, plate: Plate) -> Int? {
   cooked_at + plate.holds
 }
 
+// Moves on to the dish's next batch, and returns the order for it.
+fn Model.remake(edit self, plate: Plate) -> Text {
+  for job in @jobs_of(plate) {
+    @took[job.name] = @time_taken(job) else @takes(job)
+    _ = @orders.swap_remove(job.name)
+  }
+
+  @remakes.increment(plate.name)
+  _ = @told.swap_remove(plate.course)
+  "chef: remake {@label(plate.name, plate.name)}"
+}
+
 fn Model.remake_calls(edit self, now: Int) -> List<Text> {
   var calls = List<Text>()
   for plate in copy @banquet.plates {
     if plate.course >= @served_at.size and @keeps_until(plate) is some(limit) and now > limit {
-      @remakes.increment(plate.name)
-      for job in @jobs_of(plate) {
-        @took[job.name] = @time_taken(job) else panic("the dish was cooked")
-        _ = @orders.swap_remove(job.name)
-      }
-
-      _ = @told.swap_remove(plate.course)
-      calls.push("chef: remake {@label(plate.name, plate.name)}")
+      calls.push(@remake(plate))
     }
   }
 
@@ -243,11 +264,23 @@ fn Model.fire_calls(edit self, now: Int) -> List<Text> {
 
 // The lines that are due now, sorted.
 pub fn Model.calls(edit self, now: Int) -> List<Text> {
-  var calls = @remake_calls(now)
+  var calls = replace(edit @scrap_calls, [])
+  @scrap_report.clear()
+  calls += @remake_calls(now)
   calls += @reminder_calls(now)
   calls += @captain_calls(now)
   calls += @fire_calls(now)
   stamped(calls, now)
+}
+
+fn Order.report(self, ticket: Str) -> Text {
+  if @done_at is not none {
+    "chef: finished {ticket} at stove"
+  } else if @is_started {
+    "chef: cooking {ticket} at stove due {clock_text(@due)}"
+  } else {
+    "chef: unanswered {ticket} at stove"
+  }
 }
 
 // The lines that a stop would report now, sorted.
@@ -259,16 +292,7 @@ pub fn Model.handover(self, now: Int) -> List<Text> {
   for name, order in @orders {
     job = @banquet.job(name)
     if job.course < @served_at.size { continue }
-    place = "{@label(name, job.dish)} at stove"
-    calls.push(
-      if order.done_at is not none {
-        "chef: finished {place}"
-      } else if order.is_started {
-        "chef: cooking {place} due {clock_text(order.due)}"
-      } else {
-        "chef: unanswered {place}"
-      }
-    )
+    calls.push(order.report(@label(name, job.dish)))
   }
 
   for plate in @banquet.plates {
@@ -284,7 +308,7 @@ pub fn Model.handover(self, now: Int) -> List<Text> {
     )
   }
 
-  stamped(calls, now)
+  stamped(calls + @scrap_report, now)
 }
 
 fn stamped(calls: [Text], now: Int) -> List<Text> {

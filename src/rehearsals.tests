@@ -1,4 +1,4 @@
-// Whole banquets, with these tests playing the cooks, the captain and the clock.
+// Whole banquets, with these tests playing the cooks, the chef, the captain and the clock.
 import ./caller { Caller }
 import ./kitchen { Kitchen, ignored }
 import ./menu_file
@@ -37,6 +37,11 @@ fn Rehearsal.delay(edit self) {
   if not @kitchen.is_finished() {
     @caller.hear(@kitchen.delay(), 1s * @kitchen.now, waited: 0s)
   }
+}
+
+fn Rehearsal.scrap(edit self) {
+  line = @kitchen.scrap()
+  @say(line)
 }
 
 fn Rehearsal.finish(edit self) {
@@ -95,11 +100,27 @@ test "every course goes out, however wrong the menu's lengths are" (seed: u32) {
   rehearsal.finish()
 }
 
+test "every course goes out once the scraps end, however wrong the menu is" (
+  seed: u32,
+  is_noisy: Bool,
+) {
+  var rehearsal = Rehearsal.new(seed, chaos_until: if is_noisy { 700 } else { 0 })
+  rehearsal.kitchen.ignore_menu()
+  for end in 200..700 by 10 {
+    rehearsal.run_until(end)
+    while rehearsal.kitchen.rng.below(3) == 0 { rehearsal.scrap() }
+    if rehearsal.kitchen.rng.below(15) == 0 { rehearsal.delay() }
+  }
+
+  rehearsal.finish()
+}
+
 test "a stop at any second reports the whole kitchen" (seed: u32) {
   var rehearsal = Rehearsal.new(seed, chaos_until: 700)
   for end in 200..700 {
     rehearsal.run_until(end)
     if rehearsal.kitchen.is_finished() { break }
+    while rehearsal.kitchen.rng.below(30) == 0 { rehearsal.scrap() }
     expect rehearsal.caller.handover(1s * end).sorted() == rehearsal.kitchen.model.handover(end)
     if rehearsal.kitchen.rng.below(150) == 0 { rehearsal.delay() }
   }
