@@ -47,6 +47,8 @@ station cooks each ticket once,** however often it's called.
 | `grill: cancel sear#1` | Stop, since its batch was scrapped. It's called once, and needs no answer. |
 | `chef: stalled sear#1 at grill` | That was the third repeat or check. |
 | `chef: remake scallops#2` | Throw out the last batch. The new one's tasks will be fired in their turn. |
+| `chef: risk scallops#1 until TIME` | It only keeps until then, which is before its course's planned time. |
+| `chef: safe scallops#1` | It's no longer at risk. |
 | `captain: plan starter TIME` | The course is now expected at this time. |
 | `captain: serve starter soup#1 scallops#2` | Take it out. |
 
@@ -77,6 +79,12 @@ fired. For a finished task or an older batch, it changes nothing.
 `remake`. It's refused for an unknown dish, a course that has been served, or a batch with no task
 fired. Otherwise, for an older batch, it changes nothing. If the worker stops before those calls, its
 report lists the batch as `spoiled`.
+
+**Warnings.** A batch is at risk when all its tasks have been fired, and its limit is before its
+course's planned time. For that limit, a task that isn't done ends at its due time, or now if that's
+later. The chef hears `risk` at once, and again whenever the limit becomes earlier than the time last
+given. `safe` follows when the risk is over, unless the batch is being remade or served. A warning
+changes nothing: unless the chef scraps, or the plan improves, the dish spoils and is remade.
 
 **A silent station** goes on being called. While a task is stalled, the last task of each dish in its
 course and the later ones is held back, so that no more food is finished only to spoil. Anyone, such

@@ -94,7 +94,9 @@ pub data Referee {
   remakes: Map<Text, Int> = Map(),
   scrapped: Set<Text> = Set(),
   to_cancel: Set<Text> = Set(),
-  skipped: Int = 0,                 // how many tickets a scrap kept from being fired
+  skipped: Int = 0,  // how many tickets a scrap kept from being fired
+  at_risk: Map<Text, Int> = Map(),  // for each batch whose last warning was a risk, its time
+  surprises: Int = 0,  // how many batches spoiled with no such warning, or before its time
   promised: Map<Int, Int> = Map(),  // for each course, the time that the captain last heard
   served_at: List<Int> = [],
   resumed_at: Int = 0,    // when the worker last came back from being suspended
@@ -174,6 +176,8 @@ pub fn Referee.see_call(edit self, line: Str, now: Int) {
     "repeat" => expect @fired.has(subject) and not @answered.has(subject)
     "check" | "stalled" => expect @fired.has(subject) and not @done_at.has(subject)
     "cancel" => expect @to_cancel.swap_remove(subject)
+    "risk" => @at_risk[subject] = seconds_in(words[5])
+    "safe" => expect @at_risk.swap_remove(subject) is not none
     "remake" => @see_remake(subject, now)
     "serve" => @see_serve(subject, words[4..], now)
     else => {
@@ -193,6 +197,8 @@ fn Referee.see_remake(edit self, batch: Str, now: Int) {
     // or else as soon as the worker is running again.
     waited = @wait_of(plate, now) else panic("{plate.name} isn't cooked")
     expect now == max(now - waited + plate.holds + 1, max(@reported_at[plate.name], @resumed_at))
+    given = @at_risk.get("{plate.name}#{@batch(plate.name)}")
+    if (given else now) >= now { @surprises += 1 }
   }
 
   @remakes.increment(plate.name)

@@ -10,6 +10,7 @@ import ./menu { Dish, Menu }
 import ./messages { Batch, Call, Refusal, Slip }
 import ./plan { Plan }
 import ./times { Time }
+import ./warnings { Warnings }
 
 // Slow cooks move a course a second at a time, and the captain needn't hear of each.
 const drift_worth_telling = 1m
@@ -26,6 +27,7 @@ pub type Caller {
   patience: Duration,  // how long to wait for a reply before asking again
   // For each course, the time that the captain last heard, or none if a new one is owed.
   announced: List<Time?>,
+  warnings: Warnings,
   // The board drops a batch as soon as its `scrap` is heard. These last until the kitchen is told.
   is_remake_owed: List<Bool>,  // for each dish
   scrapped: List<Scrapped> = [],
@@ -34,6 +36,7 @@ pub type Caller {
 pub fn Caller.new(take menu: Menu, patience: Duration) -> Caller {
   Caller {
     announced: List<Time?>.filled(menu.courses.size, none),
+    warnings: Warnings.new(menu.dishes.size),
     is_remake_owed: List.filled(menu.dishes.size, false),
     board: Board.new(menu),
     patience,
@@ -254,10 +257,12 @@ fn Caller.make_calls(edit self, now: Time) -> List<Call> {
     }
   }
 
-  // Serving a course at its planned time leaves the rest of the plan as it is.
+  // Serving a course at its planned time leaves the rest of the plan as it is. So does firing a
+  // dish's last task, which ends just as its course is due, and so can't put it at risk.
   timing = plan.make(@board, now)
   serving = @serve(timing, now)
   news = @announce(timing)
+  alerts = @warnings.update(@board, timing)
   fires = @fire_tasks(timing, now)
   prove every call in remakes { is_safe(call, @board, now) }
   prove every call in reminders { is_safe(call, @board, now) }
@@ -265,7 +270,7 @@ fn Caller.make_calls(edit self, now: Time) -> List<Call> {
   prove (remakes + reminders).count(call => call is :serve(_, _)) == 0
   prove news.count(call => call is :serve(_, _)) == 0
     and fires.count(call => call is :serve(_, _)) == 0
-  cancels + remakes + reminders + serving + news + fires
+  cancels + remakes + reminders + serving + news + alerts + fires
 }
 
 fn Caller.cancel_scrapped(edit self) -> List<Call> {

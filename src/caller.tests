@@ -65,6 +65,7 @@ test "a dish that's done too soon is remade once, and its course waits for it" {
   expect evening.run_until("19:15") == [
     "18:55:30 captain: plan starter 19:14:31",
     "18:55:30 captain: plan main 19:54:31",
+    "18:55:30 chef: risk scallops#1 until 18:59:30",
     "18:59:31 chef: remake scallops#2",
     "18:59:31 captain: plan starter 19:14:31",
     "18:59:31 larder: fire shuck#2 due 19:09:31",
@@ -104,6 +105,8 @@ test "long speeches get each spoiled dish one remake, timed for when they end" {
   expect evening.run_until("20:00") == [
     "18:58:00 captain: plan starter 20:00:00",
     "18:58:00 captain: plan main 20:40:00",
+    "18:58:00 chef: risk soup#1 until 19:20:00",
+    "18:58:00 chef: risk scallops#1 until 19:04:00",
     "19:04:01 chef: remake scallops#2",
     "19:04:01 captain: plan starter 20:00:00",
     "19:20:01 chef: remake soup#2",
@@ -193,8 +196,12 @@ test "the chef is told once of a silent station, and no remake is cooked until i
   expect calls.has("21:00:00 grill: repeat sear#1 due 21:05:00")
 
   // The soup was on already, so it spoils. Its second batch waits for the grill.
-  expect without_nagging(calls)
-    == ["18:56:30 chef: stalled sear#1 at grill", "19:20:01 chef: remake soup#2"]
+  expect without_nagging(calls) == [
+    "18:56:30 chef: stalled sear#1 at grill",
+    "19:15:30 chef: risk soup#1 until 19:20:00",
+    "19:15:30 chef: risk scallops#1 until 19:24:30",
+    "19:20:01 chef: remake soup#2",
+  ]
 
   // These scallops won't outlast a new soup, so the soup is timed for their remake.
   evening.say("done sear#1")
@@ -364,11 +371,13 @@ test "a course goes out although the oven is always slower than the menu says" {
     "18:45:00 fryer: fire fry#1 due 19:00:00",
     "19:01:30 chef: stalled bake#1 at oven",
     "19:03:01 chef: remake chips#2",
+    "19:03:01 chef: risk fish#1 until 19:06:01",
     "19:08:01 chef: remake fish#2",
     "19:08:01 oven: fire bake#2 due 19:23:01",
     "19:08:01 fryer: fire fry#2 due 19:23:01",
     "19:24:31 chef: stalled bake#2 at oven",
     "19:26:02 chef: remake chips#3",
+    "19:26:02 chef: risk fish#2 until 19:29:02",
     "19:31:02 chef: remake fish#3",
     "19:31:02 oven: fire bake#3 due 19:51:02",
     "19:36:02 fryer: fire fry#3 due 19:51:02",
@@ -381,10 +390,14 @@ test "a course goes out although the oven is always quicker than the menu says" 
   expect without_nagging(evening.run_until("20:00")) == [
     "18:45:00 oven: fire bake#1 due 19:00:00",
     "18:45:00 fryer: fire fry#1 due 19:00:00",
+    "18:56:00 chef: risk fish#1 until 18:59:00",
+    "18:56:00 chef: risk chips#1 until 19:03:00",
     "18:59:01 chef: remake fish#2",
     "19:03:01 chef: remake chips#2",
     "19:03:01 oven: fire bake#2 due 19:18:01",
     "19:03:01 fryer: fire fry#2 due 19:18:01",
+    "19:14:01 chef: risk fish#2 until 19:17:01",
+    "19:14:01 chef: risk chips#2 until 19:21:01",
     "19:17:02 chef: remake fish#3",
     "19:21:02 chef: remake chips#3",
     "19:21:02 fryer: fire fry#3 due 19:36:02",
@@ -624,4 +637,73 @@ test "a scrap counts as a batch, and a task that wasn't done in it keeps its len
   evening.say("scrap scallops#3")
   expect evening.run_until("19:15").filter(line => line.contains("fire"))
     == ["19:08:00 larder: fire shuck#4 due 19:15:00", "19:15:00 grill: fire sear#4 due 19:20:00"]
+}
+
+test "the chef is warned of a dish that won't last, and again if it will spoil sooner" {
+  var evening = Evening { really_takes: Map.of_pairs([("simmer", 20m)]), ignored: ["sear#1"] }
+  _ = evening.run_until("18:55")
+  evening.say("ack sear#1")
+  _ = evening.run_until("18:57")
+  evening.say("due simmer#1 8m")
+  expect evening.run_until("18:59:30") == [
+    "18:57:00 captain: plan starter 19:19:01",
+    "18:57:00 captain: plan main 19:59:01",
+    "18:57:00 chef: risk scallops#1 until 19:04:00",
+  ]
+
+  evening.say("done sear#1")
+  expect evening.run_until("19:18:31") == [
+    "18:59:30 chef: risk scallops#1 until 19:03:30",
+    "19:03:31 chef: remake scallops#2",
+    "19:03:31 captain: plan starter 19:18:31",
+    "19:03:31 larder: fire shuck#2 due 19:13:31",
+    "19:13:31 grill: fire sear#2 due 19:18:31",
+    "19:18:31 captain: serve starter soup#1 scallops#2",
+  ]
+}
+
+fn warnings_in(calls: [Text]) -> List<Text> {
+  calls.filter(line => line.words().get(2) is some("risk" | "safe" | "hurry"))
+}
+
+// Returns at 18:57, when the chef has been told that the scallops only keep until 19:04.
+fn scallops_at_risk() -> Evening {
+  var evening = Evening { ignored: ["simmer#1", "sear#1"] }
+  _ = evening.run_until("18:45")
+  evening.say("ack simmer#1")
+  _ = evening.run_until("18:55")
+  evening.say("ack sear#1")
+  _ = evening.run_until("18:57")
+  evening.say("due simmer#1 19:05")
+  expect warnings_in(evening.run_until("18:57"))
+    == ["18:57:00 chef: risk scallops#1 until 19:04:00"]
+  evening
+}
+
+test "a limit that moves is given again only if it's earlier than the time last given" {
+  var evening = scallops_at_risk()
+  for time in ["19:00:30", "19:00:10", "19:00"] {
+    evening.say("due sear#1 {time}")
+    expect warnings_in(evening.run_until("18:58")).is_empty()
+  }
+
+  evening.say("due sear#1 18:59:59")
+  expect warnings_in(evening.run_until("18:58"))
+    == ["18:58:00 chef: risk scallops#1 until 19:03:59"]
+}
+
+test "overdue work makes its dish safe, which can then be at risk again" {
+  var evening = scallops_at_risk()
+  expect warnings_in(evening.run_until("19:02")) == ["19:01:00 chef: safe scallops#1"]
+  evening.say("due simmer#1 19:10")
+  expect warnings_in(evening.run_until("19:03"))
+    == ["19:02:00 chef: risk scallops#1 until 19:06:00"]
+}
+
+test "a batch that's served isn't called safe" {
+  var evening = scallops_at_risk()
+  _ = evening.run_until("19:00")
+  for line in ["done sear#1", "done simmer#1"] { evening.say(line) }
+  expect evening.run_until("19:05")
+    == ["19:00:00 captain: serve starter soup#1 scallops#1", "19:00:00 captain: plan main 19:40:00"]
 }

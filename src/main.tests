@@ -141,7 +141,8 @@ test "without --repeat, a call is repeated after 30 seconds" with scenarios {
   in_kitchen(() => {
     process = start_command("tea --clock 15:59:40")
     wait(30.5s)
-    expect calls_after_start(process) == ["16:00:10 urn: repeat brew#1 due 16:00:30"]
+    expect calls_after_start(process)
+      == ["16:00:10 urn: repeat brew#1 due 16:00:30", "16:00:10 chef: risk toast#1 until 16:00:15"]
   })
 }
 
@@ -177,6 +178,7 @@ test "a stop reports what's still cooking" with scenarios {
     stop.send(process)
     expect process.wait_for_exit(1s) == stop.exit_code and process.stderr() == ""
     expect calls_after_start(process).filter(line => line.contains("chef:")) == [
+      "15:59:50 chef: risk toast#1 until 15:59:55",
       "15:59:50 chef: stopped before tea",
       "15:59:50 chef: cooking brew#1 at urn due 16:00:00",
       "15:59:50 chef: finished brown#1 at grill",

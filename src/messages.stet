@@ -76,6 +76,8 @@ pub type Call =
   | cancel(Ticket)
   | stalled(Ticket)
   | remake(Batch)
+  | risk(Batch, until: Time)
+  | safe(Batch)
   | plan(course: Size, at: Time)
   | serve(course: Size, List<Batch>)
   // These report on a stop.
@@ -94,6 +96,8 @@ pub fn Call.line(self, menu: Menu, now: Time) -> Text {
     :cancel(ticket) => to_station(menu, "cancel", ticket)
     :stalled(ticket) => "chef: stalled {whereabouts(menu, ticket)}"
     :remake(batch) => "chef: remake {batch_label(menu, batch)}"
+    :risk(batch, until) => "chef: risk {batch_label(menu, batch)} until {times.show(until)}"
+    :safe(batch) => "chef: safe {batch_label(menu, batch)}"
     :plan(course, at) => "captain: plan {menu.courses[course].name} {times.show(at)}"
     :serve(course, batches) => {
       dishes = batches.map(batch => batch_label(menu, batch)).join(" ")

@@ -21,7 +21,8 @@ pub type Model {
   remakes: Map<Text, Int> = Map(),
   took: Map<Text, Int> = Map(),  // for each job of a remade dish, its length in the batch before
   served_at: List<Int> = [],
-  told: Map<Int, Int> = Map(),  // for each course, the time that the captain can still go by
+  told: Map<Int, Int> = Map(),     // for each course, the time that the captain can still go by
+  warned: Map<Text, Int> = Map(),  // for each batch whose last warning was a risk, the time given
   // What the scraps that were just heard will bring at the next calls, or else at a stop.
   scrap_calls: List<Text> = [],
   scrap_report: List<Text> = [],
@@ -262,6 +263,37 @@ fn Model.fire_calls(edit self, now: Int) -> List<Text> {
   calls
 }
 
+// The batch's limit, if it's at risk of spoiling before that time.
+fn Model.risk(self, plate: Plate, planned: Int, now: Int) -> Int? {
+  var cooked_at = 0
+  for job in @jobs_of(plate) {
+    order = try @orders.get(job.name)
+    cooked_at = max(cooked_at, order.done_at else max(order.due, now))
+  }
+
+  if cooked_at + plate.holds < planned { cooked_at + plate.holds } else { none }
+}
+
+fn Model.warning_calls(edit self, course: Int, planned: Int, now: Int) -> List<Text> {
+  var calls = List<Text>()
+  for plate in @banquet.plates.filter(plate => plate.course == course) {
+    batch = @label(plate.name, plate.name)
+    match (@risk(plate, planned, now), @warned.get(batch)) {
+      (some(limit), given) if given is none or (given is some(time) and limit < time) => {
+        @warned[batch] = limit
+        calls.push("chef: risk {batch} until {clock_text(limit)}")
+      }
+      (none, some(_)) => {
+        _ = @warned.swap_remove(batch)
+        calls.push("chef: safe {batch}")
+      }
+      else => {}
+    }
+  }
+
+  calls
+}
+
 // The lines that are due now, sorted.
 pub fn Model.calls(edit self, now: Int) -> List<Text> {
   var calls = replace(edit @scrap_calls, [])
@@ -270,6 +302,10 @@ pub fn Model.calls(edit self, now: Int) -> List<Text> {
   calls += @reminder_calls(now)
   calls += @captain_calls(now)
   calls += @fire_calls(now)
+  for course, planned in @serving_times(now) {
+    if course >= @served_at.size { calls += @warning_calls(course, planned, now) }
+  }
+
   stamped(calls, now)
 }
 

@@ -7,6 +7,7 @@ import ./times { Time }
 pub data Plan {
   serve_at: List<Time>,  // for each course
   start_at: List<Time>,  // for each task, though it only matters for those that are waiting
+  limits: List<Time?>,   // for each dish, how long it will keep, once all its tasks have been fired
 }
 
 pub fn make(board: Board, now: Time) -> Plan {
@@ -30,7 +31,9 @@ pub fn make(board: Board, now: Time) -> Plan {
   // The guests are never hurried from one course to the next.
   claim leaves_gaps(result.serve_at, board)
 
-  serve_at = serving_times(board, earliest_finishes(board, now), now)
+  finishes = earliest_finishes(board, now)
+  limits = expected_limits(board, finishes)
+  serve_at = serving_times(board, finishes, limits, now)
   var start_at = latest_starts(board, serve_at)
   spec latest = start_at
   held = held_back(board)
@@ -42,7 +45,7 @@ pub fn make(board: Board, now: Time) -> Plan {
     start_at[task] = max(start_at[task], now + times.tick)
   }
 
-  Plan { serve_at, start_at }
+  Plan { serve_at, start_at, limits }
 }
 
 spec fn leaves_gaps(serve_at: [Time], board: Board) -> Bool {
@@ -76,7 +79,15 @@ fn earliest_finishes(board: Board, now: Time) -> List<Time> {
   finishes
 }
 
-fn serving_times(board: Board, finishes: [Time], now: Time) -> List<Time> {
+fn expected_limits(board: Board, finishes: [Time]) -> List<Time?> {
+  board.menu.dishes.map(dish => {
+    if board.stages[dish.first..dish.end].has(:waiting) { return none }
+    cooked_at = finishes[dish.first..dish.end].max() else panic("a dish has tasks")
+    some(cooked_at + dish.holds)
+  })
+}
+
+fn serving_times(board: Board, finishes: [Time], limits: [Time?], now: Time) -> List<Time> {
   require finishes.size == board.menu.tasks.size
   claim result.size == board.menu.courses.size and leaves_gaps(result, board)
   claim every course in board.served.size..board.menu.courses.size {
@@ -92,7 +103,7 @@ fn serving_times(board: Board, finishes: [Time], now: Time) -> List<Time> {
   for id, task in board.menu.tasks { ready[task.course] = max(ready[task.course], finishes[id]) }
   prove every id, task in board.menu.tasks { finishes[id] <= ready[task.course] }
 
-  remakes = possible_remakes(board, finishes)
+  remakes = possible_remakes(board, limits)
   var serve_at = copy board.served
   for course in board.served.size..courses.size {
     invariant every earlier in board.served.size..course { serve_at[earlier] >= ready[earlier] }
@@ -119,12 +130,11 @@ data Remake { ordered_at: Time, ready_at: Time }
 // For each course, what will happen to each dish that can't be held back any more, unless it's
 // served first. A plan that waited for these to happen would cook the other dishes too soon, and
 // two dishes could then spoil in turn forever, each while the other was being remade.
-fn possible_remakes(board: Board, finishes: [Time]) -> List<List<Remake>> {
+fn possible_remakes(board: Board, limits: [Time?]) -> List<List<Remake>> {
   var remakes = List.filled(board.menu.courses.size, List<Remake>())
-  for dish in board.menu.dishes {
-    if board.stages[dish.first..dish.end].has(:waiting) { continue }
-    cooked_at = finishes[dish.first..dish.end].max() else panic("a dish has tasks")
-    ordered_at = cooked_at + dish.holds + times.tick
+  for id, dish in board.menu.dishes {
+    limit = limits[id] else continue
+    ordered_at = limit + times.tick
     remakes[dish.course].push(Remake {
       ordered_at,
       ready_at: ordered_at + remake_time(board, dish),

@@ -89,6 +89,17 @@ test "if the cooks keep to their times, a course goes out when the captain was t
   expect promised.all((course, at) => (served_at[course] - at).abs() < 60)
 }
 
+test "if the cooks keep to their times, no dish spoils without a warning" (seed: u32) {
+  var rehearsal = Rehearsal.new(seed)
+  for end in 250..700 by 20 {
+    rehearsal.run_until(end)
+    if rehearsal.kitchen.rng.below(3) == 0 { rehearsal.delay() }
+  }
+
+  rehearsal.finish()
+  expect rehearsal.kitchen.referee.surprises == 0
+}
+
 test "every course goes out, however wrong the menu's lengths are" (seed: u32) {
   var rehearsal = Rehearsal.new(seed)
   rehearsal.kitchen.ignore_menu()
