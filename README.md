@@ -50,6 +50,7 @@ station cooks each ticket once,** however often it's called.
 | `chef: risk scallops#1 until TIME` | It only keeps until then, which is before its course's planned time. |
 | `chef: safe scallops#1` | It's no longer at risk. |
 | `captain: plan starter TIME` | The course is now expected at this time. |
+| `captain: hurry starter by TIME` | Its delay will cost a dish, unless it goes out by then. |
 | `captain: serve starter soup#1 scallops#2` | Take it out. |
 
 | Reply, on standard input | Meaning |
@@ -85,6 +86,9 @@ course's planned time. For that limit, a task that isn't done ends at its due ti
 later. The chef hears `risk` at once, and again whenever the limit becomes earlier than the time last
 given. `safe` follows when the risk is over, unless the batch is being remade or served. A warning
 changes nothing: unless the chef scraps, or the plan improves, the dish spoils and is remade.
+
+Whenever a course gets any `risk` calls, the captain also hears one `hurry`, with the earliest limit of
+its batches at risk, if the course could be planned for that time or sooner but for its own delay.
 
 **A silent station** goes on being called. While a task is stalled, the last task of each dish in its
 course and the later ones is held back, so that no more food is finished only to spoil. Anyone, such

@@ -263,6 +263,7 @@ fn Caller.make_calls(edit self, now: Time) -> List<Call> {
   serving = @serve(timing, now)
   news = @announce(timing)
   alerts = @warnings.update(@board, timing)
+  hurries = warnings.hurry(@board, timing, alerts)
   fires = @fire_tasks(timing, now)
   prove every call in remakes { is_safe(call, @board, now) }
   prove every call in reminders { is_safe(call, @board, now) }
@@ -270,7 +271,7 @@ fn Caller.make_calls(edit self, now: Time) -> List<Call> {
   prove (remakes + reminders).count(call => call is :serve(_, _)) == 0
   prove news.count(call => call is :serve(_, _)) == 0
     and fires.count(call => call is :serve(_, _)) == 0
-  cancels + remakes + reminders + serving + news + alerts + fires
+  cancels + remakes + reminders + serving + news + alerts + hurries + fires
 }
 
 fn Caller.cancel_scrapped(edit self) -> List<Call> {

@@ -107,6 +107,7 @@ test "long speeches get each spoiled dish one remake, timed for when they end" {
     "18:58:00 captain: plan main 20:40:00",
     "18:58:00 chef: risk soup#1 until 19:20:00",
     "18:58:00 chef: risk scallops#1 until 19:04:00",
+    "18:58:00 captain: hurry starter by 19:04:00",
     "19:04:01 chef: remake scallops#2",
     "19:04:01 captain: plan starter 20:00:00",
     "19:20:01 chef: remake soup#2",
@@ -706,4 +707,61 @@ test "a batch that's served isn't called safe" {
   for line in ["done sear#1", "done simmer#1"] { evening.say(line) }
   expect evening.run_until("19:05")
     == ["19:00:00 captain: serve starter soup#1 scallops#1", "19:00:00 captain: plan main 19:40:00"]
+}
+
+test "the captain hears how soon a delayed course has to go out, and saves it" {
+  var evening = Evening {}
+  _ = evening.run_until("18:58")
+  evening.say("delay starter 5m")
+  expect evening.run_until("18:59") == [
+    "18:58:00 captain: plan starter 19:19:01",
+    "18:58:00 captain: plan main 19:59:01",
+    "18:58:00 chef: risk scallops#1 until 19:04:00",
+    "18:58:00 captain: hurry starter by 19:04:00",
+  ]
+
+  evening.say("delay starter 19:04")
+  expect evening.run_until("19:04") == [
+    "18:59:00 captain: plan starter 19:04:00",
+    "18:59:00 captain: plan main 19:44:00",
+    "18:59:00 chef: safe scallops#1",
+    "19:04:00 captain: serve starter soup#1 scallops#1",
+  ]
+}
+
+test "a hurry gives the course's earliest limit, even when the news is of another dish" {
+  var evening = Evening {}
+  _ = evening.run_until("18:58")
+  evening.say("delay starter 5m")
+  _ = evening.run_until("18:58")
+  evening.say("delay starter 20:00")
+  expect warnings_in(evening.run_until("18:59"))
+    == ["18:58:00 chef: risk soup#1 until 19:20:00", "18:58:00 captain: hurry starter by 19:04:00"]
+}
+
+test "there's no hurry if the kitchen or the menu would keep the course too late anyway" {
+  var evening = Evening {}
+  _ = evening.run_until("18:55:30")
+  (line, can_be_saved) = each(
+    ("due simmer#1 19:04", true),
+    ("due simmer#1 19:04:01", false),
+    ("due sear#1 18:56", true),
+    ("due sear#1 18:55:59", false),
+  )
+  evening.say(line)
+  evening.say("delay starter 19:10")
+  calls = evening.run_until("18:55:30")
+  expect calls.any(call => call.contains("risk scallops#1"))
+  expect calls.any(call => call.contains("hurry")) == can_be_saved
+}
+
+test "there's no hurry for a course that waits on an earlier one's delay" {
+  menu = menu_file.parse(wedding_json.replace("19:40", "19:01"))
+  var evening = Evening { caller: Caller.new(menu, 30s) }
+  _ = evening.run_until("18:59")
+  for line in ["delay starter 19:06", "delay main 19:08"] { evening.say(line) }
+  calls = evening.run_until("18:59")
+  expect calls.has("18:59:00 chef: risk greens#1 until 19:06:00")
+  expect calls.filter(line => line.contains("hurry"))
+    == ["18:59:00 captain: hurry starter by 19:04:00"]
 }

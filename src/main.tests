@@ -539,3 +539,19 @@ test "a scrap is refused unless it names a batch that has been started" with sce
     expect refusals_before_supper(lines).count("ignored") == lines.size
   })
 }
+
+test "a start that's too late for the menu brings no warning, however briefly its dishes hold"
+    with scenarios {
+  in_kitchen(() => {
+    pie = `{"name": "pie", "holds": "1s", "tasks": [{"name": "bake", "station": "oven", "takes": "25m"}]}`
+    peas = `{"name": "peas", "holds": "1s", "tasks": [{"name": "boil", "station": "stove", "takes": "5m"}]}`
+    course = "\{\"name\": \"supper\", \"serve_at\": \"19:00\", \"dishes\": [{pie}, {peas}]}"
+    scenarios.write_file("supper", "\{\"courses\": [{course}]}")
+    expect run_command("supper --clock 18:50") == stopped_with([
+      "18:50:00 captain: plan supper 19:15:00",
+      "18:50:00 oven: fire bake#1 due 19:15:00",
+      "18:50:00 chef: stopped before supper",
+      "18:50:00 chef: unanswered bake#1 at oven",
+    ])
+  })
+}

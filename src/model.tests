@@ -276,7 +276,8 @@ fn Model.risk(self, plate: Plate, planned: Int, now: Int) -> Int? {
 
 fn Model.warning_calls(edit self, course: Int, planned: Int, now: Int) -> List<Text> {
   var calls = List<Text>()
-  for plate in @banquet.plates.filter(plate => plate.course == course) {
+  plates = @banquet.plates.filter(plate => plate.course == course)
+  for plate in plates {
     batch = @label(plate.name, plate.name)
     match (@risk(plate, planned, now), @warned.get(batch)) {
       (some(limit), given) if given is none or (given is some(time) and limit < time) => {
@@ -288,6 +289,16 @@ fn Model.warning_calls(edit self, course: Int, planned: Int, now: Int) -> List<T
         calls.push("chef: safe {batch}")
       }
       else => {}
+    }
+  }
+
+  if calls.any(call => call.contains("risk")) {
+    limit =
+      plates.filter_map(plate => @risk(plate, planned, now)).min() else panic("one is at risk")
+    var undelayed = copy self
+    undelayed.room_ready[course] = @banquet.serve_at[course]
+    if undelayed.serving_times(now)[course] <= limit {
+      calls.push("captain: hurry course{course} by {clock_text(limit)}")
     }
   }
 

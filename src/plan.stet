@@ -1,13 +1,15 @@
 // Works out when each course can be served, and from that, when each task should start. A plan is
 // made afresh from the board whenever it's needed, so there's no old one to patch up.
 import ./board { Board, reminders_to_stall }
-import ./menu { Dish, Menu }
+import ./menu { Course, Dish, Menu }
 import ./times { Time }
 
 pub data Plan {
   serve_at: List<Time>,  // for each course
   start_at: List<Time>,  // for each task, though it only matters for those that are waiting
   limits: List<Time?>,   // for each dish, how long it will keep, once all its tasks have been fired
+  // For each course, the soonest that it could go but for its own delay, if no dish spoiled first.
+  undelayed: List<Time>,
 }
 
 pub fn make(board: Board, now: Time) -> Plan {
@@ -33,7 +35,8 @@ pub fn make(board: Board, now: Time) -> Plan {
 
   finishes = earliest_finishes(board, now)
   limits = expected_limits(board, finishes)
-  serve_at = serving_times(board, finishes, limits, now)
+  cooked_at = course_finishes(board, finishes, now)
+  serve_at = serving_times(board, cooked_at, limits)
   var start_at = latest_starts(board, serve_at)
   spec latest = start_at
   held = held_back(board)
@@ -45,7 +48,7 @@ pub fn make(board: Board, now: Time) -> Plan {
     start_at[task] = max(start_at[task], now + times.tick)
   }
 
-  Plan { serve_at, start_at, limits }
+  Plan { serve_at, start_at, limits, undelayed: undelayed_times(board, cooked_at, serve_at) }
 }
 
 spec fn leaves_gaps(serve_at: [Time], board: Board) -> Bool {
@@ -87,32 +90,49 @@ fn expected_limits(board: Board, finishes: [Time]) -> List<Time?> {
   })
 }
 
-fn serving_times(board: Board, finishes: [Time], limits: [Time?], now: Time) -> List<Time> {
+// For each course, when the last of its tasks would be done, or now if that's later.
+fn course_finishes(board: Board, finishes: [Time], now: Time) -> List<Time> {
   require finishes.size == board.menu.tasks.size
-  claim result.size == board.menu.courses.size and leaves_gaps(result, board)
-  claim every course in board.served.size..board.menu.courses.size {
-    result[course] >= max(now, board.room_ready[course])
+  claim result.size == board.menu.courses.size and every at in result { at >= now }
+  claim every id, task in board.menu.tasks { finishes[id] <= result[task.course] }
+
+  var cooked_at = List.filled(board.menu.courses.size, now)
+  for id, task in board.menu.tasks {
+    cooked_at[task.course] = max(cooked_at[task.course], finishes[id])
   }
 
-  claim every id, task in board.menu.tasks {
-    task.course < board.served.size or finishes[id] <= result[task.course]
+  cooked_at
+}
+
+// Puts off that time until the guests have had as long over the previous course as the menu gave.
+fn after_gap(courses: [Course], serve_at: [Time], course: Size, at: Time) -> Time {
+  if course == 0 { return at }
+  max(at, serve_at[course - 1] + (courses[course].serve_at - courses[course - 1].serve_at))
+}
+
+fn undelayed_times(board: Board, cooked_at: [Time], serve_at: [Time]) -> List<Time> {
+  courses = board.menu.courses
+  List.filled_by(courses.size, course => {
+    after_gap(courses, serve_at, course, max(cooked_at[course], courses[course].serve_at))
+  })
+}
+
+fn serving_times(board: Board, cooked_at: [Time], limits: [Time?]) -> List<Time> {
+  require cooked_at.size == board.menu.courses.size
+  claim result.size == board.menu.courses.size and leaves_gaps(result, board)
+  claim every course in board.served.size..board.menu.courses.size {
+    result[course] >= max(cooked_at[course], board.room_ready[course])
   }
 
   courses = board.menu.courses
-  var ready = board.room_ready.map(at => max(at, now))
-  for id, task in board.menu.tasks { ready[task.course] = max(ready[task.course], finishes[id]) }
-  prove every id, task in board.menu.tasks { finishes[id] <= ready[task.course] }
-
   remakes = possible_remakes(board, limits)
   var serve_at = copy board.served
   for course in board.served.size..courses.size {
-    invariant every earlier in board.served.size..course { serve_at[earlier] >= ready[earlier] }
-
-    var at = ready[course]
-    if serve_at.last() is some(previous) {
-      // The guests get as long over the previous course as the menu gave them.
-      at = max(at, previous + (courses[course].serve_at - courses[course - 1].serve_at))
+    invariant every earlier in board.served.size..course {
+      serve_at[earlier] >= max(cooked_at[earlier], board.room_ready[earlier])
     }
+
+    var at = after_gap(courses, serve_at, course, max(cooked_at[course], board.room_ready[course]))
 
     // Waiting for one remake can spoil another dish, so they're taken in the order that they spoil.
     for remake in remakes[course] {

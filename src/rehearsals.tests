@@ -1,4 +1,5 @@
 // Whole banquets, with these tests playing the cooks, the chef, the captain and the clock.
+import ./banquet { clock_text }
 import ./caller { Caller }
 import ./kitchen { Kitchen, ignored }
 import ./menu_file
@@ -98,6 +99,28 @@ test "if the cooks keep to their times, no dish spoils without a warning" (seed:
 
   rehearsal.finish()
   expect rehearsal.kitchen.referee.surprises == 0
+}
+
+test "a captain who hurries a course as asked saves all its dishes" (seed: u32) {
+  var rehearsal = Rehearsal.new(seed)
+  rehearsal.run_until_nearly_served()
+  rehearsal.delay()
+  rehearsal.run_until(rehearsal.kitchen.now + 1)
+  (course, limit) =
+    rehearsal.kitchen.referee.hurried.map((course, at) => (course, at)).first() else return
+
+  // The captain answers within the same second.
+  rehearsal.kitchen.now -= 1
+  rehearsal.kitchen.referee.room_ready[course] = limit
+  rehearsal.kitchen.model.hear_delay(course, limit)
+  rehearsal.say("delay course{course} {clock_text(limit)}")
+  rehearsal.finish()
+
+  referee = rehearsal.kitchen.referee
+  expect referee.served_at[course] == limit
+  expect referee.banquet.plates.all(
+    plate => plate.course != course or referee.batch(plate.name) == 1
+  )
 }
 
 test "every course goes out, however wrong the menu's lengths are" (seed: u32) {

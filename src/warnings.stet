@@ -45,3 +45,29 @@ pub fn Warnings.update(edit self, board: Board, timing: Plan) -> List<Call> {
 
   calls
 }
+
+// For each course that the chef is now warned of, tells the captain how soon it has to go out, if
+// only its own delay stands in the way.
+pub fn hurry(board: Board, timing: Plan, alerts: [Call]) -> List<Call> {
+  var has_news = List.filled(board.menu.courses.size, false)
+  for call in alerts {
+    if call is :risk(batch, _) { has_news[board.menu.dishes[batch.dish].course] = true }
+  }
+
+  var earliest = List<Time?>.filled(board.menu.courses.size, none)
+  for id, dish in board.menu.dishes {
+    if has_news[dish.course] and limit_at_risk(board, timing, id) is some(limit) {
+      earliest[dish.course] = min(earliest[dish.course] else limit, limit)
+    }
+  }
+
+  // No dish spoils before the earliest limit, so no remake could keep the course from it.
+  var calls = List<Call>()
+  for course, first_limit in earliest {
+    if first_limit is some(limit) and timing.undelayed[course] <= limit {
+      calls.push(:hurry(course, limit))
+    }
+  }
+
+  calls
+}
