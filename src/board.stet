@@ -381,7 +381,7 @@ pub fn Board.remake(edit self, dish: Size, now: Time) -> Bool {
   }
 
   if @menu.dishes[dish].course < @served.size or not @is_spoiled(dish, now) { return false }
-  @set_up_next_batch(dish)
+  set_up_next_batch(edit self, dish)
   true
 }
 
@@ -421,17 +421,17 @@ pub fn Board.scrap(edit self, dish: Size) -> Bool {
     if @stages[task] is :waiting { @skipped.add(@ticket(task)) }
   }
 
-  @set_up_next_batch(dish)
+  set_up_next_batch(edit self, dish)
   true
 }
 
-fn Board.set_up_next_batch(edit self, dish: Size) {
-  Dish { first, end, .. } = @menu.dishes[dish]
-  lengths = List.filled_by(end - first, part => @next_length(first + part))
-  @batches[dish] += 1
+fn set_up_next_batch(edit board: Board, dish: Size) {
+  Dish { first, end, .. } = board.menu.dishes[dish]
+  lengths = List.filled_by(end - first, part => board.next_length(first + part))
+  board.batches[dish] += 1
   for task in first..end {
-    @stages[task] = :waiting
-    @lengths[task] = lengths[task - first]
+    board.stages[task] = :waiting
+    board.lengths[task] = lengths[task - first]
   }
 }
 

@@ -32,6 +32,10 @@ pub type Caller {
   is_remake_owed: List<Bool>,  // for each dish
   scrapped: List<Scrapped> = [],
 }
+  // A batch isn't started until the chef has been told of it, so no order has to stand for two.
+  claim @is_remake_owed.size == @board.menu.dishes.size and every id, task in @board.menu.tasks {
+    if task.dish is some(dish) and @is_remake_owed[dish] { @board.stages[id] is :waiting }
+  }
 
 pub fn Caller.new(take menu: Menu, patience: Duration) -> Caller {
   Caller {
@@ -257,6 +261,29 @@ fn Caller.make_calls(edit self, now: Time) -> List<Call> {
     }
   }
 
+  planned = @follow_plan(now)
+  prove every call in remakes { is_safe(call, @board, now) }
+  prove every call in reminders { is_safe(call, @board, now) }
+  prove (cancels + remakes + reminders).count(call => call is :serve(_, _)) == 0
+  prove fired_tickets(cancels + remakes + reminders).is_empty()
+  prove every dish in 0..@board.menu.dishes.size {
+    cancels.count(call => orders_remake(call, dish)) == 0
+      and reminders.count(call => orders_remake(call, dish)) == 0
+      and planned.count(call => orders_remake(call, dish)) == 0
+  }
+
+  cancels + remakes + reminders + planned
+}
+
+// Makes a plan, and the calls that follow from it.
+fn Caller.follow_plan(edit self, now: Time) -> List<Call> {
+  proved require every is_owed in @is_remake_owed { not is_owed }
+  claim every call in result { call is not :remake(_) and is_safe(call, @board, now) }
+  claim @board.served.size == old @board.served.size + result.count(call => call is :serve(_, _))
+  claim @board.issued == old @board.issued + fired_tickets(result)
+  claim @board.batches == old @board.batches
+  claim every task, stage in old @board.stages { stage is :waiting or @board.stages[task] == stage }
+
   // Serving a course at its planned time leaves the rest of the plan as it is. So does firing a
   // dish's last task, which ends just as its course is due, and so can't put it at risk.
   timing = plan.make(@board, now)
@@ -265,16 +292,16 @@ fn Caller.make_calls(edit self, now: Time) -> List<Call> {
   alerts = @warnings.update(@board, timing)
   hurries = warnings.hurry(@board, timing, alerts)
   fires = @fire_tasks(timing, now)
-  prove every call in remakes { is_safe(call, @board, now) }
-  prove every call in reminders { is_safe(call, @board, now) }
   prove every call in serving { is_safe(call, @board, now) }
-  prove (remakes + reminders).count(call => call is :serve(_, _)) == 0
-  prove news.count(call => call is :serve(_, _)) == 0
+  prove (news + alerts + hurries).count(call => call is :serve(_, _)) == 0
     and fires.count(call => call is :serve(_, _)) == 0
-  cancels + remakes + reminders + serving + news + alerts + hurries + fires
+  prove fired_tickets(serving + news + alerts + hurries).is_empty()
+  serving + news + alerts + hurries + fires
 }
 
 fn Caller.cancel_scrapped(edit self) -> List<Call> {
+  claim every call in result { call is :cancel(_) }
+
   var calls = List<Call>()
   for each_one in @scrapped {
     if each_one.stage is :fired(_) { calls.push(:cancel(each_one.ticket)) }
@@ -285,6 +312,8 @@ fn Caller.cancel_scrapped(edit self) -> List<Call> {
 }
 
 fn Caller.order_remakes(edit self, now: Time) -> List<Call> {
+  claim every is_owed in @is_remake_owed { not is_owed }
+
   // No spoiled dish is overlooked.
   claim every dish in @board.menu.dishes {
     dish.course < @board.served.size or not has_outlasted(dish, @board.stages, now)
@@ -311,10 +340,21 @@ fn Caller.order_remakes(edit self, now: Time) -> List<Call> {
   var calls = List<Call>()
   for dish in 0..@board.menu.dishes.size {
     invariant identical(@board.menu, old @board.menu) and @board.served == old @board.served
+    invariant @is_remake_owed.size == @board.menu.dishes.size
+    invariant every other, was_scrapped in old @is_remake_owed {
+      @is_remake_owed[other] == (was_scrapped and other >= dish)
+    }
+
     invariant every call in calls { call is :remake(batch) and batch.dish < dish }
     invariant every call in calls { is_safe(call, @board, now) }
     invariant every id, task in @board.menu.tasks {
       (task.dish is some(owner) and owner < dish) or @board.stages[id] == (old @board.stages)[id]
+    }
+
+    invariant every id, other in @board.menu.dishes {
+      id >= dish
+        or other.course < @board.served.size
+        or not has_outlasted(other, @board.stages, now)
     }
 
     invariant every other, batch in old @board.batches {
@@ -413,6 +453,7 @@ fn Caller.announce(edit self, timing: Plan) -> List<Call> {
 }
 
 fn Caller.fire_tasks(edit self, timing: Plan, now: Time) -> List<Call> {
+  proved require every is_owed in @is_remake_owed { not is_owed }
   claim every call in result { call is :fire(_, _) and is_safe(call, @board, now) }
   claim @board.issued == old @board.issued + fired_tickets(result)
   claim every task, stage in old @board.stages { stage is :waiting or @board.stages[task] == stage }

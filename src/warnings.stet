@@ -28,6 +28,8 @@ fn limit_at_risk(board: Board, timing: Plan, dish: Size) -> Time? {
 
 // Returns the calls that bring the chef up to date with the plan.
 pub fn Warnings.update(edit self, board: Board, timing: Plan) -> List<Call> {
+  claim every call in result { call is :risk(_, _) | :safe(_) }
+
   var calls = List<Call>()
   for id, dish in board.menu.dishes {
     if dish.course < board.served.size { continue }
@@ -49,6 +51,8 @@ pub fn Warnings.update(edit self, board: Board, timing: Plan) -> List<Call> {
 // For each course that the chef is now warned of, tells the captain how soon it has to go out, if
 // only its own delay stands in the way.
 pub fn hurry(board: Board, timing: Plan, alerts: [Call]) -> List<Call> {
+  claim every call in result { call is :hurry(_, _) }
+
   var has_news = List.filled(board.menu.courses.size, false)
   for call in alerts {
     if call is :risk(batch, _) { has_news[board.menu.dishes[batch.dish].course] = true }
