@@ -18,6 +18,12 @@ pub spec fn is_current(ticket: Ticket, board: Board) -> Bool {
     and ticket.batch == batch_of(board.menu, board.batches, ticket.task)
 }
 
+// The ticket is from an older batch. Batches only count up, so it's never current again.
+pub spec fn is_dropped(ticket: Ticket, board: Board) -> Bool {
+  ticket.task < board.stages.size
+    and ticket.batch < batch_of(board.menu, board.batches, ticket.task)
+}
+
 spec fn is_latest(batch: Batch, board: Board) -> Bool {
   batch.dish < board.batches.size and batch.number == board.batches[batch.dish]
 }
@@ -30,6 +36,10 @@ pub spec fn fired_tickets(calls: [Call]) -> [Ticket] {
   calls.flat_map(call => if call is :fire(ticket, _) { [ticket] } else { [] })
 }
 
+pub spec fn canceled_tickets(calls: [Call]) -> [Ticket] {
+  calls.flat_map(call => if call is :cancel(ticket) { [ticket] } else { [] })
+}
+
 // What has to be true of the board once the call has been made.
 pub spec fn is_safe(call: Call, board: Board, now: Time) -> Bool {
   match call {
@@ -38,6 +48,8 @@ pub spec fn is_safe(call: Call, board: Board, now: Time) -> Bool {
       and not work.is_acknowledged
       and work.due == due
       and every need in board.menu.tasks[ticket.task].needs { board.stages[need] is :done(_) }
+    :check(ticket) | :stalled(ticket) => is_current(ticket, board)
+    :cancel(ticket) => is_dropped(ticket, board)
     :remake(batch) => is_latest(batch, board)
     :serve(course, batches) => course + 1 == board.served.size
       and board.room_ready[course] <= now

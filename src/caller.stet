@@ -1,10 +1,11 @@
 // Decides what to call, and when. It's told the time, and uses no ports.
 import ./board {
-  Board, Stage, Ticket, batch_of, has_outlasted, is_cooked, owes_reply, reminders_to_stall,
+  Board, Stage, Ticket, batch_of, has_outlasted, is_cooked, is_started, owes_reply,
+  reminders_to_stall,
 }
 import ./call_rules {
-  asks_after, fired_tickets, is_accurate, is_current, is_safe, needs_remake, orders_remake,
-  reports_dish, reports_task,
+  asks_after, canceled_tickets, fired_tickets, is_accurate, is_current, is_dropped, is_safe,
+  needs_remake, orders_remake, reports_dish, reports_task,
 }
 import ./menu { Dish, Menu }
 import ./messages { Batch, Call, Refusal, Slip }
@@ -22,6 +23,10 @@ pub const max_wait = 5s
 // A ticket of a scrapped batch, and how far it had come.
 data Scrapped { ticket: Ticket, stage: Stage }
 
+spec fn under_way(scrapped: [Scrapped]) -> [Ticket] {
+  scrapped.flat_map(each_one => if each_one.stage is :fired(_) { [each_one.ticket] } else { [] })
+}
+
 pub type Caller {
   pub readonly board: Board,
   patience: Duration,  // how long to wait for a reply before asking again
@@ -36,6 +41,8 @@ pub type Caller {
   claim @is_remake_owed.size == @board.menu.dishes.size and every id, task in @board.menu.tasks {
     if task.dish is some(dish) and @is_remake_owed[dish] { @board.stages[id] is :waiting }
   }
+
+  claim every each_one in @scrapped { is_dropped(each_one.ticket, @board) }
 
 pub fn Caller.new(take menu: Menu, patience: Duration) -> Caller {
   Caller {
@@ -66,6 +73,16 @@ pub fn Caller.hear(edit self, line: Str, at: Time, waited: Duration) {
         and @is_remake_owed[dish]
     }
   }
+
+  // No other line calls off work, and that one calls off only its own batch's.
+  claim every task, stage in old @board.stages {
+    if stage is not :waiting and @board.stages[task] is :waiting {
+      @board.menu.tasks[task].dish is some(dish)
+        and @board.batches[dish] > (old @board.batches)[dish]
+    }
+  }
+
+  claim if @board.batches == old @board.batches { @scrapped == old @scrapped }
 
   // A `done` with no time is never taken once it may have waited more than 5 seconds.
   claim if succeeds and waited > 5s and not line.is_blank() {
@@ -172,6 +189,28 @@ fn Caller.finish(edit self, ticket: Ticket, finished: Time, now: Time) {
 
 fn Caller.scrap(edit self, batch: Batch) {
   require batch.dish < @board.menu.dishes.size
+  spec dish = (old @board).menu.dishes[batch.dish]
+  spec is_latest = batch.number == old @board.batches[batch.dish]
+  claim succeeds
+    == (dish.course >= @board.served.size
+      and (1 <= batch.number < old @board.batches[batch.dish]
+        or is_latest and is_started(dish, old @board.stages)))
+
+  // The batch is dropped, and each of its tickets is kept once. A repeated line changes nothing.
+  claim if succeeds and is_latest {
+    @board.batches == (old @board.batches).with_item_at(batch.dish, batch.number + 1)
+      and @is_remake_owed == (old @is_remake_owed).with_item_at(batch.dish, true)
+      and (old @scrapped).is_prefix_of(@scrapped)
+      and @scrapped.size == old @scrapped.size + dish.end - dish.first
+      and every task in dish.first..dish.end {
+        @scrapped[old @scrapped.size + task - dish.first] == Scrapped {
+          ticket: Ticket { task, batch: batch.number },
+          stage: (old @board.stages)[task],
+        }
+      }
+  } else {
+    identical(self, old self)
+  }
 
   Dish { course, first, end, .. } = @board.menu.dishes[batch.dish]
   latest = @board.batches[batch.dish]
@@ -228,6 +267,18 @@ fn Caller.make_calls(edit self, now: Time) -> List<Call> {
     @board.batches[dish] == if needs_remake(old @board, dish, now) { batch + 1 } else { batch }
   }
 
+  // Scrapped work that was under way is canceled, and no other. Nothing is left to be called twice.
+  claim canceled_tickets(result) == under_way(old @scrapped)
+  claim @scrapped.is_empty() and every is_owed in @is_remake_owed { not is_owed }
+
+  // No call ends work that's under way, or moves its due time once it's acknowledged.
+  claim every task, stage in old @board.stages {
+    if stage is :fired(was) {
+      @board.stages[task] is :fired(work)
+        and (not was.is_acknowledged or work.is_acknowledged and work.due == was.due)
+    }
+  }
+
   // A station that owes a reply is asked again, under the same ticket.
   claim every task, stage in old @board.stages {
     if owes_reply(stage, now, @patience) {
@@ -262,6 +313,8 @@ fn Caller.make_calls(edit self, now: Time) -> List<Call> {
   }
 
   planned = @follow_plan(now)
+  prove canceled_tickets(remakes + reminders + planned).is_empty()
+  prove every call in cancels { is_safe(call, @board, now) }
   prove every call in remakes { is_safe(call, @board, now) }
   prove every call in reminders { is_safe(call, @board, now) }
   prove (cancels + remakes + reminders).count(call => call is :serve(_, _)) == 0
@@ -278,7 +331,10 @@ fn Caller.make_calls(edit self, now: Time) -> List<Call> {
 // Makes a plan, and the calls that follow from it.
 fn Caller.follow_plan(edit self, now: Time) -> List<Call> {
   proved require every is_owed in @is_remake_owed { not is_owed }
-  claim every call in result { call is not :remake(_) and is_safe(call, @board, now) }
+  claim every call in result {
+    call is not :cancel(_) | :remake(_) and is_safe(call, @board, now)
+  }
+
   claim @board.served.size == old @board.served.size + result.count(call => call is :serve(_, _))
   claim @board.issued == old @board.issued + fired_tickets(result)
   claim @board.batches == old @board.batches
@@ -300,7 +356,8 @@ fn Caller.follow_plan(edit self, now: Time) -> List<Call> {
 }
 
 fn Caller.cancel_scrapped(edit self) -> List<Call> {
-  claim every call in result { call is :cancel(_) }
+  claim every call in result { call is :cancel(ticket) and is_dropped(ticket, @board) }
+  claim canceled_tickets(result) == under_way(old @scrapped) and @scrapped.is_empty()
 
   var calls = List<Call>()
   for each_one in @scrapped {
@@ -390,6 +447,13 @@ fn Caller.remind(edit self, now: Time) -> List<Call> {
 
   claim every call in result {
     call is :repeat(_, _) | :check(_) | :stalled(_) and is_safe(call, @board, now)
+  }
+
+  claim every task, stage in old @board.stages {
+    if stage is :fired(was) {
+      @board.stages[task] is :fired(work)
+        and (not was.is_acknowledged or work.is_acknowledged and work.due == was.due)
+    }
   }
 
   var calls = List<Call>()
