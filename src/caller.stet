@@ -9,9 +9,9 @@ import ./call_rules {
 }
 import ./menu { Dish, Menu }
 import ./messages { Batch, Call, Refusal, Slip }
-import ./plan { Plan }
+import ./plan { Plan, is_last, keeps_until, spoils_before }
 import ./times { Time }
-import ./warnings { Warnings }
+import ./warnings { Warnings, are_told, warns_of }
 
 // Slow cooks move a course a second at a time, and the captain needn't hear of each.
 const drift_worth_telling = 1m
@@ -42,6 +42,7 @@ pub type Caller {
     if task.dish is some(dish) and @is_remake_owed[dish] { @board.stages[id] is :waiting }
   }
 
+  claim @warnings.last_risks.size == @board.menu.dishes.size
   claim every each_one in @scrapped { is_dropped(each_one.ticket, @board) }
 
 pub fn Caller.new(take menu: Menu, patience: Duration) -> Caller {
@@ -61,6 +62,7 @@ pub fn Caller.is_finished(self) -> Bool { @board.served.size == @board.menu.cour
 pub fn Caller.hear(edit self, line: Str, at: Time, waited: Duration) {
   // No line, whatever it says, starts a task or sends out a course.
   claim @board.issued == old @board.issued and @board.served == old @board.served
+  claim @warnings.last_risks == old @warnings.last_risks
   claim if fails { identical(self, old self) }
 
   // Only a `scrap` of that very batch ends one, and it's then owed a remake order.
@@ -289,6 +291,9 @@ fn Caller.make_calls(edit self, now: Time) -> List<Call> {
   // Nobody is told to cook what isn't ready to be cooked, or to serve what isn't fit to eat.
   claim every call in result { is_safe(call, @board, now) }
 
+  // The warnings on record are the last that the chef was given.
+  claim are_told(result, old @warnings.last_risks, @warnings.last_risks)
+
   // A course counts as served only if the captain is told to take it out.
   claim @board.served.size == old @board.served.size + result.count(call => call is :serve(_, _))
 
@@ -325,6 +330,10 @@ fn Caller.make_calls(edit self, now: Time) -> List<Call> {
       and planned.count(call => orders_remake(call, dish)) == 0
   }
 
+  prove every dish in 0..@board.menu.dishes.size {
+    (cancels + remakes + reminders).count(call => warns_of(call, dish)) == 0
+  }
+
   cancels + remakes + reminders + planned
 }
 
@@ -339,6 +348,17 @@ fn Caller.follow_plan(edit self, now: Time) -> List<Call> {
   claim @board.issued == old @board.issued + fired_tickets(result)
   claim @board.batches == old @board.batches
   claim every task, stage in old @board.stages { stage is :waiting or @board.stages[task] == stage }
+  claim are_told(result, old @warnings.last_risks, @warnings.last_risks)
+
+  // While a batch is at risk, its last warning is a `risk`, with a time no later than its limit.
+  claim every id, dish in @board.menu.dishes {
+    planned = plan.make(old @board, now).serve_at[dish.course]
+    if dish.course >= @board.served.size and spoils_before(planned, dish, @board.stages, now) {
+      @warnings.last_risks[id] is some(risk)
+        and risk.batch == @batch(id)
+        and keeps_until(risk.until, dish, @board.stages, now)
+    }
+  }
 
   // Serving a course at its planned time leaves the rest of the plan as it is. So does firing a
   // dish's last task, which ends just as its course is due, and so can't put it at risk.
@@ -348,6 +368,24 @@ fn Caller.follow_plan(edit self, now: Time) -> List<Call> {
   alerts = @warnings.update(@board, timing)
   hurries = warnings.hurry(@board, timing, alerts)
   fires = @fire_tasks(timing, now)
+  prove every id, task in @board.menu.tasks {
+    if (old @board.stages)[id] is :waiting and @board.stages[id] is :fired(work) {
+      not is_last(@board.menu, id) or work.due >= timing.serve_at[task.course]
+    }
+  }
+
+  prove every dish in @board.menu.dishes {
+    if spoils_before(timing.serve_at[dish.course], dish, @board.stages, now) {
+      every task in dish.first..dish.end { @board.stages[task] == (old @board.stages)[task] }
+    }
+  }
+
+  prove every dish in 0..@board.menu.dishes.size {
+    (serving + news).count(call => warns_of(call, dish)) == 0
+      and hurries.count(call => warns_of(call, dish)) == 0
+      and fires.count(call => warns_of(call, dish)) == 0
+  }
+
   prove every call in serving { is_safe(call, @board, now) }
   prove (news + alerts + hurries).count(call => call is :serve(_, _)) == 0
     and fires.count(call => call is :serve(_, _)) == 0
@@ -520,7 +558,14 @@ fn Caller.fire_tasks(edit self, timing: Plan, now: Time) -> List<Call> {
   proved require every is_owed in @is_remake_owed { not is_owed }
   claim every call in result { call is :fire(_, _) and is_safe(call, @board, now) }
   claim @board.issued == old @board.issued + fired_tickets(result)
-  claim every task, stage in old @board.stages { stage is :waiting or @board.stages[task] == stage }
+  claim every task, stage in old @board.stages {
+    @board.stages[task] == stage
+      or stage is :waiting
+        and @board.stages[task] is :fired(work)
+        and work.due == now + @board.lengths[task]
+        and task < timing.start_at.size
+        and timing.start_at[task] <= now
+  }
 
   var calls = List<Call>()
   for task, start in timing.start_at {

@@ -1,6 +1,6 @@
 // Works out when each course can be served, and from that, when each task should start. A plan is
 // made afresh from the board whenever it's needed, so there's no old one to patch up.
-import ./board { Board, reminders_to_stall }
+import ./board { Board, Stage, reminders_to_stall }
 import ./menu { Course, Dish, Menu }
 import ./times { Time }
 
@@ -29,6 +29,15 @@ pub fn make(board: Board, now: Time) -> Plan {
       work.due <= result.serve_at[task.course]
     }
   }
+
+  // A dish's last task doesn't start so soon that it would be done before its course.
+  claim result.start_at.size == board.menu.tasks.size and every id, task in board.menu.tasks {
+    if is_last(board.menu, id) {
+      result.start_at[id] >= result.serve_at[task.course] - board.lengths[id]
+    }
+  }
+
+  claim are_expected_limits(result.limits, board, now)
 
   // The guests are never hurried from one course to the next.
   claim leaves_gaps(result.serve_at, board)
@@ -59,11 +68,44 @@ spec fn leaves_gaps(serve_at: [Time], board: Board) -> Bool {
   }
 }
 
+// When fired work ends, as far as anyone knows.
+pub spec fn expected_end(stage: Stage, now: Time) -> Time {
+  match stage {
+    :done(done) => done.at
+    :fired(work) => max(work.due, now)
+    :waiting => now
+  }
+}
+
+// All the dish's tasks have been fired, and it won't keep until that time.
+pub spec fn spoils_before(at: Time, dish: Dish, stages: [Stage], now: Time) -> Bool {
+  every task in dish.first..dish.end {
+    stages[task] is not :waiting and expected_end(stages[task], now) + dish.holds < at
+  }
+}
+
+pub spec fn keeps_until(at: Time, dish: Dish, stages: [Stage], now: Time) -> Bool {
+  any task in dish.first..dish.end { at <= expected_end(stages[task], now) + dish.holds }
+}
+
+pub spec fn are_expected_limits(limits: [Time?], board: Board, now: Time) -> Bool {
+  limits.size == board.menu.dishes.size and every id, dish in board.menu.dishes {
+    if limits[id] is some(limit) {
+      keeps_until(limit, dish, board.stages, now) and every task in dish.first..dish.end {
+        board.stages[task] is not :waiting
+          and expected_end(board.stages[task], now) + dish.holds <= limit
+      }
+    } else {
+      any task in dish.first..dish.end { board.stages[task] is :waiting }
+    }
+  }
+}
+
 // When each task would be done if nothing were held back. One that's overdue may end at any moment.
 fn earliest_finishes(board: Board, now: Time) -> List<Time> {
   claim result.size == board.menu.tasks.size
   claim every id, stage in board.stages {
-    if stage is :fired(work) { work.due <= result[id] }
+    stage is :waiting or result[id] == expected_end(stage, now)
   }
 
   var finishes = List<Time>()
@@ -285,7 +327,7 @@ spec fn is_stalled(board: Board, task: Int) -> Bool {
   board.stages[task] is :fired(work) and work.reminders >= 3
 }
 
-spec fn is_last(menu: Menu, task: Int) -> Bool {
+pub spec fn is_last(menu: Menu, task: Int) -> Bool {
   every other in menu.tasks {
     every need in other.needs { need != task }
   }
