@@ -1,8 +1,8 @@
 # Banquet Course Caller
 
 Times a banquet kitchen's tasks so that each course finishes together. It works backward from the
-serving times, repeats calls that nobody answers, replans when speeches run long, and orders a remake
-of any dish that has waited too long.
+serving times, repeats calls that nobody answers, and replans when speeches or cooks run late. It warns
+of food that won't last, and orders a remake of any dish that has waited too long or been scrapped.
 
     stet build
     tmp/main menus/wedding.json --clock 18:15
@@ -120,8 +120,8 @@ its calls can't be written. After a signal, it ends by that signal.
 - A course is served when `serve` is called. If that reaches the captain late, as on a paused terminal,
   a dish that spoils meanwhile gets no remake.
 - Calls don't wait for an overflowing inbox, or a flood would stop them. So if a line waits behind more
-  than 4,096 others, such as a `done` that corrects an earlier report, the course can be served before
-  it's heard.
+  than 4,096 others, such as a `scrap` or a `done` that corrects an earlier report, the course can be
+  served before it's heard.
 - Summer time isn't followed. For the rest of the night that it changes, the times in calls and replies
   are an hour off the wall clock.
 - A restart begins afresh. It fires the first batch's tickets again, knows of no delay or remake, and
@@ -137,28 +137,39 @@ that the caller is given.
 - A task fires only when its prerequisites are done, and no ticket is fired twice.
 - A repeated `ack` changes no task, and nor does a reply for an old batch. A repeated `done` can only
   make its task's time earlier.
-- Work that's under way is never called off. Once it's acknowledged it keeps its due time, even
-  through a `check`. A delay changes no task's state.
+- Work that's under way is called off only by a `scrap` of its own batch. Once it's acknowledged, only
+  a `due` for its own ticket moves its due time. A delay changes no task's state.
 - Prep and a dish's first two batches are given the menu's lengths. In a later batch, each task is
-  given the time that the record says it took in the one before, or 1s if that's more.
+  given the time that the record says it took in the one before, or 1s if that's more. If a `scrap`
+  came before it was done, it keeps its length.
 - A course is served only in its turn, when the room is ready, with every task done and no dish past
   its holding limit.
 
 **The calls** (src/caller.stet), each time that the caller looks at the kitchen
 - Each `fire` is for a new ticket, whose prerequisites are done. Each `repeat` is for a ticket that
-  has been fired and not acknowledged.
+  has been fired and not acknowledged. Only a latest batch's tickets are repeated, checked or stalled.
+- Each task that was fired and not done when its batch was scrapped gets one `cancel`, and no other
+  task gets any.
 - Every station whose reply is overdue gets a `repeat` or a `check` for that ticket.
-- Each unserved dish that's past its limit gets exactly one `remake`, for a new batch, and no other
-  dish gets any.
-- A `serve` is called just when the record serves a course, and names its dishes' latest batches.
+- Each batch that has been scrapped, or is unserved and past its limit, gets exactly one `remake`, and
+  no other batch gets any.
+- While a batch is at risk, the chef's last warning about it is a `risk`, with a time no later than its
+  limit.
+- A `serve` is called just when the record serves a course, and names its dishes' latest batches, so
+  never one that was scrapped.
 - A stop's report lists every fired task and every cooked dish of the unserved courses, each with its
-  ticket or batch, its state and any time, as the record has them.
+  ticket or batch, its state and any time, as the record has them. The record has dropped a scrapped
+  batch, so listing that is only tested.
 
 **The replies** (src/caller.stet), once they've been parsed
 - A `done` with no time is refused if it may have waited more than 5 seconds, and otherwise stands
   for the time when it was heard. Finding how long it may have waited is only tested.
 - Any other `done` for a fired task of the latest batch is taken, unless its time is impossible. The
   task is then on record as done no later than that.
+- A `due` for work that's under way is taken, unless its time has passed. It acknowledges the work,
+  ends its stall, and starts the wait for its next `check` from that time. No other `due` changes a task.
+- A `scrap` of the latest batch is taken, unless its course has been served or none of it has been
+  fired. It drops that batch at once, and one for an older batch changes nothing.
 - A `delay` until a time is taken, unless the course has been served or that's before its time on the
   menu.
 - A line that's refused changes nothing.
@@ -181,13 +192,16 @@ checked once, when the menu has been read. Indexes that aren't proved are checke
 - That a course is planned no later than it has to be, and around its remakes; that tasks are fired
   and courses served at their planned times; and the length of a `delay` that gives one.
 - That every course goes out, however wrong the menu's lengths are, if the cooks are consistent.
-- What the captain is told of the plan, and when the chef is told of a stall.
+- What the captain is told of the plan, including each `hurry`, and when the chef is told of a stall.
+- That a `risk` gives the exact limit, and that a warning comes only when it's called for.
+- That a reply is refused if a `scrap` kept its ticket from being fired.
 - Reading menus and replies, passing each reply and its time to the record, and writing the calls.
 - The clock and its start, the timing of replies behind a slow reader, hearing the lines that waited
   while the worker was suspended, and stopping.
 
-The tests play random banquets with lost, late and repeated lines, delays and stops, both against the
-caller and through the whole command, which they also suspend. A referee checks the rules from the
-lines alone, and a plain model says just which calls are due in each second. Scripts serve a menu of
-200,000 tasks, stop the program while its output is stuck, run it while its standard error is, and
-suspend it while replies wait in a pipe or a terminal. That a station cooks a ticket once is up to it.
+The tests play random banquets with lost, late and repeated lines, true and false `due`s, scraps,
+delays and stops, both against the caller and through the whole command, which they also suspend. A
+referee checks the rules from the lines alone, and a plain model says just which calls are due in each
+second. Scripts serve a menu of 200,000 tasks, scrap 100,000 dishes that are at risk, stop the program
+while its output is stuck, run it while its standard error is, and suspend it while replies wait in a
+pipe or a terminal. That a station cooks a ticket once is up to it.
