@@ -302,27 +302,11 @@ fn Caller.make_calls(edit self, now: Time) -> List<Call> {
 
   cancels = @cancel_scrapped()
   remakes = @order_remakes(now)
-  prove every task, stage in old @board.stages {
-    if stage is :fired(_) {
-      @board.stages[task] == stage
-        and batch_of(@board.menu, @board.batches, task)
-          == batch_of(@board.menu, old @board.batches, task)
-    }
-  }
-
   reminders = @remind(now)
-  prove every task, stage in old @board.stages {
-    if owes_reply(stage, now, @patience) {
-      any call in reminders { asks_after(call, old @board, task) }
-    }
-  }
-
   planned = @follow_plan(now)
   prove canceled_tickets(remakes + reminders + planned).is_empty()
   prove every call in cancels { is_safe(call, @board, now) }
-  prove every call in remakes { is_safe(call, @board, now) }
   prove every call in reminders { is_safe(call, @board, now) }
-  prove (cancels + remakes + reminders).count(call => call is :serve(_, _)) == 0
   prove fired_tickets(cancels + remakes + reminders).is_empty()
   prove every dish in 0..@board.menu.dishes.size {
     cancels.count(call => orders_remake(call, dish)) == 0

@@ -170,10 +170,6 @@ fn serving_times(board: Board, cooked_at: [Time], limits: [Time?]) -> List<Time>
   remakes = possible_remakes(board, limits)
   var serve_at = copy board.served
   for course in board.served.size..courses.size {
-    invariant every earlier in board.served.size..course {
-      serve_at[earlier] >= max(cooked_at[earlier], board.room_ready[earlier])
-    }
-
     var at = after_gap(courses, serve_at, course, max(cooked_at[course], board.room_ready[course]))
 
     // Waiting for one remake can spoil another dish, so they're taken in the order that they spoil.

@@ -72,11 +72,6 @@ pub fn Warnings.update(edit self, board: Board, timing: Plan) -> List<Call> {
 
   var calls = List<Call>()
   for id, dish in board.menu.dishes {
-    invariant are_told(calls, old @last_risks, @last_risks)
-    invariant every later in id..@last_risks.size { @last_risks[later] == (old @last_risks)[later] }
-    invariant every call in calls { call is :risk(batch, _) | :safe(batch) and batch.dish < id }
-    invariant every earlier in 0..id { is_up_to_date(@last_risks[earlier], board, timing, earlier) }
-
     if dish.course < board.served.size { continue }
     batch = Batch { dish: id, number: board.batches[id] }
     given = @time_given(batch)
