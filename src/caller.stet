@@ -291,7 +291,8 @@ fn Caller.make_calls(edit self, now: Time) -> List<Call> {
   // Nobody is told to cook what isn't ready to be cooked, or to serve what isn't fit to eat.
   claim every call in result { is_safe(call, @board, now) }
 
-  // The warnings on record are the last that the chef was given.
+  // The warnings are always brought up to date, and those on record are the last that were given.
+  claim Caller.follow_plan returned _
   claim are_told(result, old @warnings.last_risks, @warnings.last_risks)
 
   // A course counts as served only if the captain is told to take it out.
@@ -352,6 +353,8 @@ fn Caller.follow_plan(edit self, now: Time) -> List<Call> {
   alerts = @warnings.update(@board, timing)
   hurries = warnings.hurry(@board, timing, alerts)
   fires = @fire_tasks(timing, now)
+
+  // The warnings came before the fires, so show that no dish at risk has just had a task fired.
   prove every id, task in @board.menu.tasks {
     if (old @board.stages)[id] is :waiting and @board.stages[id] is :fired(work) {
       not is_last(@board.menu, id) or work.due >= timing.serve_at[task.course]
