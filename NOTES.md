@@ -1,10 +1,10 @@
 # Notes
 
 ## Open questions
-- **Should a `due` with a length be refused once it may have waited more than 5 seconds?** It isn't,
-  since the ticket counts the length from when the line is heard. So after a suspend, the due time, and
-  a warning that goes by it, can be late until the `done` comes. I don't take that to break rule 9,
-  because the age of cooked food comes only from a `done`.
+- **Should an `undo` be taken once a task that needs its ticket has been fired?** It's refused, since
+  rule 1 outranks the ticket. Taking it would leave work started on a prerequisite that isn't done, and
+  a `repeat` could tell a station to start it. Rules 5 and 12 forbid calling that work off. The cost is
+  that such a stray `done` stays on record, and it's up to the chef to `scrap` what was started on it.
 
 ## Rules that must always hold
 1. No task fires before its prerequisites have finished.
@@ -17,12 +17,16 @@
 6. A course goes out whole, in its turn, and never while the captain has it delayed.
 7. If the cooks keep to their times, every dish of a course is ready just as it's served.
 8. If each task takes the same time whenever it's cooked, every call is answered promptly, each `due`
-   is true, and the scraps and the captain's delays end, every course goes out, however wrong the
-   menu's lengths are.
+   is true, and the scraps, the `undo`s and the captain's delays end, every course goes out, however
+   wrong the menu's lengths are.
 9. Time that a reply spent waiting for the worker never makes a dish seem more than 5 seconds fresher
    than it is.
 10. While a batch is at risk, the chef's last warning about it is a `risk`, with a time no later than
     its limit.
+11. Once a `done` has been taken back, its course isn't served until that task has been reported done
+    again, or its dish has been remade.
+12. Within a batch, only an `undo` for its own ticket takes back a task's `done`. It changes no other
+    task's record.
 
 ## Other rules
 - "Exactly one remake order" is one for each batch that spoils, so a spoiled remake gets its own.
@@ -38,13 +42,23 @@
 - If a batch was scrapped before one of its tickets was fired, a reply about that ticket is refused.
 - A `due` can give the present second. One whose time has passed is refused even for a finished task or
   an older batch, and a refused `due` isn't an `ack`.
+- Only work in a dish's latest batch, or prep, stands in the way of an `undo`. So prep's `done` can be
+  taken back once the batches that were started on it have been scrapped or remade, until the next
+  task that needs it is fired.
+- An `undo` for a course that has been served is refused even for an older batch, or for prep that a
+  later course needs.
+- An `undo` counts from when it's heard, however long it waited. It saves a batch that a stray `done`
+  has put past its limit, if the remake hasn't been ordered yet. Just behind a `scrap`, it's for an
+  older batch, so its task gets no `cancel`.
+- A task that was stalled before its `done` is stalled again after an `undo`, and the chef isn't told
+  a second time.
 - Later courses slip too. Guests get the menu's time between two courses, even if that costs a remake.
 - A dish can be served at exactly its holding limit. Times are whole seconds, rounded down.
 - A task's length counts from the last call before its `ack`. Finishing early can only bring forward
   a course that's running late.
-- In measuring a task for the next batch, an `ack` counts if it was heard before the first `done`,
-  whatever time that gives. Until the task is done, a plan that foresees its dish's remake gives it
-  the length that it has now.
+- In measuring a task for the next batch, an `ack` counts if it was heard while the task wasn't on
+  record as done, whatever time its `done` gives. Until the task is done, a plan that foresees its
+  dish's remake gives it the length that it has now.
 - A `done` is refused if its time is still to come, or before the minute in which its ticket was
   fired, as 7:40 is for 19:40. It's then as if the station hadn't replied. A time with no seconds
   means the start of that minute, even if an earlier report was more exact.

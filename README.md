@@ -122,6 +122,9 @@ its calls can't be written. After a signal, it ends by that signal.
 - Calls don't wait for an overflowing inbox, or a flood would stop them. So if a line waits behind more
   than 4,096 others, such as a `scrap` or a `done` that corrects an earlier report, the course can be
   served before it's heard.
+- A `due` with a length counts from when it's heard, however long it waited, and isn't refused for
+  that. So after a suspend, its due time, and a warning that goes by it, can be late until the `done`
+  comes.
 - Summer time isn't followed. For the rest of the night that it changes, the times in calls and replies
   are an hour off the wall clock.
 - A restart begins afresh. It fires the first batch's tickets again, knows of no delay or remake, and
