@@ -18,8 +18,9 @@ pub data Work {
 // After this many reminders, nobody can say when the work will be done.
 pub const reminders_to_stall = 3
 
-// Finished work. A report can be late, so `at` is the earliest time that any has given.
-pub data Done { fired_at: Time, started_at: Time, at: Time }
+// Finished work, as it stood at its first report. A report can be late, so `at` is the earliest
+// time that any has given.
+pub data Done { work: Work, at: Time }
 
 // A dish's later batches go by how long its tasks really took, or a wrong length on the menu could
 // have its course's dishes spoil in turn forever.
@@ -277,11 +278,7 @@ pub fn Board.finish(edit self, ticket: Ticket, at: Time) {
     == if ticket.batch == batch_of(@menu, @batches, ticket.task) {
       (old @stages).with_item_at(ticket.task, match (old @stages)[ticket.task] {
         :waiting => Stage.waiting
-        :fired(work) => :done(Done {
-          fired_at: work.fired_at,
-          started_at: if work.is_acknowledged { work.called_at } else { work.fired_at },
-          at,
-        })
+        :fired(work) => :done(Done { work, at })
         :done(was) => if at < was.at { :done(Done { ..was, at }) } else { :done(was) }
       })
     } else {
@@ -291,10 +288,7 @@ pub fn Board.finish(edit self, ticket: Ticket, at: Time) {
   if ticket != @ticket(ticket.task) { return }
   @stages[ticket.task] = :done(match @stages[ticket.task] {
     :waiting => return
-    :fired(work) => {
-      started_at = if work.is_acknowledged { work.called_at } else { work.fired_at }
-      Done { fired_at: work.fired_at, started_at, at }
-    }
+    :fired(work) => Done { work, at }
     :done(done) => Done { ..done, at: min(at, done.at) }
   })
 }
@@ -333,7 +327,7 @@ pub fn Stage.fired_at(self) -> Time? {
   match self {
     :waiting => none
     :fired(work) => work.fired_at
-    :done(done) => done.fired_at
+    :done(done) => done.work.fired_at
   }
 }
 
@@ -344,12 +338,18 @@ fn Board.is_spoiled(self, dish: Size, now: Time) -> Bool {
   @keeps_until(dish) is some(limit) and limit < now
 }
 
+// It runs from the last call before the work was acknowledged, or else from when it was fired.
+spec fn time_taken(done: Done) -> Duration {
+  done.at - if done.work.is_acknowledged { done.work.called_at } else { done.work.fired_at }
+}
+
 // The length that the task will be given if its dish is remade, as far as that's known yet.
 pub fn Board.next_length(self, task: Size) -> Length {
   require task < @menu.tasks.size
 
-  if @ticket(task).batch >= batches_timed_by_menu and @stages[task] is :done(done) {
-    max(done.at - done.started_at, times.tick)
+  if @ticket(task).batch >= batches_timed_by_menu and @stages[task] is :done(Done { work, at }) {
+    started_at = if work.is_acknowledged { work.called_at } else { work.fired_at }
+    max(at - started_at, times.tick)
   } else {
     @lengths[task]
   }
@@ -374,7 +374,7 @@ pub fn Board.remake(edit self, dish: Size, now: Time) -> Bool {
   // From the third batch on, each task is given the time that it took in the batch before.
   claim every id, task in @menu.tasks {
     if result and task.dish == dish and @batches[dish] >= 3 {
-      (old @stages)[id] is :done(done) and @lengths[id] == max(done.at - done.started_at, 1s)
+      (old @stages)[id] is :done(done) and @lengths[id] == max(time_taken(done), 1s)
     } else {
       @lengths[id] == (old @lengths)[id]
     }
@@ -408,7 +408,7 @@ pub fn Board.scrap(edit self, dish: Size) -> Bool {
   // It counts as a batch, and a task that wasn't done in it keeps its length.
   claim every id, task in @menu.tasks {
     if result and task.dish == dish and @batches[dish] >= 3 and (old @stages)[id] is :done(done) {
-      @lengths[id] == max(done.at - done.started_at, 1s)
+      @lengths[id] == max(time_taken(done), 1s)
     } else {
       @lengths[id] == (old @lengths)[id]
     }

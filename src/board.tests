@@ -16,10 +16,11 @@ test "a task fires once, and a later report changes nothing" {
   var board = Board.new(wedding())
   ticket = board.fire(task("shuck"), 18h) else panic("it needs nothing")
   expect board.fire(ticket.task, 18h) is none
+  work = Work { fired_at: 18h, called_at: 18h, due: 18h + 10m, quiet_since: 18h }
   board.finish(ticket, 19h)
   board.finish(ticket, 20h)
   board.acknowledge(ticket)
-  expect board.stages[ticket.task] == :done(Done { fired_at: 18h, started_at: 18h, at: 19h })
+  expect board.stages[ticket.task] == :done(Done { work, at: 19h })
   expect board.fire(ticket.task, 21h) is none
 }
 

@@ -172,7 +172,7 @@ fn Caller.finish(edit self, ticket: Ticket, finished: Time, now: Time) {
 
   // So is a second report, though it only counts if it's earlier.
   claim if is_current(ticket, old @board) and (old @board.stages)[ticket.task] is :done(was) {
-    succeeds == (was.fired_at.round_down(1m) <= finished <= now)
+    succeeds == (was.work.fired_at.round_down(1m) <= finished <= now)
       and (fails or @board.stages[ticket.task] is :done(done) and done.at == min(was.at, finished))
   }
 
