@@ -60,6 +60,7 @@ station cooks each ticket once,** however often it's called.
 | `due sear#1 5m` | It will be done that long after this line is heard. |
 | `done sear#1` | It has just finished. |
 | `done sear#1 19:02` | It finished earlier, so the holding limit counts from then. Of several reports, the earliest time counts. |
+| `undo sear#1` | That ticket's `done` was a mistake. |
 | `scrap scallops#1` | Throw out that batch, cooked or not. |
 | `delay starter 10m` | Serve it that much later than is planned now. |
 | `delay starter 19:25` | The room is ready at that time. This can also shorten an earlier delay. |
@@ -75,6 +76,13 @@ there.
 **A `due` is also an `ack`.** The plan moves unstarted work to suit, any stall of that task ends, and
 its checks start afresh from the new time. It's refused if the time has passed, or the ticket was never
 fired. For a finished task or an older batch, it changes nothing.
+
+**An `undo`** takes back every `done` on record for its ticket. The task is under way again as it was
+before, with the same due time, answer and count toward a stall, and isn't fired again. A `repeat` or
+`check` that has fallen due comes at once, and an `ack` or `due` that came in between is still ignored.
+Its next `done` counts as its first. It's refused if the ticket was never fired, its course has been
+served, or a task that needs it has been fired and not since scrapped or remade. For a task that isn't
+done, or an older batch, it changes nothing, so a remake that has been ordered stands.
 
 **A `scrap`** brings a `cancel` for each task of the batch that's fired and not done, and then the usual
 `remake`. It's refused for an unknown dish, a course that has been served, or a batch with no task
@@ -102,9 +110,9 @@ to its done time on record, and is at least 1s. A scrapped batch counts too, and
 done in it keeps the length that it had. Prep and holding limits don't change.
 
 With that, every course goes out if each task takes the same time whenever it's cooked, every call
-is answered promptly, each `due` is true, and the scraps and the captain's delays end. But nobody can
-know how long the next batch will take, and remakes have no cap. A task whose time keeps changing, by
-more than the dishes hold, can still keep its course from going out.
+is answered promptly, each `due` is true, and the scraps, the `undo`s and the captain's delays end. But
+nobody can know how long the next batch will take, and remakes have no cap. A task whose time keeps
+changing, by more than the dishes hold, can still keep its course from going out.
 
 **To stop,** end the input, or send SIGINT, SIGTERM or SIGHUP. The chef is told which tasks of the
 unserved courses are `finished`, `cooking` or `unanswered`, and which dishes are `holding` or
@@ -116,12 +124,14 @@ its calls can't be written. After a signal, it ends by that signal.
 ## Limits
 - A dish's limit counts from its last task. So a part that's done earlier, such as fish that waits for
   its chips, can be served at any age, unless it's a dish of its own.
+- A stray `done` can't be taken back once it has had a course served, or a task fired that needs it.
+  Either can happen at once. The chef can still `scrap` the dish that was started too soon.
 - Stations have no capacity. To keep two tasks of a dish apart, make one come after the other.
 - A course is served when `serve` is called. If that reaches the captain late, as on a paused terminal,
   a dish that spoils meanwhile gets no remake.
 - Calls don't wait for an overflowing inbox, or a flood would stop them. So if a line waits behind more
-  than 4,096 others, such as a `scrap` or a `done` that corrects an earlier report, the course can be
-  served before it's heard.
+  than 4,096 others, such as a `scrap`, an `undo` or a `done` that corrects an earlier report, the
+  course can be served before it's heard.
 - A `due` with a length counts from when it's heard, however long it waited, and isn't refused for
   that. So after a suspend, its due time, and a warning that goes by it, can be late until the `done`
   comes.

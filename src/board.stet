@@ -83,15 +83,17 @@ pub type Board {
     }
   }
 
-  // Only a new batch undoes finished work, and nothing else makes food fresher.
-  claim every method except [remake, scrap] {
-    @batches == old @batches and every id, stage in old @stages {
+  claim every method except [remake, scrap] { @batches == old @batches }
+
+  // Only an undo or a new batch takes back finished work, and nothing else makes food fresher.
+  claim every method except [remake, scrap, undo] {
+    every id, stage in old @stages {
       if stage is :done(was) { @stages[id] is :done(done) and done.at <= was.at }
     }
   }
 
   // And only a report makes it older.
-  claim every method except [remake, scrap, finish] {
+  claim every method except [remake, scrap, undo, finish] {
     every id, stage in old @stages {
       if stage is :done(_) { @stages[id] == stage }
     }
@@ -291,6 +293,31 @@ pub fn Board.finish(edit self, ticket: Ticket, at: Time) {
     :fired(work) => Done { work, at }
     :done(done) => Done { ..done, at: min(at, done.at) }
   })
+}
+
+// Whether a task that needs this one has been fired.
+fn Board.is_relied_on(self, task: Size) -> Bool {
+  // Any later task may need prep, but only its own dish needs a part.
+  end = if @menu.tasks[task].dish is some(dish) { @menu.dishes[dish].end } else { @stages.size }
+  for later in task + 1..end {
+    if @stages[later] is not :waiting and @menu.tasks[later].needs.has(task) { return true }
+  }
+
+  false
+}
+
+// Takes back the ticket's `done`, if one is on record. It's refused if the course has been served,
+// or if that would leave work started whose prerequisite isn't finished.
+pub fn Board.undo(edit self, ticket: Ticket) -> Bool {
+  require ticket.task < @menu.tasks.size
+
+  if @menu.tasks[ticket.task].course < @served.size { return false }
+  if ticket == @ticket(ticket.task) and @stages[ticket.task] is :done(done) {
+    if @is_relied_on(ticket.task) { return false }
+    @stages[ticket.task] = :fired(done.work)
+  }
+
+  true
 }
 
 pub spec fn is_cooked(dish: Dish, stages: [Stage]) -> Bool {

@@ -106,6 +106,7 @@ pub fn Caller.hear(edit self, line: Str, at: Time, waited: Duration) {
     :ack(ticket) => @acknowledge(ticket)
     :due(ticket, slip) => @set_due(ticket, slip, at)
     :done(ticket, finished) => @finish(ticket, time_of_done(finished, at, waited), at)
+    :undo(ticket) => @undo(ticket)
     :scrap(batch) => @scrap(batch)
     :delay(course, slip) => @delay(course, slip, at)
   }
@@ -187,6 +188,14 @@ fn Caller.finish(edit self, ticket: Ticket, finished: Time, now: Time) {
   }
 
   @board.finish(ticket, finished)
+}
+
+fn Caller.undo(edit self, ticket: Ticket) {
+  require ticket.task < @board.menu.tasks.size
+
+  if not @board.was_fired(ticket) { fail Refusal.no_such_ticket }
+  if @board.menu.tasks[ticket.task].course < @board.served.size { fail Refusal.already_served }
+  if not @board.undo(ticket) { fail Refusal.relied_on }
 }
 
 fn Caller.scrap(edit self, batch: Batch) {

@@ -540,6 +540,32 @@ test "a scrap is refused unless it names a batch that has been started" with sce
   })
 }
 
+test "an undo is refused unless it names just a ticket that has been fired" with scenarios {
+  in_kitchen(() => {
+    lines = ["undo bake#1", "undo pie#1", "undo bake#2", "undo bake#0"]
+    expect refusals_before_supper(lines)
+      == lines.map(line => ignored(line, "no such ticket has been fired")).join("")
+    expect refusals_before_supper(["undo", "undo bake#1 18:00"]).count(": expected ") == 2
+  })
+}
+
+test "an undo for a task that isn't done changes nothing" with scenarios {
+  in_kitchen(() => {
+    write_supper("19:00")
+    process = start_command("supper --clock 18:50")
+    wait(500ms)
+    process.type_text("undo bake#1\n")
+    process.close_input()
+    expect process.wait_for_exit(1s) == 1 and process.stderr() == ""
+    expect process.stdout().lines() == [
+      "18:50:00 captain: plan supper 19:15:00",
+      "18:50:00 oven: fire bake#1 due 19:15:00",
+      "18:50:00 chef: stopped before supper",
+      "18:50:00 chef: unanswered bake#1 at oven",
+    ]
+  })
+}
+
 test "a start that's too late for the menu brings no warning, however briefly its dishes hold"
     with scenarios {
   in_kitchen(() => {

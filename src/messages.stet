@@ -7,6 +7,7 @@ pub type Report =
   | ack(Ticket)
   | due(Ticket, Slip)
   | done(Ticket, at: Time?)
+  | undo(Ticket)
   | scrap(Batch)
   | delay(course: Size, Slip)
 
@@ -14,12 +15,13 @@ pub type Slip = by(Duration) | until(Time)
 
 // The reasons why a line is ignored.
 pub table Refusal | message: LogLine {
-  not_understood  | "expected ack TICKET, done TICKET [TIME], scrap DISH#N, or due TICKET or delay COURSE with a length or a time"
+  not_understood  | "expected ack TICKET, done TICKET [TIME], undo TICKET, scrap DISH#N, or due TICKET or delay COURSE with a length or a time"
   no_such_ticket  | "no such ticket has been fired"
   not_yet         | "that time hasn't come yet"
   time_passed     | "that time has passed (past midnight is 24:30)"
   before_fired    | "that's before the ticket was fired (past midnight is 24:30)"
   waited_too_long | "it may have waited more than 5s for the worker, so say when it was done"
+  relied_on       | "a task that needs it has already been fired"
   no_such_dish    | "no such dish is on the menu"
   not_started     | "no task of that batch has been fired"
   no_such_course  | "no such course is on the menu"
@@ -39,6 +41,7 @@ pub fn parse_report(menu: Menu, line: Str) -> Report {
       parse_ticket(menu, ticket) else fail Refusal.no_such_ticket,
       times.parse_time(time) else fail Refusal.not_understood,
     )
+    ["undo", ticket] => :undo(parse_ticket(menu, ticket) else fail Refusal.no_such_ticket)
     ["scrap", batch] => :scrap(parse_batch(menu, batch))
     ["delay", course, slip] => :delay(
       menu.find_course(course) else fail Refusal.no_such_course,
