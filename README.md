@@ -212,9 +212,11 @@ checked once, when the menu has been read. Indexes that aren't proved are checke
 - The clock and its start, the timing of replies behind a slow reader, hearing the lines that waited
   while the worker was suspended, and stopping.
 
-The tests play random banquets with lost, late and repeated lines, true and false `due`s, scraps,
-delays and stops, both against the caller and through the whole command, which they also suspend. A
-referee checks the rules from the lines alone, and a plain model says just which calls are due in each
-second. Scripts serve a menu of 200,000 tasks, scrap 100,000 dishes that are at risk, stop the program
-while its output is stuck, run it while its standard error is, and suspend it while replies wait in a
-pipe or a terminal. That a station cooks a ticket once is up to it.
+The tests play random banquets with lost, late and repeated lines, true and false `due`s, stray
+`done`s, `undo`s, scraps, delays and stops, both against the caller and through the whole command, which
+they also suspend. A referee checks the rules from the lines alone, and a plain model says just which
+calls are due in each second.
+
+Scripts serve a menu of 200,000 tasks, scrap 100,000 dishes that are at risk, stop the program while its
+output is stuck, run it while its standard error is, and suspend it while replies wait in a pipe or a
+terminal. That a station cooks a ticket once is up to it.

@@ -88,7 +88,7 @@ pub data Referee {
   banquet: Banquet,
   room_ready: List<Int>,
   fired: Set<Text> = Set(),
-  answered: Set<Text> = Set(),
+  acknowledged: Set<Text> = Set(),
   done_at: Map<Text, Int> = Map(),
   reported_at: Map<Text, Int> = Map(),  // for each dish, when a part was last heard to be done
   remakes: Map<Text, Int> = Map(),
@@ -125,7 +125,8 @@ fn Referee.wait_of(self, plate: Plate, now: Int) -> Int? {
 }
 
 pub fn Referee.see_reply(edit self, verb: Str, ticket: Str, at: Int, now: Int) {
-  @answered.add(ticket)
+  if verb == "undo" { _ = @done_at.swap_remove(ticket) }
+  if verb is "ack" | "due" and not @done_at.has(ticket) { @acknowledged.add(ticket) }
 
   // A report can be late, so the food is as old as the earliest one says.
   if verb != "done" or (@done_at.get(ticket) is some(known) and known <= at) { return }
@@ -141,6 +142,19 @@ fn Referee.is_scrapped(self, dish: Text?) -> Bool {
 fn Referee.is_live(self, ticket: Str) -> Bool {
   job = @banquet.job(ticket)
   ticket == @ticket(job) and not @is_scrapped(job.dish)
+}
+
+// Why an `undo` for the ticket has to be refused, if it does.
+pub fn Referee.objection_to_undo(self, ticket: Str) -> Text? {
+  job = @banquet.job(ticket)
+  if not @fired.has(ticket) { return "no such ticket has been fired" }
+  if job.course < @served_at.size { return "that course has been served" }
+
+  is_relied_on = @is_live(ticket) and @banquet.jobs.any(other => {
+    other.after.has(job.name) and @fired.has(@ticket(other)) and not @is_scrapped(other.dish)
+  })
+
+  if is_relied_on { "a task that needs it has already been fired" } else { none }
 }
 
 pub fn Referee.was_started(self, plate: Plate, batch: Int) -> Bool {
@@ -166,15 +180,19 @@ pub fn Referee.see_call(edit self, line: Str, now: Int) {
   words = line.words().list()
   subject = words[3]
   expect words[0] == clock_text(now)
-  if words[2] is "fire" | "repeat" | "check" | "stalled" { expect @is_live(subject) }
+  if words[2] is "fire" | "repeat" | "check" | "stalled" {
+    expect @is_live(subject)
+    expect @banquet.job(subject).after.all(name => @done_at.has(@ticket(@banquet.job(name))))
+  }
+
   match words[2] {
     "fire" => {
       job = @banquet.job(subject)
       expect subject == @ticket(job) and not @fired.has(subject)
-      expect job.after.all(name => @done_at.has(@ticket(@banquet.job(name))))
       @fired.add(subject)
     }
-    "repeat" => expect @fired.has(subject) and not @answered.has(subject)
+    "repeat" =>
+      expect @fired.has(subject) and not @acknowledged.has(subject) and not @done_at.has(subject)
     "check" | "stalled" => expect @fired.has(subject) and not @done_at.has(subject)
     "cancel" => expect @to_cancel.swap_remove(subject)
     "risk" => @at_risk[subject] = seconds_in(words[5])

@@ -98,6 +98,11 @@ pub fn Kitchen.deliver_replies(edit self, away_for: Int = 0) -> List<Text> {
       continue
     }
 
+    if reply.verb == "undo" and @referee.objection_to_undo(reply.ticket) is some(reason) {
+      @refused.push(ignored(line, reason))
+      continue
+    }
+
     @referee.see_reply(reply.verb, reply.ticket, reply.finished else now, now)
     @model.hear_reply(reply.verb, reply.ticket, reply.finished else now)
   }
@@ -151,4 +156,17 @@ pub fn Kitchen.scrap(edit self) -> Text {
   }
 
   line
+}
+
+// A cook sends `done` for the wrong ticket and soon takes it back, or sends `undo` for any ticket.
+pub fn Kitchen.slip_up(edit self) {
+  job = @referee.banquet.jobs[@rng.below(@referee.banquet.jobs.size)]
+  batch = @referee.batch(job.dish) + if @rng.below(4) == 0 { @rng.below(3) - 1 } else { 0 }
+  undo = Reply { at: @now, verb: "undo", ticket: "{job.name}#{batch}", finished: none }
+  if @referee.fired.has(undo.ticket) and @rng.below(3) > 0 {
+    @replies.push(Reply { ..undo, verb: "done" })
+    @replies.push(Reply { ..undo, at: @now + @rng.below(20) })
+  } else {
+    @replies.push(undo)
+  }
 }

@@ -243,6 +243,7 @@ fn new_calls(process: HostProcess, edit bytes_read: Size) -> List<Text> {
 // Types what the cooks, the chef and the captain have to say now, and returns whether there was
 // anything.
 fn send_replies(process: HostProcess, edit staff: Kitchen, away_for: Int = 0) -> Bool {
+  while staff.now > 200 and staff.rng.below(10) == 0 { staff.slip_up() }
   var replies = staff.deliver_replies(away_for)
   while staff.now > 200 and staff.rng.below(40) == 0 { replies.push(staff.scrap()) }
   if staff.now > 200 and staff.rng.below(100) == 0 { replies.push(staff.delay()) }

@@ -61,6 +61,8 @@ pub fn Model.hear_reply(edit self, verb: Str, ticket: Str, at: Int) {
   edit order = @orders.get(job.name) else panic("{ticket} wasn't fired")
   if verb == "done" {
     order.done_at = min(at, order.done_at else at)
+  } else if verb == "undo" {
+    order.done_at = none
   } else if verb == "due" and order.done_at is none {
     order = Order { ..order, due: at, ask_at: at + patience, is_started: true, reminders: 0 }
   } else if not order.is_started and order.done_at is none {

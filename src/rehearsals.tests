@@ -149,6 +149,22 @@ test "every course goes out once the scraps end, however wrong the menu is" (
   rehearsal.finish()
 }
 
+test "the rules hold through stray dones and undos, and every course goes out once they end" (
+  seed: u32,
+  is_noisy: Bool,
+) {
+  var rehearsal = Rehearsal.new(seed, chaos_until: if is_noisy { 700 } else { 0 })
+  rehearsal.kitchen.ignore_menu()
+  for end in 200..700 by 2 {
+    rehearsal.run_until(end)
+    while rehearsal.kitchen.rng.below(3) == 0 { rehearsal.kitchen.slip_up() }
+    if rehearsal.kitchen.rng.below(30) == 0 { rehearsal.scrap() }
+    if rehearsal.kitchen.rng.below(75) == 0 { rehearsal.delay() }
+  }
+
+  rehearsal.finish()
+}
+
 test "a stop at any second reports the whole kitchen" (seed: u32) {
   var rehearsal = Rehearsal.new(seed, chaos_until: 700)
   for end in 200..700 {
@@ -157,5 +173,6 @@ test "a stop at any second reports the whole kitchen" (seed: u32) {
     while rehearsal.kitchen.rng.below(30) == 0 { rehearsal.scrap() }
     expect rehearsal.caller.handover(1s * end).sorted() == rehearsal.kitchen.model.handover(end)
     if rehearsal.kitchen.rng.below(150) == 0 { rehearsal.delay() }
+    if rehearsal.kitchen.rng.below(10) == 0 { rehearsal.kitchen.slip_up() }
   }
 }
