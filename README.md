@@ -217,6 +217,6 @@ The tests play random banquets with lost, late and repeated lines, true and fals
 they also suspend. A referee checks the rules from the lines alone, and a plain model says just which
 calls are due in each second.
 
-Scripts serve a menu of 200,000 tasks, scrap 100,000 dishes that are at risk, stop the program while its
-output is stuck, run it while its standard error is, and suspend it while replies wait in a pipe or a
-terminal. That a station cooks a ticket once is up to it.
+Scripts serve a menu of 200,000 tasks, take back a `done` for as many, scrap 100,000 dishes that are at
+risk, stop the program while its output is stuck, run it while its standard error is, and suspend it
+while replies wait in a pipe or a terminal. That a station cooks a ticket once is up to it.

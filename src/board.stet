@@ -35,6 +35,7 @@ pub type Board {
   pub readonly batches: List<Int>,       // for each dish, counting from 1
   pub readonly room_ready: List<Time>,   // for each course, when the dining room can take it
   pub readonly served: List<Time> = [],  // for each course that has gone out, when it did
+  needed_by: List<List<Size>>,           // for each task, those that need it
   skipped: Set<Ticket> = Set(),          // those whose batch was scrapped before they were fired
   pub readonly issued: ProofOnly<List<Ticket>> = proof_only([]),
 }
@@ -134,8 +135,18 @@ pub fn Board.new(take menu: Menu) -> Board {
     lengths: menu.tasks.map(task => task.takes),
     batches: List.filled(menu.dishes.size, 1),
     room_ready: menu.courses.map(course => course.serve_at),
+    needed_by: invert_needs(menu),
     menu,
   }
+}
+
+fn invert_needs(menu: Menu) -> List<List<Size>> {
+  var needed_by = List.filled(menu.tasks.size, List<Size>())
+  for id, task in menu.tasks {
+    for need in task.needs { needed_by[need].push(id) }
+  }
+
+  needed_by
 }
 
 // The task's ticket in the batch that's being made now.
@@ -295,17 +306,6 @@ pub fn Board.finish(edit self, ticket: Ticket, at: Time) {
   })
 }
 
-// Whether a task that needs this one has been fired.
-fn Board.is_relied_on(self, task: Size) -> Bool {
-  // Any later task may need prep, but only its own dish needs a part.
-  end = if @menu.tasks[task].dish is some(dish) { @menu.dishes[dish].end } else { @stages.size }
-  for later in task + 1..end {
-    if @stages[later] is not :waiting and @menu.tasks[later].needs.has(task) { return true }
-  }
-
-  false
-}
-
 // Takes back the ticket's `done`, if one is on record. It's refused if the course has been served,
 // or if that would leave work started whose prerequisite isn't finished.
 pub fn Board.undo(edit self, ticket: Ticket) -> Bool {
@@ -313,7 +313,7 @@ pub fn Board.undo(edit self, ticket: Ticket) -> Bool {
 
   if @menu.tasks[ticket.task].course < @served.size { return false }
   if ticket == @ticket(ticket.task) and @stages[ticket.task] is :done(done) {
-    if @is_relied_on(ticket.task) { return false }
+    if @needed_by[ticket.task].any(other => @stages[other] is not :waiting) { return false }
     @stages[ticket.task] = :fired(done.work)
   }
 
