@@ -52,6 +52,11 @@ pub type Board {
     @stages[id] is :waiting or every need in task.needs { @stages[need] is :done(_) }
   }
 
+  // Nor has a course gone out with a task that isn't finished.
+  claim every id, task in @menu.tasks { task.course >= @served.size or @stages[id] is :done(_) }
+
+  claim inverts_needs(@needed_by, @menu)
+
   // No ticket has ever been issued twice.
   claim every ticket in @issued { @issued.count_of(ticket) == 1 }
 
@@ -100,6 +105,13 @@ pub type Board {
     }
   }
 
+  // Only a report finishes work, so what has been taken back waits for another.
+  claim every method except [finish] {
+    every id, stage in @stages {
+      if stage is :done(_) { (old @stages)[id] is :done(_) }
+    }
+  }
+
   // There's no other way to start a task or to send out a course.
   claim every method except [fire] {
     @issued == old @issued and every id, stage in old @stages {
@@ -140,7 +152,19 @@ pub fn Board.new(take menu: Menu) -> Board {
   }
 }
 
+spec fn inverts_needs(needed_by: [List<Size>], menu: Menu) -> Bool {
+  needed_by.size == menu.tasks.size
+    and (every id, task in menu.tasks {
+      every need in task.needs { needed_by[need].has(id) }
+    })
+    and every need, others in needed_by {
+      every id in others { id < menu.tasks.size and menu.tasks[id].needs.has(need) }
+    }
+}
+
 fn invert_needs(menu: Menu) -> List<List<Size>> {
+  claim inverts_needs(result, menu)
+
   var needed_by = List.filled(menu.tasks.size, List<Size>())
   for id, task in menu.tasks {
     for need in task.needs { needed_by[need].push(id) }
@@ -306,10 +330,26 @@ pub fn Board.finish(edit self, ticket: Ticket, at: Time) {
   })
 }
 
+// A task that needs this one has been fired.
+pub spec fn is_relied_on(menu: Menu, stages: [Stage], task: Size) -> Bool {
+  any id, other in menu.tasks { other.needs.has(task) and stages[id] is not :waiting }
+}
+
 // Takes back the ticket's `done`, if one is on record. It's refused if the course has been served,
 // or if that would leave work started whose prerequisite isn't finished.
 pub fn Board.undo(edit self, ticket: Ticket) -> Bool {
   require ticket.task < @menu.tasks.size
+  spec is_latest = ticket.batch == batch_of(old @menu, old @batches, ticket.task)
+  claim result
+    == (@menu.tasks[ticket.task].course >= @served.size
+      and not (is_latest and is_relied_on(@menu, old @stages, ticket.task)))
+
+  // The work is just as it was before its `done`, and no other task changes.
+  claim if result and is_latest and (old @stages)[ticket.task] is :done(done) {
+    @stages == (old @stages).with_item_at(ticket.task, :fired(done.work))
+  } else {
+    identical(self, old self)
+  }
 
   if @menu.tasks[ticket.task].course < @served.size { return false }
   if ticket == @ticket(ticket.task) and @stages[ticket.task] is :done(done) {
@@ -453,6 +493,9 @@ pub fn Board.scrap(edit self, dish: Size) -> Bool {
 }
 
 fn set_up_next_batch(edit board: Board, dish: Size) {
+  proved require dish < board.menu.dishes.size
+    and board.menu.dishes[dish].course >= board.served.size
+
   Dish { first, end, .. } = board.menu.dishes[dish]
   lengths = List.filled_by(end - first, part => board.next_length(first + part))
   board.batches[dish] += 1

@@ -1,6 +1,6 @@
 // Decides what to call, and when. It's told the time, and uses no ports.
 import ./board {
-  Board, Stage, Ticket, batch_of, has_outlasted, is_cooked, is_started, owes_reply,
+  Board, Stage, Ticket, batch_of, has_outlasted, is_cooked, is_relied_on, is_started, owes_reply,
   reminders_to_stall,
 }
 import ./call_rules {
@@ -101,6 +101,41 @@ pub fn Caller.hear(edit self, line: Str, at: Time, waited: Duration) {
     }
   }
 
+  // Within a batch, only an `undo` for its own ticket takes back a `done`. Until then, the work is
+  // kept as it was, whatever else is heard.
+  claim every task, stage in old @board.stages {
+    if stage is :done(was) and @board.stages[task] is not :waiting {
+      @board.stages[task] is :done(done) and done.work == was.work and done.at <= was.at
+        or @board.stages[task] == :fired(was.work)
+          and messages.parse_report(@board.menu, line) is :undo(ticket)
+          and ticket.task == task
+          and is_current(ticket, @board)
+    }
+  }
+
+  // An `undo` that's taken leaves its ticket under way, and changes no other task's record.
+  claim if succeeds
+      and not line.is_blank()
+      and messages.parse_report(@board.menu, line) is :undo(ticket) {
+    @board.batches == old @board.batches and every task, stage in @board.stages {
+      if task == ticket.task and is_current(ticket, @board) {
+        stage is :fired(_)
+      } else {
+        stage == (old @board.stages)[task]
+      }
+    }
+  }
+
+  // Only a `done` for its own ticket finishes work, so what has been taken back waits for another.
+  claim every task, stage in old @board.stages {
+    if stage is not :done(_) and @board.stages[task] is :done(done) {
+      stage == :fired(done.work)
+        and messages.parse_report(@board.menu, line) is :done(ticket, _)
+        and ticket.task == task
+        and is_current(ticket, @board)
+    }
+  }
+
   if line.is_blank() { return }
   match messages.parse_report(@board.menu, line) {
     :ack(ticket) => @acknowledge(ticket)
@@ -192,6 +227,22 @@ fn Caller.finish(edit self, ticket: Ticket, finished: Time, now: Time) {
 
 fn Caller.undo(edit self, ticket: Ticket) {
   require ticket.task < @board.menu.tasks.size
+
+  // It's taken for any fired task of the latest batch, unless it's too late.
+  claim if is_current(ticket, old @board) {
+    succeeds
+      == ((old @board.stages)[ticket.task] is not :waiting
+        and @board.menu.tasks[ticket.task].course >= @board.served.size
+        and not is_relied_on(@board.menu, old @board.stages, ticket.task))
+  }
+
+  claim if succeeds
+      and is_current(ticket, old @board)
+      and (old @board.stages)[ticket.task] is :done(done) {
+    @board.stages == (old @board.stages).with_item_at(ticket.task, :fired(done.work))
+  } else {
+    identical(self, old self)
+  }
 
   if not @board.was_fired(ticket) { fail Refusal.no_such_ticket }
   if @board.menu.tasks[ticket.task].course < @board.served.size { fail Refusal.already_served }
@@ -287,6 +338,14 @@ fn Caller.make_calls(edit self, now: Time) -> List<Call> {
     if stage is :fired(was) {
       @board.stages[task] is :fired(work)
         and (not was.is_acknowledged or work.is_acknowledged and work.due == was.due)
+    }
+  }
+
+  // Nor does any call take back a `done`, except by a remake of its dish.
+  claim every task, stage in old @board.stages {
+    if stage is :done(_) and @board.stages[task] != stage {
+      @board.menu.tasks[task].dish is some(dish)
+        and @board.batches[dish] > (old @board.batches)[dish]
     }
   }
 
@@ -419,6 +478,11 @@ fn Caller.order_remakes(edit self, now: Time) -> List<Call> {
     @board.batches[dish] == if needs_remake(old @board, dish, now) { batch + 1 } else { batch }
   }
 
+  claim every id, task in @board.menu.tasks {
+    @board.stages[id] == (old @board.stages)[id]
+      or task.dish is some(dish) and @board.batches[dish] > (old @board.batches)[dish]
+  }
+
   claim every call in result { call is :remake(_) and is_safe(call, @board, now) }
   claim every task, stage in old @board.stages {
     if stage is :fired(_) {
@@ -439,7 +503,10 @@ fn Caller.order_remakes(edit self, now: Time) -> List<Call> {
     invariant every call in calls { call is :remake(batch) and batch.dish < dish }
     invariant every call in calls { is_safe(call, @board, now) }
     invariant every id, task in @board.menu.tasks {
-      (task.dish is some(owner) and owner < dish) or @board.stages[id] == (old @board.stages)[id]
+      (task.dish is some(owner)
+          and owner < dish
+          and @board.batches[owner] > (old @board.batches)[owner])
+        or @board.stages[id] == (old @board.stages)[id]
     }
 
     invariant every id, other in @board.menu.dishes {
@@ -487,6 +554,8 @@ fn Caller.remind(edit self, now: Time) -> List<Call> {
     if stage is :fired(was) {
       @board.stages[task] is :fired(work)
         and (not was.is_acknowledged or work.is_acknowledged and work.due == was.due)
+    } else {
+      @board.stages[task] == stage
     }
   }
 
