@@ -156,7 +156,9 @@ that the caller is given.
   given the time that the record says it took in the one before, or 1s if that's more. If a `scrap`
   came before it was done, it keeps its length.
 - A course is served only in its turn, when the room is ready, with every task done and no dish past
-  its holding limit.
+  its holding limit. Its tasks then stay done.
+- Once a `done` has been taken back, its course isn't served until that ticket has been reported done
+  again, or its dish has gone on to a new batch.
 
 **The calls** (src/caller.stet), each time that the caller looks at the kitchen
 - Each `fire` is for a new ticket, whose prerequisites are done. Each `repeat` is for a ticket that
@@ -168,6 +170,7 @@ that the caller is given.
   no other batch gets any.
 - While a batch is at risk, the chef's last warning about it is a `risk`, with a time no later than its
   limit.
+- No call finishes work that's under way, or takes back a `done` except by a remake of its dish.
 - A `serve` is called just when the record serves a course, and names its dishes' latest batches, so
   never one that was scrapped.
 - A stop's report lists every fired task and every cooked dish of the unserved courses, each with its
@@ -181,6 +184,10 @@ that the caller is given.
   task is then on record as done no later than that.
 - A `due` for work that's under way is taken, unless its time has passed. It acknowledges the work,
   ends its stall, and starts the wait for its next `check` from that time. No other `due` changes a task.
+- An `undo` for a fired task of the latest batch is taken, unless its course has been served or the
+  record has a task fired that needs it. The task is then under way just as it was before its `done`,
+  and no other task changes. One for an older batch changes nothing.
+- Within a batch, no other line takes back a `done`, and only a `done` for its own ticket finishes a task.
 - A `scrap` of the latest batch is taken, unless its course has been served or none of it has been
   fired. It drops that batch at once, and one for an older batch changes nothing.
 - A `delay` until a time is taken, unless the course has been served or that's before its time on the
@@ -207,7 +214,8 @@ checked once, when the menu has been read. Indexes that aren't proved are checke
 - That every course goes out, however wrong the menu's lengths are, if the cooks are consistent.
 - What the captain is told of the plan, including each `hurry`, and when the chef is told of a stall.
 - That a `risk` gives the exact limit, and that a warning comes only when it's called for.
-- That a reply is refused if a `scrap` kept its ticket from being fired.
+- That a reply is refused if a `scrap` kept its ticket from being fired, and when an `undo` for an older
+  batch is refused.
 - Reading menus and replies, passing each reply and its time to the record, and writing the calls.
 - The clock and its start, the timing of replies behind a slow reader, hearing the lines that waited
   while the worker was suspended, and stopping.
