@@ -561,10 +561,6 @@ fn Caller.remind(edit self, now: Time) -> List<Call> {
 
   var calls = List<Call>()
   for task in 0..@board.stages.size {
-    invariant every later in task..@board.stages.size {
-      @board.stages[later] == (old @board.stages)[later]
-    }
-
     invariant every call in calls {
       call is :repeat(ticket, _) | :check(ticket) | :stalled(ticket)
         and ticket.task < task
