@@ -143,8 +143,9 @@ its calls can't be written. After a signal, it ends by that signal.
   or bring a course forward.
 
 ## What's proved
-These hold for every menu and every order of events, going by the menu as it was read and the times
-that the caller is given.
+These hold for every menu and every order of events. They go by the menu as it was read, and by what
+the kitchen reports: a task counts as done when a `done` says so, even a stray one. The proofs stop
+before the lines of text, and nothing proves that a task does get fired or a course does get served.
 
 **The record of the kitchen** (src/board.stet)
 - A task fires only when its prerequisites are done, and no ticket is fired twice.
@@ -160,33 +161,35 @@ that the caller is given.
 - Once a `done` has been taken back, its course isn't served until that ticket has been reported done
   again, or its dish has gone on to a new batch.
 
-**The calls** (src/caller.stet), each time that the caller looks at the kitchen
+**The calls** (src/caller.stet), each time that the worker decides what to call
 - Each `fire` is for a new ticket, whose prerequisites are done. Each `repeat` is for a ticket that
   has been fired and not acknowledged. Only a latest batch's tickets are repeated, checked or stalled.
 - Each task that was fired and not done when its batch was scrapped gets one `cancel`, and no other
   task gets any.
-- Every station whose reply is overdue gets a `repeat` or a `check` for that ticket.
+- Every station whose reply is overdue gets a `repeat` or a `check` for that ticket. That an
+  unanswered `fire` gets the `repeat` is only tested.
 - Each batch that has been scrapped, or is unserved and past its limit, gets exactly one `remake`, and
   no other batch gets any.
 - While a batch is at risk, the chef's last warning about it is a `risk`, with a time no later than its
   limit.
 - No call finishes work that's under way, or takes back a `done` except by a remake of its dish.
-- A `serve` is called just when the record serves a course, and names its dishes' latest batches, so
-  never one that was scrapped.
+- A course counts as served just when its `serve` is called. That call names its dishes' latest
+  batches, so never one that was scrapped.
 - A stop's report lists every fired task and every cooked dish of the unserved courses, each with its
-  ticket or batch, its state and any time, as the record has them. The record has dropped a scrapped
-  batch, so listing that is only tested.
+  ticket or batch, its state and any time, as the record has them. That it lists a batch that has just
+  been scrapped is only tested.
 
-**The replies** (src/caller.stet), once they've been parsed
+**The replies** (src/caller.stet). What's proved is the rule for each kind of reply. That every line
+reaches its rule, with the time that it gave, is only tested.
 - A `done` with no time is refused if it may have waited more than 5 seconds, and otherwise stands
   for the time when it was heard. Finding how long it may have waited is only tested.
 - Any other `done` for a fired task of the latest batch is taken, unless its time is impossible. The
   task is then on record as done no later than that.
 - A `due` for work that's under way is taken, unless its time has passed. It acknowledges the work,
   ends its stall, and starts the wait for its next `check` from that time. No other `due` changes a task.
-- An `undo` for a fired task of the latest batch is taken, unless its course has been served or the
-  record has a task fired that needs it. The task is then under way just as it was before its `done`,
-  and no other task changes. One for an older batch changes nothing.
+- An `undo` for a fired task of the latest batch is taken, unless its course has been served, or a task
+  that needs it has been fired and not since scrapped or remade. The task is then under way just as it
+  was before its `done`, and no other task changes. One for an older batch changes nothing.
 - Within a batch, no other line takes back a `done`, and only a `done` for its own ticket finishes a task.
 - A `scrap` of the latest batch is taken, unless its course has been served or none of it has been
   fired. It drops that batch at once, and one for an older batch changes nothing.
@@ -198,11 +201,9 @@ that the caller is given.
 - No course is planned for the past, before the room is ready, before its fired work is due, or
   sooner after the previous course than the menu has it.
 - Apart from a stall, each task is planned to end before what needs it, and the last tasks of a
-  course to end together, just as it's served.
+  course to end together, just as it's served. That the plan leaves enough time for the tasks that
+  haven't been fired is only tested.
 - A stall puts off the last tasks of the dishes in its course and the later ones, and nothing else.
-
-The proofs stop before the lines of text, and a time is only as true as the report that gave it.
-Nothing proves that a task does get fired or a course does get served.
 
 ## What's checked at run time
 A menu's tasks are in order, and need no part of another dish. The proofs rely on that, and it's
@@ -216,7 +217,7 @@ checked once, when the menu has been read. Indexes that aren't proved are checke
 - That a `risk` gives the exact limit, and that a warning comes only when it's called for.
 - That a reply is refused if a `scrap` kept its ticket from being fired, and when an `undo` for an older
   batch is refused.
-- Reading menus and replies, passing each reply and its time to the record, and writing the calls.
+- Reading menus and replies, and writing the calls.
 - The clock and its start, the timing of replies behind a slow reader, hearing the lines that waited
   while the worker was suspended, and stopping.
 
