@@ -72,9 +72,9 @@ These are already under Limits in README.md, and happen as it says:
    rare. It took a debugger to see it, and 1,920 SIGSTOPs at random times never did.
    - **Input:** the sample menu with `--clock 12:00`, under gdb. Break on `__vdso_clock_gettime`, send a
      blank line, and hold the worker for 10 seconds between a read of the wall clock and the next read of
-     the steady one. End the input 22 seconds after the start. It showed at the fifth and the sixth such
-     pair of reads, of the first twelve.
-   - **Right answer:** a report stamped 12:00:21, as in the other ten runs, since no more time has passed.
+     the steady one. End the input 22 seconds after the start. Only some such pairs of reads show it, so
+     try each in turn. It showed at 2 of 12, and at 6 of 32 when this was done again with a new script.
+   - **Right answer:** a report stamped 12:00:21, as in the other runs, since no more time has passed.
    - **What it did:** it stamped it 12:00:31, with no warning. Courses and holding limits go by that clock.
 
 ### What was tried
@@ -85,6 +85,8 @@ These are already under Limits in README.md, and happen as it says:
   just behind. The time was right in each, and a `done` that may have waited through a sleep was refused.
 - **The caller on a simulated clock:** several thousand random banquets, with dishes that hold as little
   as 1s. In 1,190, the captain answered a `hurry` at once, and the course went out in time with no remake.
+- **Huge numbers in replies:** three `delay`s of 292 years each add up rightly. Lengths and batch numbers
+  far beyond that are refused, with no panic.
 - **Not tried:** a real sleep of the machine, and a run of several real hours.
 
 ### For the owner to decide
