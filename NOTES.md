@@ -1,10 +1,7 @@
 # Notes
 
 ## Open questions
-- **Should an `undo` be taken once a task that needs its ticket has been fired?** It's refused, since
-  rule 1 outranks the ticket. Taking it would leave work started on a prerequisite that isn't done, and
-  a `repeat` could tell a station to start it. Rules 5 and 12 forbid calling that work off. The cost is
-  that such a stray `done` stays on record, and it's up to the chef to `scrap` what was started on it.
+None.
 
 ## Rules that must always hold
 1. No task fires before its prerequisites have finished.
