@@ -135,6 +135,21 @@ test "a length is added to the course's latest time, which an earlier course may
   expect evening.run_until("18:00")[1] == "18:00:00 captain: plan main 20:10:05"
 }
 
+test "a further length counts from when the room was to be ready, and not from a remake" {
+  var evening = Evening {}
+  _ = evening.run_until("18:57")
+  evening.say("delay starter 5m")
+  expect evening.run_until("18:58").has("18:57:00 captain: plan starter 19:19:01")
+  evening.say("delay starter 2m")
+  expect evening.run_until("18:58") == ["18:58:00 captain: plan starter 19:19:01"]
+
+  // The room's time, 19:07, has passed by now.
+  _ = evening.run_until("19:10")
+  evening.say("delay starter 10m")
+  expect evening.run_until("19:10") == ["19:10:00 captain: plan starter 19:20:00"]
+  expect evening.run_until("19:20").last() == "19:20:00 captain: serve starter soup#1 scallops#2"
+}
+
 test "a delay that makes no sense is refused" {
   var evening = Evening {}
   _ = evening.run_until("19:00")

@@ -582,3 +582,50 @@ test "a start that's too late for the menu brings no warning, however briefly it
     ])
   })
 }
+
+// Sends these lines at 18:50, which is too late for the pie to be ready by 19:00.
+fn late_supper(input: Str) -> CommandResult {
+  write_supper("19:00")
+  run_command("supper --clock 18:50", input: input)
+}
+
+test "a further length doesn't count the wait for a kitchen that's behind" with scenarios {
+  in_kitchen(() => {
+    expect late_supper("delay supper 19:05\ndelay supper 2m\n") == stopped_with([
+      "18:50:00 captain: plan supper 19:15:00",
+      "18:50:00 oven: fire bake#1 due 19:15:00",
+      "18:50:00 chef: stopped before supper",
+      "18:50:00 chef: unanswered bake#1 at oven",
+    ])
+  })
+}
+
+test "a length counts from the plan if the room was to be ready on time" with scenarios {
+  (input, planned) = each(
+    ("delay supper 5m\ndelay supper 2m\n", "19:22:00"),
+    ("delay supper 19:05\ndelay supper 19:00\ndelay supper 2m\n", "19:17:00"),
+  )
+  in_kitchen(() => {
+    expect late_supper(input) == stopped_with([
+      "18:50:00 captain: plan supper {planned}",
+      "18:50:00 chef: stopped before supper",
+    ])
+  })
+}
+
+test "a further length counts from the gap after the course before, if that's later"
+    with scenarios {
+  in_kitchen(() => {
+    pie = `{"name": "pie", "holds": "10m", "tasks": [{"name": "bake", "station": "oven", "takes": "25m"}]}`
+    pudding = `{"name": "pudding", "holds": "10m", "tasks": [{"name": "steam", "station": "stove", "takes": "2h20m"}]}`
+    first = "\{\"name\": \"supper\", \"serve_at\": \"19:00\", \"dishes\": [{pie}]}"
+    second = "\{\"name\": \"sweet\", \"serve_at\": \"19:40\", \"dishes\": [{pudding}]}"
+    scenarios.write_file("supper", "\{\"courses\": [{first}, {second}]}")
+    input = "delay sweet 19:45\ndelay supper 19:30\ndelay sweet 15m\n"
+    expect run_command("supper --clock 18:00", input: input) == stopped_with([
+      "18:00:00 captain: plan supper 19:30:00",
+      "18:00:00 captain: plan sweet 20:25:00",
+      "18:00:00 chef: stopped before supper sweet",
+    ])
+  })
+}
