@@ -300,6 +300,24 @@ fn Caller.delay(edit self, course: Size, slip: Slip, now: Time) {
       and (fails or @board.room_ready == (old @board.room_ready).with_item_at(course, time))
   }
 
+  // A first length counts from the plan. A further one counts from when the guests could have had
+  // the course, however long its own food will take.
+  claim if succeeds and slip is :by(length) {
+    courses = @board.menu.courses
+    planned = plan.make(old @board, now).serve_at
+    was_ready = (old @board.room_ready)[course]
+    start = if was_ready <= courses[course].serve_at {
+      planned[course]
+    } else if course == 0 {
+      max(was_ready, now)
+    } else {
+      gap = courses[course].serve_at - courses[course - 1].serve_at
+      max(max(was_ready, now), planned[course - 1] + gap)
+    }
+
+    @board.room_ready == (old @board.room_ready).with_item_at(course, start + length)
+  }
+
   if course < @board.served.size { fail Refusal.already_served }
   until = match slip {
     :by(length) => plan.make(@board, now).serve_at[course] + length

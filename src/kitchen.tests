@@ -129,7 +129,7 @@ pub fn Kitchen.delay(edit self) -> Text {
   course = served + @rng.below(@referee.room_ready.size - served)
   (until, slip) = if @rng.below(2) == 0 {
     length = 1 + @rng.below(90)
-    (@model.serving_times(@now)[course] + length, "{length}s")
+    (@model.start_of_delay(course, @now) + length, "{length}s")
   } else {
     // This may end an earlier delay, or name a time that has passed.
     on_menu = @referee.banquet.serve_at[course]

@@ -70,6 +70,16 @@ pub fn Model.hear_reply(edit self, verb: Str, ticket: Str, at: Int) {
   }
 }
 
+// The time that a `delay` with a length counts from.
+pub fn Model.start_of_delay(self, course: Int, now: Int) -> Int {
+  planned = @serving_times(now)
+  on_menu = @banquet.serve_at
+  if @room_ready[course] == on_menu[course] { return planned[course] }
+
+  after_gap = if course > 0 { planned[course - 1] + on_menu[course] - on_menu[course - 1] } else { 0 }
+  latest([@room_ready[course], now, after_gap])
+}
+
 pub fn Model.hear_delay(edit self, course: Int, until: Int) {
   @room_ready[course] = until
   _ = @told.swap_remove(course)

@@ -66,6 +66,24 @@ test "one delay spoils no dish more than once" (seed: u32) {
   expect rehearsal.kitchen.referee.remakes.all((_, count) => count == 1)
 }
 
+test "a delay that's asked for in two parts costs the guests no more than in one" (seed: u32) {
+  var rehearsal = Rehearsal.new(seed, chaos_until: 700)
+  for end in 250..700 by 25 {
+    rehearsal.run_until(end)
+    if rehearsal.kitchen.is_finished() { break }
+
+    var in_parts = copy rehearsal.caller, at_once = copy rehearsal.caller
+    edit rng = rehearsal.kitchen.rng
+    served = at_once.board.served.size
+    course = served + rng.below(at_once.board.menu.courses.size - served)
+    (first, second) = (1 + rng.below(60), 1 + rng.below(60))
+    for part in [first, second] { in_parts.hear("delay course{course} {part}s", 1s * end, 0s) }
+    at_once.hear("delay course{course} {first + second}s", 1s * end, 0s)
+    expect in_parts.advance(1s * end) == at_once.advance(1s * end)
+    if rng.below(3) == 0 { rehearsal.delay() }
+  }
+}
+
 test "the rules hold when lines are lost or repeated and nobody keeps time" (seed: u32) {
   var rehearsal = Rehearsal.new(seed, chaos_until: 700)
   for end in 200..700 by 50 {
