@@ -62,7 +62,7 @@ station cooks each ticket once,** however often it's called.
 | `done sear#1 19:02` | It finished earlier, so the holding limit counts from then. Of several reports, the earliest time counts. |
 | `undo sear#1` | That ticket's `done` was a mistake. |
 | `scrap scallops#1` | Throw out that batch, cooked or not. |
-| `delay starter 10m` | Serve it that much later than is planned now. |
+| `delay starter 10m` | Serve it that much later than is planned now, or add to an earlier delay. |
 | `delay starter 19:25` | The room is ready at that time. This can also shorten an earlier delay. |
 
 Other lines are ignored, with a message on standard error.
@@ -76,6 +76,10 @@ there.
 **A `due` is also an `ack`.** The plan moves unstarted work to suit, any stall of that task ends, and
 its checks start afresh from the new time. It's refused if the time has passed, or the ticket was never
 fired. For a finished task or an older batch, it changes nothing.
+
+**A further `delay` with a length** doesn't count the wait for the course's own food. If its last `delay`
+put it past its menu time, the length counts from the latest of that delay's time, now, and the menu's
+gap after the previous course's planned or served time.
 
 **An `undo`** takes back every `done` on record for its ticket. The task is under way again as it was
 before, with the same due time, answer and count toward a stall, and isn't fired again. A `repeat` or
@@ -194,7 +198,7 @@ reaches its rule, with the time that it gave, is only tested.
 - A `scrap` of the latest batch is taken, unless its course has been served or none of it has been
   fired. It drops that batch at once, and one for an older batch changes nothing.
 - A `delay` until a time is taken, unless the course has been served or that's before its time on the
-  menu.
+  menu. One with a length, if it's taken, counts from the time that's given above.
 - A line that's refused changes nothing.
 
 **The plan** (src/plan.stet)
@@ -210,8 +214,8 @@ A menu's tasks are in order, and need no part of another dish. The proofs rely o
 checked once, when the menu has been read. Indexes that aren't proved are checked where they're used.
 
 ## What's only tested
-- That a course is planned no later than it has to be, and around its remakes; that tasks are fired
-  and courses served at their planned times; and the length of a `delay` that gives one.
+- That a course is planned no later than it has to be, and around its remakes, and that tasks are
+  fired and courses served at their planned times.
 - That every course goes out, however wrong the menu's lengths are, if the cooks are consistent.
 - What the captain is told of the plan, including each `hurry`, and when the chef is told of a stall.
 - That a `risk` gives the exact limit, and that a warning comes only when it's called for.

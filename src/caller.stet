@@ -320,7 +320,7 @@ fn Caller.delay(edit self, course: Size, slip: Slip, now: Time) {
 
   if course < @board.served.size { fail Refusal.already_served }
   until = match slip {
-    :by(length) => plan.make(@board, now).serve_at[course] + length
+    :by(length) => plan.start_of_delay(@board, course, now) + length
     :until(time) => time
   }
 

@@ -76,7 +76,12 @@ pub fn Model.start_of_delay(self, course: Int, now: Int) -> Int {
   on_menu = @banquet.serve_at
   if @room_ready[course] == on_menu[course] { return planned[course] }
 
-  after_gap = if course > 0 { planned[course - 1] + on_menu[course] - on_menu[course - 1] } else { 0 }
+  after_gap = if course > 0 {
+    planned[course - 1] + on_menu[course] - on_menu[course - 1]
+  } else {
+    0
+  }
+
   latest([@room_ready[course], now, after_gap])
 }
 

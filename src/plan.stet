@@ -60,6 +60,15 @@ pub fn make(board: Board, now: Time) -> Plan {
   Plan { serve_at, start_at, limits, undelayed: undelayed_times(board, cooked_at, serve_at) }
 }
 
+// The time that a `delay` with a length counts from. Once the room is late, the plan may be waiting
+// for a remake that the lateness caused, and the captain isn't asking for more time after that.
+pub fn start_of_delay(board: Board, course: Size, now: Time) -> Time {
+  courses = board.menu.courses
+  serve_at = make(board, now).serve_at
+  if board.room_ready[course] <= courses[course].serve_at { return serve_at[course] }
+  after_gap(courses, serve_at, course, max(board.room_ready[course], now))
+}
+
 spec fn leaves_gaps(serve_at: [Time], board: Board) -> Bool {
   courses = board.menu.courses
   board.served.is_prefix_of(serve_at) and every course in max(board.served.size, 1)..serve_at.size {
