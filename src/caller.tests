@@ -10,10 +10,20 @@ type Evening {
   now: Time = 18h,
   ignored: List<Text> = [],  // The cooks leave these tickets for the test to answer.
   really_takes: Map<Text, Duration> = Map(),  // for the tasks that the menu is wrong about
+  omits_seconds: Bool = false,  // until the worker asks for them
   cooking: List<(Text, Time)> = [],
 }
 
 fn Evening.say(edit self, line: Str) { @caller.hear(line, @now, waited: 0s) }
+
+fn Evening.report_done(edit self, ticket: Str) {
+  if not @omits_seconds { return @say("done {ticket}") }
+  line = "done {ticket} {times.show(@now)}"
+  @say(line.cut_last(':').0) catch refusal {
+    expect "{refusal.message}".contains("seconds")
+    @say(line)
+  }
+}
 
 // Moves the clock on, and returns the calls that were made meanwhile.
 fn Evening.run_until(edit self, end: Str) -> List<Text> {
@@ -21,7 +31,7 @@ fn Evening.run_until(edit self, end: Str) -> List<Text> {
   last = at(end)
   loop {
     for (ticket, due) in copy @cooking {
-      if due == @now { @say("done {ticket}") }
+      if due == @now { @report_done(ticket) }
     }
 
     for line in @caller.advance(@now) {
@@ -445,6 +455,66 @@ test third_bake {
   [("19:03:01", "ack bake#2"), ("19:25:01", "done bake#2")]           => 22m
   [("19:10:01", "done bake#2"), ("19:11:00", "done bake#2 19:09:01")] => 6m
   [("19:03:20", "done bake#2 19:03")]                                 => 1s
+}
+
+fn one_task_dish(name: Str, holds: Str, task: Str, takes: Str) -> Text {
+  tasks = "[\{\"name\": \"{task}\", \"station\": \"oven\", \"takes\": \"{takes}\"}]"
+  "\{\"name\": \"{name}\", \"holds\": \"{holds}\", \"tasks\": {tasks}}"
+}
+
+fn dessert(dishes: [Text]) -> Caller {
+  course = "\{\"name\": \"dessert\", \"serve_at\": \"19:00\", \"dishes\": [{dishes.join(",")}]}"
+  menu = menu_file.parse("\{\"courses\": [{course}]}") catch e { panic("{e.message}") }
+  Caller.new(menu, 30s)
+}
+
+// Returns at 19:00:40, when the souffle is due and hasn't been reported yet.
+fn souffle_due(holds: Str) -> Evening {
+  var evening = Evening {
+    caller: dessert([one_task_dish("souffle", holds, "bake", "1m")]),
+    now: at("18:59:40"),
+    ignored: ["bake#1"],
+  }
+
+  _ = evening.run_until("18:59:40")
+  evening.say("ack bake#1")
+  _ = evening.run_until("19:00:40")
+  evening
+}
+
+test "a done has to give seconds if its dish holds less than 2m" {
+  var evening = souffle_due(holds: each("30s", "119s")), reason = ""
+  evening.say("done bake#1 19:00") catch refusal { reason = "{refusal.message}" }
+  expect evening.run_until("19:00:40").is_empty() and reason.contains("seconds")
+  evening.say("done bake#1 19:00:40")
+  expect evening.run_until("19:00:40") == ["19:00:40 captain: serve dessert souffle#1"]
+}
+
+test "a done needs no seconds if its dish holds 2m" {
+  var evening = souffle_due(holds: "2m")
+  evening.say("done bake#1 19:00")
+  expect evening.run_until("19:00:40") == ["19:00:40 captain: serve dessert souffle#1"]
+}
+
+test "a second report needs no seconds, and means the start of its minute" {
+  var evening = souffle_due(holds: "30s")
+  for line in ["done bake#1", "done bake#1 19:00"] { evening.say(line) }
+  expect evening.run_until("19:00:40").has("19:00:40 chef: remake souffle#2")
+  expect evening.say("done bake#1 19:00") succeeds
+}
+
+test "two dishes don't spoil in turn for want of seconds" {
+  var evening = Evening {
+    caller: dessert([
+      one_task_dish("souffle", "90s", "bake", "3m"),
+      one_task_dish("crepe", "90s", "fry", "2m"),
+    ]),
+    now: at("18:57"),
+    really_takes: Map.of_pairs([("bake", 1m), ("fry", 1m)]),
+    omits_seconds: true,
+  }
+
+  expect evening.run_until("19:15").last() == "19:03:02 captain: serve dessert souffle#3 crepe#1"
 }
 
 test "of the lines that waited more than 5 seconds, only a done with no time is refused" {
