@@ -23,7 +23,8 @@ pub fn Banquet.random(edit rng: Rng) -> Banquet {
     for _ in 0..rng.below(3) { banquet.add_job(edit rng, course, none) }
     for _ in 0..1 + rng.below(3) {
       name = "dish{banquet.plates.size}"
-      banquet.plates.push(Plate { name, course, holds: 1 + rng.below(40) })
+      holds = if rng.below(10) == 0 { 118 + rng.below(4) } else { 1 + rng.below(40) }
+      banquet.plates.push(Plate { name, course, holds })
       for _ in 0..1 + rng.below(4) { banquet.add_job(edit rng, course, name) }
     }
   }
@@ -142,6 +143,14 @@ fn Referee.is_scrapped(self, dish: Text?) -> Bool {
 fn Referee.is_live(self, ticket: Str) -> Bool {
   job = @banquet.job(ticket)
   ticket == @ticket(job) and not @is_scrapped(job.dish)
+}
+
+// Whether a `done` for the ticket has to be refused if its time has no seconds.
+pub fn Referee.needs_seconds(self, ticket: Str) -> Bool {
+  dish = @banquet.job(ticket).dish
+  @is_live(ticket)
+    and not @done_at.has(ticket)
+    and @banquet.plates.any(plate => plate.name == dish and plate.holds < 120)
 }
 
 // Why an `undo` for the ticket has to be refused, if it does.

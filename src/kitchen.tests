@@ -14,6 +14,7 @@ pub data Kitchen {
   now: Int = 0,
   // Until then, lines are lost, late or repeated, and cooks are slow or quick.
   chaos_until: Int = 0,
+  omits_seconds: Bool = false,  // from every `done` with a time, until the worker asks for them
   really_takes: Map<Text, Int> = Map(),  // for the jobs that the menu is wrong about
   done_at: Map<Text, Int> = Map(),       // for each ticket that a cook has started
   replies: List<Reply> = [],
@@ -81,11 +82,30 @@ pub fn too_old(line: Str) -> Text {
   ignored(line, "it may have waited more than 5s for the worker, so say when it was done")
 }
 
+// Sends a `done` with just the hour and the minute, and returns whether the worker has to take it.
+fn Kitchen.give_minute(edit self, ticket: Str, at: Int, edit lines: List<Text>) -> Bool {
+  line = "done {ticket} {clock_text(at).cut_last(':').0}"
+  lines.push(line)
+  if @referee.needs_seconds(ticket) {
+    @refused.push(ignored(line, "its dish holds less than 2m, so give the time with seconds"))
+    return false
+  }
+
+  @referee.see_reply("done", ticket, at - at % 60, @now)
+  @model.hear_reply("done", ticket, at - at % 60)
+  true
+}
+
 // The cooks' lines that reach the worker now, after it has been away for this many seconds.
 pub fn Kitchen.deliver_replies(edit self, away_for: Int = 0) -> List<Text> {
   now = @now
   var lines = List<Text>()
   for reply in @replies.filter(reply => reply.at <= now) {
+    if reply.verb == "done" and reply.finished is some(at) and (@omits_seconds or @goes_wrong()) {
+      // If it's refused, the cook sends it again with the seconds, unless that line is lost.
+      if @give_minute(reply.ticket, at, edit lines) or @goes_wrong() { continue }
+    }
+
     line = @line_for(reply)
     lines.push(line)
     if away_for > 5 and reply.verb == "done" and reply.finished is none {

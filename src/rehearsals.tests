@@ -152,6 +152,22 @@ test "every course goes out, however wrong the menu's lengths are" (seed: u32) {
   rehearsal.finish()
 }
 
+test "dishes that hold less than 2m go out, though their cooks only give seconds when asked" (
+  seed: u32,
+) {
+  var rehearsal = Rehearsal.new(seed)
+  rehearsal.kitchen.ignore_menu()
+  rehearsal.kitchen.omits_seconds = true
+  rehearsal.run_until(1000)
+
+  // A dish that holds longer is never asked for them, and then nothing is promised.
+  if rehearsal.kitchen.referee.banquet.plates.any(plate => plate.holds >= 120) {
+    rehearsal.kitchen.omits_seconds = false
+  }
+
+  rehearsal.finish()
+}
+
 test "every course goes out once the scraps end, however wrong the menu is" (
   seed: u32,
   is_noisy: Bool,
