@@ -14,8 +14,8 @@ None.
 6. A course goes out whole, in its turn, and never while the captain has it delayed.
 7. If the cooks keep to their times, every dish of a course is ready just as it's served.
 8. If each task takes the same time whenever it's cooked, every call is answered promptly, each `due`
-   is true, and the scraps, the `undo`s and the captain's delays end, every course goes out, however
-   wrong the menu's lengths are.
+   is true, each `done` time is exact to the second, and the scraps, the `undo`s and the captain's
+   delays end, every course goes out, however wrong the menu's lengths are.
 9. Time that a reply spent waiting for the worker never makes a dish seem more than 5 seconds fresher
    than it is.
 10. While a batch is at risk, the chef's last warning about it is a `risk`, with a time no later than
@@ -24,6 +24,7 @@ None.
     again, or its dish has been remade.
 12. Within a batch, only an `undo` for its own ticket takes back a task's `done`. It changes no other
     task's record.
+13. A `done` time without seconds never makes a dish seem fresher than it is.
 
 ## Other rules
 - "Exactly one remake order" is one for each batch that spoils, so a spoiled remake gets its own.
@@ -59,6 +60,8 @@ None.
 - A `done` is refused if its time is still to come, or before the minute in which its ticket was
   fired, as 7:40 is for 19:40. It's then as if the station hadn't replied. A time with no seconds
   means the start of that minute, even if an earlier report was more exact.
+- A `done` that's refused for having no seconds is asked for them even if its time is also impossible,
+  and is no `ack`. Prep never needs them.
 - The captain hears a course's time after each delay or remake of it, and otherwise only when it has
   moved by a minute or more.
 - A delay can't put a course before its time on the menu. A repeated `delay` with a length counts

@@ -59,7 +59,7 @@ station cooks each ticket once,** however often it's called.
 | `due sear#1 19:05` | It will be done then, whether that's earlier or later. The latest line counts. |
 | `due sear#1 5m` | It will be done that long after this line is heard. |
 | `done sear#1` | It has just finished. |
-| `done sear#1 19:02` | It finished earlier, so the holding limit counts from then. Of several reports, the earliest time counts. |
+| `done sear#1 19:02:30` | It finished earlier, so the holding limit counts from then. Of several reports, the earliest time counts. |
 | `undo sear#1` | That ticket's `done` was a mistake. |
 | `scrap scallops#1` | Throw out that batch, cooked or not. |
 | `delay starter 10m` | Serve it that much later than is planned now, or add to an earlier delay. |
@@ -72,6 +72,9 @@ could time it, as during a suspend, a sleep of the machine, or behind a full inb
 says so. It's as if the station hadn't replied, so a `check` or a `repeat` follows, and the station
 should answer with the time. The worker only sees the wait at its own input, and not any on the way
 there.
+
+**A `done` time with no seconds,** such as `19:02`, means the start of that minute. It's refused if its
+ticket is under way and its dish holds less than 2m, and the station should send it again with seconds.
 
 **A `due` is also an `ack`.** The plan moves unstarted work to suit, any stall of that task ends, and
 its checks start afresh from the new time. It's refused if the time has passed, or the ticket was never
@@ -114,9 +117,10 @@ to its done time on record, and is at least 1s. A scrapped batch counts too, and
 done in it keeps the length that it had. Prep and holding limits don't change.
 
 With that, every course goes out if each task takes the same time whenever it's cooked, every call
-is answered promptly, each `due` is true, and the scraps, the `undo`s and the captain's delays end. But
-nobody can know how long the next batch will take, and remakes have no cap. A task whose time keeps
-changing, by more than the dishes hold, can still keep its course from going out.
+is answered promptly, each `due` is true, each `done` time is exact to the second, and the scraps, the
+`undo`s and the captain's delays end. But nobody can know how long the next batch will take, and remakes
+have no cap. A task whose time keeps changing, by more than the dishes hold, can still keep its course
+from going out.
 
 **To stop,** end the input, or send SIGINT, SIGTERM or SIGHUP. The chef is told which tasks of the
 unserved courses are `finished`, `cooking` or `unanswered`, and which dishes are `holding` or
@@ -128,6 +132,9 @@ its calls can't be written. After a signal, it ends by that signal.
 ## Limits
 - A dish's limit counts from its last task. So a part that's done earlier, such as fish that waits for
   its chips, can be served at any age, unless it's a dish of its own.
+- A course is only sure to go out if its `done` times are exact to the second. One with no seconds is
+  still taken for a dish that holds 2m or more, or as a second report. It can make the dish seem up to
+  59s older, and its task that much shorter in the next batch, which can cost remakes.
 - A stray `done` can't be taken back once it has had a course served, or a task fired that needs it.
   Either can happen at once. The chef can still `scrap` the dish that was started too soon.
 - Stations have no capacity. To keep two tasks of a dish apart, make one come after the other.
@@ -187,6 +194,9 @@ before the lines of text, and nothing proves that a task does get fired or a cou
 reaches its rule, with the time that it gave, is only tested.
 - A `done` with no time is refused if it may have waited more than 5 seconds, and otherwise stands
   for the time when it was heard. Finding how long it may have waited is only tested.
+- A `done` with no seconds is refused if its ticket is under way and its dish holds less than 2m. Where
+  it's taken, its task is on record as done no later than the start of that minute. Telling whether a
+  time has seconds is only tested.
 - Any other `done` for a fired task of the latest batch is taken, unless its time is impossible. The
   task is then on record as done no later than that.
 - A `due` for work that's under way is taken, unless its time has passed. It acknowledges the work,
@@ -226,9 +236,9 @@ checked once, when the menu has been read. Indexes that aren't proved are checke
   while the worker was suspended, and stopping.
 
 The tests play random banquets with lost, late and repeated lines, true and false `due`s, stray
-`done`s, `undo`s, scraps, delays and stops, both against the caller and through the whole command, which
-they also suspend. A referee checks the rules from the lines alone, and a plain model says just which
-calls are due in each second.
+`done`s, times with no seconds, `undo`s, scraps, delays and stops, both against the caller and through
+the whole command, which they also suspend. A referee checks the rules from the lines alone, and a plain
+model says just which calls are due in each second.
 
 Scripts serve a menu of 200,000 tasks, take back a `done` for as many, scrap 100,000 dishes that are at
 risk, stop the program while its output is stuck, run it while its standard error is, and suspend it

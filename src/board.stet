@@ -221,7 +221,7 @@ pub fn Board.was_fired(self, ticket: Ticket) -> Bool {
 }
 
 // The work that's under way for this ticket, if any.
-fn Board.work_for(self, ticket: Ticket) -> Work? {
+pub fn Board.work_for(self, ticket: Ticket) -> Work? {
   if ticket == @ticket(ticket.task) and @stages[ticket.task] is :fired(work) { work } else { none }
 }
 

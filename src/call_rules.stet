@@ -18,6 +18,14 @@ pub spec fn is_current(ticket: Ticket, board: Board) -> Bool {
     and ticket.batch == batch_of(board.menu, board.batches, ticket.task)
 }
 
+// The ticket is under way, and its dish holds less than 2m.
+pub spec fn is_brief_work(ticket: Ticket, board: Board) -> Bool {
+  is_current(ticket, board)
+    and board.stages[ticket.task] is :fired(_)
+    and board.menu.tasks[ticket.task].dish is some(dish)
+    and board.menu.dishes[dish].holds < 2m
+}
+
 // The ticket is from an older batch. Batches only count up, so it's never current again.
 pub spec fn is_dropped(ticket: Ticket, board: Board) -> Bool {
   ticket.task < board.stages.size

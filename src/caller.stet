@@ -4,11 +4,11 @@ import ./board {
   reminders_to_stall,
 }
 import ./call_rules {
-  asks_after, canceled_tickets, fired_tickets, is_accurate, is_current, is_dropped, is_safe,
-  needs_remake, orders_remake, reports_dish, reports_task,
+  asks_after, canceled_tickets, fired_tickets, is_accurate, is_brief_work, is_current, is_dropped,
+  is_safe, needs_remake, orders_remake, reports_dish, reports_task,
 }
 import ./menu { Dish, Menu }
-import ./messages { Batch, Call, Refusal, Slip }
+import ./messages { Batch, Call, Finished, Refusal, Slip }
 import ./plan { Plan, is_last, keeps_until, spoils_before }
 import ./times { Time }
 import ./warnings { Warnings, are_told, warns_of }
@@ -19,6 +19,10 @@ const drift_worth_telling = 1m
 // A `done` with no time means just now, so it can't be taken once it may have waited longer than
 // this.
 pub const max_wait = 5s
+
+// A `done` with no seconds can make food seem 59s older. A dish that holds less than this could be
+// thrown out for that in every batch.
+const min_holds_without_seconds = 2m
 
 // A ticket of a scrapped batch, and how far it had come.
 data Scrapped { ticket: Ticket, stage: Stage }
@@ -88,7 +92,18 @@ pub fn Caller.hear(edit self, line: Str, at: Time, waited: Duration) {
 
   // A `done` with no time is never taken once it may have waited more than 5 seconds.
   claim if succeeds and waited > 5s and not line.is_blank() {
-    messages.parse_report(@board.menu, line) is not :done(_, none)
+    messages.parse_report(@board.menu, line) is not :done(_, :just_now)
+  }
+
+  // One with no seconds never finishes work on a dish that holds less than 2m. Where it's taken,
+  // the food is no fresher than at the start of that minute.
+  claim if succeeds
+      and not line.is_blank()
+      and messages.parse_report(@board.menu, line) is :done(ticket, :in_minute(start))
+      and is_current(ticket, @board) {
+    @board.stages[ticket.task] is :done(done)
+      and done.at <= start
+      and not is_brief_work(ticket, old @board)
   }
 
   // Once work is acknowledged, only a `due` for its own ticket moves its due time.
@@ -140,7 +155,7 @@ pub fn Caller.hear(edit self, line: Str, at: Time, waited: Duration) {
   match messages.parse_report(@board.menu, line) {
     :ack(ticket) => @acknowledge(ticket)
     :due(ticket, slip) => @set_due(ticket, slip, at)
-    :done(ticket, finished) => @finish(ticket, time_of_done(finished, at, waited), at)
+    :done(ticket, given) => @finish(ticket, @time_of_done(ticket, given, at, waited), at)
     :undo(ticket) => @undo(ticket)
     :scrap(batch) => @scrap(batch)
     :delay(course, slip) => @delay(course, slip, at)
@@ -182,14 +197,31 @@ fn Caller.set_due(edit self, ticket: Ticket, slip: Slip, now: Time) {
   @board.set_due(ticket, due)
 }
 
-fn time_of_done(given: Time?, at: Time, waited: Duration) -> Time {
-  claim if given is some(time) { succeeds and result == time } else { succeeds == (waited <= 5s) }
+fn Caller.time_of_done(self, ticket: Ticket, given: Finished, at: Time, waited: Duration) -> Time {
+  require ticket.task < @board.menu.tasks.size
+  claim match given {
+    :just_now => succeeds == (waited <= 5s)
+    :at(time) => succeeds and result == time
+    :in_minute(start) =>
+      succeeds == not is_brief_work(ticket, @board) and (fails or result == start)
+  }
 
   // Waiting for the worker never makes food seem more than 5 seconds fresher.
-  claim if succeeds and given is none { result == at and result <= at - waited + 5s }
+  claim if succeeds and given is :just_now { result == at and result <= at - waited + 5s }
 
-  if given is none and waited > max_wait { fail Refusal.waited_too_long }
-  given else at
+  match given {
+    :just_now if waited > max_wait => fail Refusal.waited_too_long
+    :just_now => at
+    :in_minute(_) if @needs_seconds(ticket) => fail Refusal.needs_seconds
+    :at(time) | :in_minute(time) => time
+  }
+}
+
+// A second report never does, since it may be what shows that the food is too old.
+fn Caller.needs_seconds(self, ticket: Ticket) -> Bool {
+  @board.work_for(ticket) is not none
+    and @board.menu.tasks[ticket.task].dish is some(dish)
+    and @board.menu.dishes[dish].holds < min_holds_without_seconds
 }
 
 fn Caller.finish(edit self, ticket: Ticket, finished: Time, now: Time) {

@@ -16,7 +16,7 @@ pub data Kitchen {
   chaos_until: Int = 0,
   omits_seconds: Bool = false,  // from every `done` with a time, until the worker asks for them
   really_takes: Map<Text, Int> = Map(),  // for the jobs that the menu is wrong about
-  done_at: Map<Text, Int> = Map(),       // for each ticket that a cook has started
+  done_at: Map<Text, Int> = Map(),  // for each ticket that a cook has started
   replies: List<Reply> = [],
   refused: List<Text> = [],  // what the worker must say of the lines that it ignores
 }

@@ -6,12 +6,15 @@ import ./times { Time }
 pub type Report =
   | ack(Ticket)
   | due(Ticket, Slip)
-  | done(Ticket, at: Time?)
+  | done(Ticket, Finished)
   | undo(Ticket)
   | scrap(Batch)
   | delay(course: Size, Slip)
 
 pub type Slip = by(Duration) | until(Time)
+
+// When a `done` says that its work ended. A time with no seconds is some time in that minute.
+pub type Finished = just_now | at(Time) | in_minute(start: Time)
 
 // The reasons why a line is ignored.
 pub table Refusal | message: LogLine {
@@ -21,6 +24,7 @@ pub table Refusal | message: LogLine {
   time_passed     | "that time has passed (past midnight is 24:30)"
   before_fired    | "that's before the ticket was fired (past midnight is 24:30)"
   waited_too_long | "it may have waited more than 5s for the worker, so say when it was done"
+  needs_seconds   | "its dish holds less than 2m, so give the time with seconds"
   relied_on       | "a task that needs it has already been fired"
   no_such_dish    | "no such dish is on the menu"
   not_started     | "no task of that batch has been fired"
@@ -36,10 +40,11 @@ pub fn parse_report(menu: Menu, line: Str) -> Report {
       parse_ticket(menu, ticket) else fail Refusal.no_such_ticket,
       parse_slip(slip) else fail Refusal.not_understood,
     )
-    ["done", ticket] => :done(parse_ticket(menu, ticket) else fail Refusal.no_such_ticket, none)
+    ["done", ticket] =>
+      :done(parse_ticket(menu, ticket) else fail Refusal.no_such_ticket, :just_now)
     ["done", ticket, time] => :done(
       parse_ticket(menu, ticket) else fail Refusal.no_such_ticket,
-      times.parse_time(time) else fail Refusal.not_understood,
+      parse_finished(time) else fail Refusal.not_understood,
     )
     ["undo", ticket] => :undo(parse_ticket(menu, ticket) else fail Refusal.no_such_ticket)
     ["scrap", batch] => :scrap(parse_batch(menu, batch))
@@ -49,6 +54,11 @@ pub fn parse_report(menu: Menu, line: Str) -> Report {
     )
     else => fail Refusal.not_understood
   }
+}
+
+fn parse_finished(text: Str) -> Finished? {
+  time = try times.parse_time(text)
+  if text.count(":") == 2 { :at(time) } else { :in_minute(time) }
 }
 
 fn parse_slip(text: Str) -> Slip? {
