@@ -117,7 +117,7 @@ test "long speeches get each spoiled dish one remake, timed for when they end" {
     "18:58:00 captain: plan main 20:40:00",
     "18:58:00 chef: risk soup#1 until 19:20:00",
     "18:58:00 chef: risk scallops#1 until 19:04:00",
-    "18:58:00 captain: hurry starter by 19:04:00",
+    "18:58:00 captain: hurry starter by 19:04:00 answer by 19:04:00",
     "19:04:01 chef: remake scallops#2",
     "19:04:01 captain: plan starter 20:00:00",
     "19:20:01 chef: remake soup#2",
@@ -149,7 +149,13 @@ test "a further length counts from when the room was to be ready, and not from a
   var evening = Evening {}
   _ = evening.run_until("18:57")
   evening.say("delay starter 5m")
-  expect evening.run_until("18:58").has("18:57:00 captain: plan starter 19:19:01")
+  expect evening.run_until("18:58") == [
+    "18:57:00 captain: plan starter 19:19:01",
+    "18:57:00 captain: plan main 19:59:01",
+    "18:57:00 chef: risk scallops#1 until 19:04:00",
+    "18:57:00 captain: hurry starter by 19:04:00 answer by 19:04:00",
+  ]
+
   evening.say("delay starter 2m")
   expect evening.run_until("18:58") == ["18:58:00 captain: plan starter 19:19:01"]
 
@@ -802,7 +808,7 @@ test "the captain hears how soon a delayed course has to go out, and saves it" {
     "18:58:00 captain: plan starter 19:19:01",
     "18:58:00 captain: plan main 19:59:01",
     "18:58:00 chef: risk scallops#1 until 19:04:00",
-    "18:58:00 captain: hurry starter by 19:04:00",
+    "18:58:00 captain: hurry starter by 19:04:00 answer by 19:04:00",
   ]
 
   evening.say("delay starter 19:04")
@@ -814,14 +820,45 @@ test "the captain hears how soon a delayed course has to go out, and saves it" {
   ]
 }
 
+// Returns at 19:36, when the captain has put the beef at risk. The greens take 3m.
+fn main_delayed() -> Evening {
+  var evening = Evening {}
+  _ = evening.run_until("19:36")
+  evening.say("delay main 15m")
+  expect evening.run_until("19:36").last()
+    == "19:36:00 captain: hurry main by 19:50:00 answer by 19:47:00"
+  evening
+}
+
+test "a hurry says when its answer is needed, and one in that second saves the dish" {
+  var evening = main_delayed()
+  expect evening.run_until("19:47").is_empty()
+  evening.say("delay main 19:50")
+  expect evening.run_until("19:50") == [
+    "19:47:00 captain: plan main 19:50:00",
+    "19:47:00 chef: safe beef#1",
+    "19:47:00 stove: fire blanch#1 due 19:50:00",
+    "19:50:00 captain: serve main beef#1 greens#1",
+  ]
+}
+
+test "an answer to a hurry is too late a second after that" {
+  var evening = main_delayed()
+  _ = evening.run_until("19:47:01")
+  evening.say("delay main 19:50")
+  expect evening.run_until("19:51").has("19:50:01 chef: remake beef#2")
+}
+
 test "a hurry gives the course's earliest limit, even when the news is of another dish" {
   var evening = Evening {}
   _ = evening.run_until("18:58")
   evening.say("delay starter 5m")
   _ = evening.run_until("18:58")
   evening.say("delay starter 20:00")
-  expect warnings_in(evening.run_until("18:59"))
-    == ["18:58:00 chef: risk soup#1 until 19:20:00", "18:58:00 captain: hurry starter by 19:04:00"]
+  expect warnings_in(evening.run_until("18:59")) == [
+    "18:58:00 chef: risk soup#1 until 19:20:00",
+    "18:58:00 captain: hurry starter by 19:04:00 answer by 19:04:00",
+  ]
 }
 
 test "there's no hurry if the kitchen or the menu would keep the course too late anyway" {
@@ -848,7 +885,7 @@ test "there's no hurry for a course that waits on an earlier one's delay" {
   calls = evening.run_until("18:59")
   expect calls.has("18:59:00 chef: risk greens#1 until 19:06:00")
   expect calls.filter(line => line.contains("hurry"))
-    == ["18:59:00 captain: hurry starter by 19:04:00"]
+    == ["18:59:00 captain: hurry starter by 19:04:00 answer by 19:04:00"]
 }
 
 // Returns at 18:55:30, when a stray `done` has put the scallops at risk.
