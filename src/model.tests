@@ -14,6 +14,8 @@ data Order {
   done_at: Int? = none,
 }
 
+pub data Hurry { course: Int, limit: Int, answer_by: Int }
+
 pub type Model {
   banquet: Banquet,
   pub readonly room_ready: List<Int>,
@@ -23,6 +25,7 @@ pub type Model {
   served_at: List<Int> = [],
   told: Map<Int, Int> = Map(),     // for each course, the time that the captain can still go by
   warned: Map<Text, Int> = Map(),  // for each batch whose last warning was a risk, the time given
+  pub readonly hurries: List<Hurry> = [],  // those in the latest calls
   // What the scraps that were just heard will bring at the next calls, or else at a stop.
   scrap_calls: List<Text> = [],
   scrap_report: List<Text> = [],
@@ -291,6 +294,17 @@ fn Model.risk(self, plate: Plate, planned: Int, now: Int) -> Int? {
   if cooked_at + plate.holds < planned { cooked_at + plate.holds } else { none }
 }
 
+// The longest chain of unfired jobs that ends with this one.
+fn Model.time_to_cook(self, job: Job) -> Int {
+  if @orders.has(job.name) { return 0 }
+  @takes(job) + (job.after.map(name => @time_to_cook(@banquet.job(name))).max() else 0)
+}
+
+// The last second at which the course can still be planned for that time.
+fn Model.last_chance(self, course: Int, at: Int) -> Int {
+  at - latest(@banquet.jobs.filter(job => job.course == course).map(job => @time_to_cook(job)))
+}
+
 fn Model.warning_calls(edit self, course: Int, planned: Int, now: Int) -> List<Text> {
   var calls = List<Text>()
   plates = @banquet.plates.filter(plate => plate.course == course)
@@ -315,7 +329,7 @@ fn Model.warning_calls(edit self, course: Int, planned: Int, now: Int) -> List<T
     var undelayed = copy self
     undelayed.room_ready[course] = @banquet.serve_at[course]
     if undelayed.serving_times(now)[course] <= limit {
-      calls.push("captain: hurry course{course} by {clock_text(limit)}")
+      @hurries.push(Hurry { course, limit, answer_by: @last_chance(course, limit) })
     }
   }
 
@@ -326,12 +340,18 @@ fn Model.warning_calls(edit self, course: Int, planned: Int, now: Int) -> List<T
 pub fn Model.calls(edit self, now: Int) -> List<Text> {
   var calls = replace(edit @scrap_calls, [])
   @scrap_report.clear()
+  @hurries.clear()
   calls += @remake_calls(now)
   calls += @reminder_calls(now)
   calls += @captain_calls(now)
   calls += @fire_calls(now)
   for course, planned in @serving_times(now) {
     if course >= @served_at.size { calls += @warning_calls(course, planned, now) }
+  }
+
+  for hurry in @hurries {
+    times = "by {clock_text(hurry.limit)} answer by {clock_text(hurry.answer_by)}"
+    calls.push("captain: hurry course{hurry.course} {times}")
   }
 
   stamped(calls, now)

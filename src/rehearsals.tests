@@ -3,7 +3,7 @@ import ./banquet { clock_text }
 import ./caller { Caller }
 import ./kitchen { Kitchen, ignored }
 import ./menu_file
-import ./model { patience }
+import ./model { Hurry, patience }
 
 type Rehearsal { kitchen: Kitchen, caller: Caller, refused: List<Text> = [] }
 
@@ -43,6 +43,30 @@ fn Rehearsal.delay(edit self) {
 fn Rehearsal.scrap(edit self) {
   line = @kitchen.scrap()
   @say(line)
+}
+
+// The captain answers within the second whose calls were the last to be made.
+fn Rehearsal.obey(edit self, course: Int, limit: Int) {
+  @kitchen.now -= 1
+  @kitchen.referee.room_ready[course] = limit
+  @kitchen.model.hear_delay(course, limit)
+  @say("delay course{course} {clock_text(limit)}")
+}
+
+// Plays a banquet with delays and scraps, until one of the hurries that they bring.
+fn Rehearsal.run_until_hurried(edit self) -> Hurry? {
+  for end in 250..700 {
+    @run_until(end)
+    if @kitchen.is_finished() { break }
+    if @kitchen.rng.choice(@kitchen.model.hurries) is some(hurry) and @kitchen.rng.below(3) > 0 {
+      return hurry
+    }
+
+    if @kitchen.rng.below(25) == 0 { @delay() }
+    if @kitchen.rng.below(50) == 0 { @scrap() }
+  }
+
+  none
 }
 
 fn Rehearsal.finish(edit self) {
@@ -127,11 +151,7 @@ test "a captain who hurries a course as asked saves all its dishes" (seed: u32) 
   (course, limit) =
     rehearsal.kitchen.referee.hurried.map((course, at) => (course, at)).first() else return
 
-  // The captain answers within the same second.
-  rehearsal.kitchen.now -= 1
-  rehearsal.kitchen.referee.room_ready[course] = limit
-  rehearsal.kitchen.model.hear_delay(course, limit)
-  rehearsal.say("delay course{course} {clock_text(limit)}")
+  rehearsal.obey(course, limit)
   rehearsal.finish()
 
   referee = rehearsal.kitchen.referee
@@ -139,6 +159,28 @@ test "a captain who hurries a course as asked saves all its dishes" (seed: u32) 
   expect referee.banquet.plates.all(
     plate => plate.course != course or referee.batch(plate.name) == 1
   )
+}
+
+test "a hurry that's obeyed at any time up to its answer time saves all that it was about" (
+  seed: u32,
+  is_last_second: Bool,
+) {
+  var rehearsal = Rehearsal.new(seed)
+  hurry = rehearsal.run_until_hurried() else return
+  before = copy rehearsal.kitchen.referee
+  time_to_answer = hurry.answer_by - (rehearsal.kitchen.now - 1)
+  expect time_to_answer >= 0
+
+  early = if is_last_second { 0 } else { rehearsal.kitchen.rng.below(time_to_answer + 1) }
+  rehearsal.run_until(hurry.answer_by - early + 1)
+  rehearsal.obey(hurry.course, hurry.limit)
+  rehearsal.finish()
+
+  after = rehearsal.kitchen.referee
+  expect after.served_at[hurry.course] == hurry.limit
+  for plate in after.banquet.plates.filter(plate => plate.course == hurry.course) {
+    expect after.batch(plate.name) == before.batch(plate.name)
+  }
 }
 
 test "every course goes out, however wrong the menu's lengths are" (seed: u32) {
