@@ -25,6 +25,8 @@ None.
 12. Within a batch, only an `undo` for its own ticket takes back a task's `done`. It changes no other
     task's record.
 13. A `done` time without seconds never makes a dish seem fresher than it is.
+14. If the cooks keep to their times and nothing else changes, obeying a `hurry` by its answer time saves
+    every batch that it was about.
 
 ## Other rules
 - "Exactly one remake order" is one for each batch that spoils, so a spoiled remake gets its own.
@@ -34,6 +36,8 @@ None.
   captain to be told. Lines that are heard together bring only the warnings that hold after the last.
 - For a `hurry`, a course still can't go before its time on the menu, or too soon after the course
   before it, which keeps its own delay.
+- A `hurry`'s answer time leaves out a task that's fired in the same round of calls. It counts any other
+  unfired prep, even if another course will have that fired sooner, so a later answer sometimes works.
 - A `scrap` counts from when it's heard, so a `done` just behind it doesn't save its task from a
   `cancel`. If the worker stops before the `cancel`, its report ends with the batch's tasks as they
   were at the `scrap`, since their stations are still at work, and then the batch as `spoiled`.

@@ -50,7 +50,7 @@ station cooks each ticket once,** however often it's called.
 | `chef: risk scallops#1 until TIME` | It only keeps until then, which is before its course's planned time. |
 | `chef: safe scallops#1` | It's no longer at risk. |
 | `captain: plan starter TIME` | The course is now expected at this time. |
-| `captain: hurry starter by TIME` | Its delay will cost a dish, unless it goes out by then. |
+| `captain: hurry starter by TIME answer by TIME` | Its delay will cost a dish, unless it goes out by the first time. Send that `delay` by the second. |
 | `captain: serve starter soup#1 scallops#2` | Take it out. |
 
 | Reply, on standard input | Meaning |
@@ -104,6 +104,8 @@ changes nothing: unless the chef scraps, or the plan improves, the dish spoils a
 
 Whenever a course gets any `risk` calls, the captain also hears one `hurry`, with the earliest limit of
 its batches at risk, if the course could be planned for that time or sooner but for its own delay.
+A `delay` to that time works until the answer time, if the cooks keep to their times. That's the first
+time, less the longest chain of unfired tasks that the course needs, including prep.
 
 **A silent station** goes on being called. While a task is stalled, the last task of each dish in its
 course and the later ones is held back, so that no more food is finished only to spoil. Anyone, such

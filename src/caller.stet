@@ -469,8 +469,8 @@ fn Caller.follow_plan(edit self, now: Time) -> List<Call> {
   serving = @serve(timing, now)
   news = @announce(timing)
   alerts = @warnings.update(@board, timing)
-  hurries = warnings.hurry(@board, timing, alerts)
   fires = @fire_tasks(timing, now)
+  hurries = warnings.hurry(@board, timing, alerts)  // What was just fired needs no answer.
 
   // The warnings came before the fires, so show that no dish at risk has just had a task fired.
   prove every id, task in @board.menu.tasks {

@@ -92,7 +92,7 @@ pub type Call =
   | risk(Batch, until: Time)
   | safe(Batch)
   | plan(course: Size, at: Time)
-  | hurry(course: Size, by: Time)
+  | hurry(course: Size, by: Time, answer_by: Time)
   | serve(course: Size, List<Batch>)
   // These report on a stop.
   | stopped(unserved: List<Size>)
@@ -113,7 +113,10 @@ pub fn Call.line(self, menu: Menu, now: Time) -> Text {
     :risk(batch, until) => "chef: risk {batch_label(menu, batch)} until {times.show(until)}"
     :safe(batch) => "chef: safe {batch_label(menu, batch)}"
     :plan(course, at) => "captain: plan {menu.courses[course].name} {times.show(at)}"
-    :hurry(course, limit) => "captain: hurry {menu.courses[course].name} by {times.show(limit)}"
+    :hurry(course, limit, answer_by) => {
+      deadlines = "by {times.show(limit)} answer by {times.show(answer_by)}"
+      "captain: hurry {menu.courses[course].name} {deadlines}"
+    }
     :serve(course, batches) => {
       dishes = batches.map(batch => batch_label(menu, batch)).join(" ")
       "captain: serve {menu.courses[course].name} {dishes}"

@@ -23,7 +23,7 @@ pub type Model {
   remakes: Map<Text, Int> = Map(),
   took: Map<Text, Int> = Map(),  // for each job of a remade dish, its length in the batch before
   served_at: List<Int> = [],
-  told: Map<Int, Int> = Map(),     // for each course, the time that the captain can still go by
+  told: Map<Int, Int> = Map(),  // for each course, the time that the captain can still go by
   warned: Map<Text, Int> = Map(),  // for each batch whose last warning was a risk, the time given
   pub readonly hurries: List<Hurry> = [],  // those in the latest calls
   // What the scraps that were just heard will bring at the next calls, or else at a stop.

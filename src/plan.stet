@@ -227,6 +227,23 @@ fn remake_time(board: Board, dish: Dish) -> Duration {
   chains.max() else panic("a dish has tasks")
 }
 
+// For each course, the length of the longest chain of unfired tasks that it needs, with their prep.
+pub fn times_to_cook(board: Board) -> List<Duration> {
+  var chains = List<Duration>(), longest = List.filled(board.menu.courses.size, 0s)
+  for id, task in board.menu.tasks {
+    var chain = 0s
+    if board.stages[id] is :waiting {
+      for need in task.needs { chain = max(chain, chains[need]) }
+      chain += board.lengths[id]
+    }
+
+    chains.push(chain)
+    longest[task.course] = max(longest[task.course], chain)
+  }
+
+  longest
+}
+
 // Works backward, so that each task ends just as the next one or its course needs it.
 fn latest_starts(board: Board, serve_at: [Time]) -> List<Time> {
   claim result.size == board.menu.tasks.size

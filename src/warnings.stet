@@ -89,10 +89,11 @@ pub fn Warnings.update(edit self, board: Board, timing: Plan) -> List<Call> {
 }
 
 // For each course that the chef is now warned of, tells the captain how soon it has to go out, if
-// only its own delay stands in the way.
+// only its own delay stands in the way, and how soon that has to be said.
 pub fn hurry(board: Board, timing: Plan, alerts: [Call]) -> List<Call> {
-  claim every call in result { call is :hurry(_, _) }
+  claim every call in result { call is :hurry(_, _, _) }
 
+  if alerts.is_empty() { return [] }
   var has_news = List.filled(board.menu.courses.size, false)
   for call in alerts {
     if call is :risk(batch, _) { has_news[board.menu.dishes[batch.dish].course] = true }
@@ -105,11 +106,13 @@ pub fn hurry(board: Board, timing: Plan, alerts: [Call]) -> List<Call> {
     }
   }
 
+  times_to_cook = plan.times_to_cook(board)
+
   // No dish spoils before the earliest limit, so no remake could keep the course from it.
   var calls = List<Call>()
   for course, first_limit in earliest {
     if first_limit is some(limit) and timing.undelayed[course] <= limit {
-      calls.push(:hurry(course, limit))
+      calls.push(:hurry(course, limit, limit - times_to_cook[course]))
     }
   }
 
