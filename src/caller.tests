@@ -888,6 +888,62 @@ test "there's no hurry for a course that waits on an earlier one's delay" {
     == ["18:59:00 captain: hurry starter by 19:04:00 answer by 19:04:00"]
 }
 
+// Returns at 18:30, at a wedding whose beef is just a 2h roast, which keeps until 19:50.
+fn long_roast() -> Evening {
+  // This drops the jus, and the carving that comes after it.
+  lines = wedding_json.utf8_lossy().lines().filter(line => not line.contains("jus"))
+  written = lines.join("\n").replace(`"25m"},`, `"2h"}]},`)
+  menu = menu_file.parse(written) catch e { panic("{e.message}") }
+  var evening = Evening { caller: Caller.new(menu, 30s), now: at("17:30") }
+  _ = evening.run_until("18:30")
+  evening
+}
+
+test "a course whose delay would cost a later course's dish is hurried" {
+  var evening = long_roast()
+  evening.say("delay starter 11m")
+  expect evening.run_until("18:31") == [
+    "18:30:00 captain: plan starter 19:11:00",
+    "18:30:00 captain: plan main 21:50:01",
+    "18:30:00 chef: risk beef#1 until 19:50:00",
+    "18:30:00 captain: hurry starter by 19:10:00 answer by 18:55:00",
+  ]
+
+  evening.say("delay starter 19:10")
+  expect evening.run_until("19:50").filter(line => not line.contains("fire")) == [
+    "18:31:00 captain: plan starter 19:10:00",
+    "18:31:00 captain: plan main 19:50:00",
+    "18:31:00 chef: safe beef#1",
+    "19:10:00 captain: serve starter soup#1 scallops#1",
+    "19:50:00 captain: serve main beef#1 greens#1",
+  ]
+}
+
+test "an earlier course is only hurried if that alone would save the dish" {
+  var evening = long_roast()
+  (line, can_be_saved) = each(
+    ("delay main 19:50", true),
+    ("delay main 19:50:01", false),
+    ("due stock#1 18:55", true),
+    ("due stock#1 18:55:01", false),
+    ("due roast#1 19:30", true),
+    ("due roast#1 19:29:59", false),
+  )
+  for reply in [line, "delay starter 19:11"] { evening.say(reply) }
+  calls = evening.run_until("18:30")
+  expect calls.any(call => call.contains("risk beef#1"))
+  expect calls.any(call => call.contains("hurry")) == can_be_saved
+}
+
+test "a delay that puts two courses' dishes at risk brings one hurry, in time for both" {
+  var evening = long_roast()
+  _ = evening.run_until("18:58")
+  (roast_due, limit) = each(("19:32", "19:02:00"), ("19:40", "19:04:00"))
+  for line in ["due roast#1 {roast_due}", "delay starter 19:11"] { evening.say(line) }
+  expect warnings_in(evening.run_until("18:58"))[2..]
+    == ["18:58:00 captain: hurry starter by {limit} answer by {limit}"]
+}
+
 // Returns at 18:55:30, when a stray `done` has put the scallops at risk.
 fn stray_sear() -> Evening {
   var evening = Evening {}
