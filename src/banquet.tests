@@ -13,13 +13,16 @@ pub data Banquet {
   written: List<Job> = [],  // the same jobs, in the order that the menu gives them
 }
 
-// No chain of tasks is longer than this, so a worker that starts at midnight is never behind.
+// No chain of tasks in three courses is longer than this, so a worker that starts at midnight is
+// never behind with them.
 const lead_time = 300
 
-pub fn Banquet.random(edit rng: Rng) -> Banquet {
+// A crowded one has several courses cooking at once, so that one's delay costs another's dishes.
+pub fn Banquet.random(edit rng: Rng, is_crowded: Bool) -> Banquet {
   var banquet = Banquet {}
-  for course in 0..1 + rng.below(3) {
-    banquet.serve_at.push((banquet.serve_at.last() else lead_time) + 1 + rng.below(60))
+  (fewest_courses, longest_gap) = if is_crowded { (3, 8) } else { (1, 60) }
+  for course in 0..fewest_courses + rng.below(3) {
+    banquet.serve_at.push((banquet.serve_at.last() else lead_time) + 1 + rng.below(longest_gap))
     for _ in 0..rng.below(3) { banquet.add_job(edit rng, course, none) }
     for _ in 0..1 + rng.below(3) {
       name = "dish{banquet.plates.size}"

@@ -21,9 +21,9 @@ pub data Kitchen {
   refused: List<Text> = [],  // what the worker must say of the lines that it ignores
 }
 
-pub fn Kitchen.new(seed: u32, chaos_until: Int = 0) -> Kitchen {
+pub fn Kitchen.new(seed: u32, chaos_until: Int = 0, is_crowded: Bool = false) -> Kitchen {
   var rng = random.new(seed)
-  chosen = Banquet.random(edit rng)
+  chosen = Banquet.random(edit rng, is_crowded)
   Kitchen { rng, referee: Referee.new(chosen), model: Model.new(chosen), chaos_until }
 }
 

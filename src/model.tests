@@ -14,7 +14,8 @@ data Order {
   done_at: Int? = none,
 }
 
-pub data Hurry { course: Int, limit: Int, answer_by: Int }
+// It's about the batches at risk in the courses from `course` to `last`.
+pub data Hurry { course: Int, last: Int, limit: Int, answer_by: Int }
 
 pub type Model {
   banquet: Banquet,
@@ -305,6 +306,30 @@ fn Model.last_chance(self, course: Int, at: Int) -> Int {
   at - latest(@banquet.jobs.filter(job => job.course == course).map(job => @time_to_cook(job)))
 }
 
+// Tries a `delay` of the course to that time, to see if it saves every batch up to the last course.
+fn Model.try_hurry(self, course: Int, last: Int, at: Int, now: Int) -> Hurry? {
+  if at < @banquet.serve_at[course] { return none }
+  var hurried = copy self
+  hurried.room_ready[course] = at
+  times = hurried.serving_times(now)
+  for plate in @banquet.plates.filter(plate => course <= plate.course <= last) {
+    if @risk(plate, times[plate.course], now) is not none { return none }
+  }
+
+  var answer_by = at
+  for other in course..=last { answer_by = min(answer_by, @last_chance(other, times[other])) }
+  Hurry { course, last, limit: at, answer_by }
+}
+
+// A course that's owed several gets one, with the earliest of each time.
+fn Model.owe(edit self, hurry: Hurry) {
+  edit owed = @hurries.first_where(other => other.course == hurry.course)
+    else return @hurries.push(hurry)
+  owed.last = max(owed.last, hurry.last)
+  owed.limit = min(owed.limit, hurry.limit)
+  owed.answer_by = min(owed.answer_by, hurry.answer_by)
+}
+
 fn Model.warning_calls(edit self, course: Int, planned: Int, now: Int) -> List<Text> {
   var calls = List<Text>()
   plates = @banquet.plates.filter(plate => plate.course == course)
@@ -329,7 +354,12 @@ fn Model.warning_calls(edit self, course: Int, planned: Int, now: Int) -> List<T
     var undelayed = copy self
     undelayed.room_ready[course] = @banquet.serve_at[course]
     if undelayed.serving_times(now)[course] <= limit {
-      @hurries.push(Hurry { course, limit, answer_by: @last_chance(course, limit) })
+      @owe(Hurry { course, last: course, limit, answer_by: @last_chance(course, limit) })
+    }
+
+    for earlier in @served_at.size..course {
+      at = limit - (@banquet.serve_at[course] - @banquet.serve_at[earlier])
+      if @try_hurry(earlier, course, at, now) is some(hurry) { @owe(hurry) }
     }
   }
 

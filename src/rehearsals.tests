@@ -7,8 +7,8 @@ import ./model { Hurry, patience }
 
 type Rehearsal { kitchen: Kitchen, caller: Caller, refused: List<Text> = [] }
 
-fn Rehearsal.new(seed: u32, chaos_until: Int = 0) -> Rehearsal {
-  staff = Kitchen.new(seed, chaos_until)
+fn Rehearsal.new(seed: u32, chaos_until: Int = 0, is_crowded: Bool = false) -> Rehearsal {
+  staff = Kitchen.new(seed, chaos_until, is_crowded)
   menu = menu_file.parse(staff.referee.banquet.json()) catch e { panic("{e.message}") }
   Rehearsal { kitchen: staff, caller: Caller.new(menu, 1s * patience) }
 }
@@ -45,12 +45,16 @@ fn Rehearsal.scrap(edit self) {
   @say(line)
 }
 
+fn Rehearsal.delay_until(edit self, course: Int, time: Int) {
+  @kitchen.referee.room_ready[course] = time
+  @kitchen.model.hear_delay(course, time)
+  @say("delay course{course} {clock_text(time)}")
+}
+
 // The captain answers within the second whose calls were the last to be made.
 fn Rehearsal.obey(edit self, course: Int, limit: Int) {
   @kitchen.now -= 1
-  @kitchen.referee.room_ready[course] = limit
-  @kitchen.model.hear_delay(course, limit)
-  @say("delay course{course} {clock_text(limit)}")
+  @delay_until(course, limit)
 }
 
 // Plays a banquet with delays and scraps, until one of the hurries that they bring.
@@ -163,9 +167,10 @@ test "a captain who hurries a course as asked saves all its dishes" (seed: u32) 
 
 test "a hurry that's obeyed at any time up to its answer time saves all that it was about" (
   seed: u32,
+  is_crowded: Bool,
   is_last_second: Bool,
 ) {
-  var rehearsal = Rehearsal.new(seed)
+  var rehearsal = Rehearsal.new(seed, is_crowded: is_crowded)
   hurry = rehearsal.run_until_hurried() else return
   before = copy rehearsal.kitchen.referee
   time_to_answer = hurry.answer_by - (rehearsal.kitchen.now - 1)
@@ -178,8 +183,26 @@ test "a hurry that's obeyed at any time up to its answer time saves all that it 
 
   after = rehearsal.kitchen.referee
   expect after.served_at[hurry.course] == hurry.limit
-  for plate in after.banquet.plates.filter(plate => plate.course == hurry.course) {
+  for plate in after.banquet.plates.filter(plate => hurry.course <= plate.course <= hurry.last) {
     expect after.batch(plate.name) == before.batch(plate.name)
+  }
+}
+
+test "the right course is hurried, whichever courses are delayed and cooking" (
+  seed: u32,
+  is_noisy: Bool,
+) {
+  var rehearsal = Rehearsal.new(seed, chaos_until: if is_noisy { 700 } else { 0 }, is_crowded: true)
+  for end in 270..400 by 2 {
+    rehearsal.run_until(end)
+
+    // The room is ready after all, so that the next delays bring fresh warnings.
+    for course in rehearsal.kitchen.referee.served_at.size..rehearsal.kitchen.model.room_ready.size {
+      rehearsal.delay_until(course, rehearsal.kitchen.referee.banquet.serve_at[course])
+    }
+
+    rehearsal.run_until(end + 1)
+    while rehearsal.kitchen.rng.below(2) == 0 { rehearsal.delay() }
   }
 }
 
