@@ -35,7 +35,8 @@ None.
 - A batch's risk goes by its course's time in the plan, even if that has moved too little for the
   captain to be told. Lines that are heard together bring only the warnings that hold after the last.
 - For a `hurry`, a course still can't go before its time on the menu, or too soon after the course
-  before it, which keeps its own delay.
+  before it, which keeps its own delay. So if two courses' delays would each cost a dish, that dish
+  brings no `hurry`, even once one of them has been shortened, unless it gets another `risk`.
 - A `hurry`'s answer time leaves out a task that's fired in the same round of calls. It counts any other
   unfired prep, even if another course will have that fired sooner, so a later answer sometimes works.
 - A `scrap` counts from when it's heard, so a `done` just behind it doesn't save its task from a

@@ -107,6 +107,11 @@ its batches at risk, if the course could be planned for that time or sooner but 
 A `delay` to that time works until the answer time, if the cooks keep to their times. That's the first
 time, less the longest chain of unfired tasks that the course needs, including prep.
 
+An earlier unserved course can get the `hurry` instead, for that limit less the menu's time between the
+two. It does if a `delay` to that time would be taken, and would alone leave no batch at risk in those
+two courses or any between. Its answer time is the earliest that any of them would then need. A course
+that's owed several at once gets one, with the earliest of each time.
+
 **A silent station** goes on being called. While a task is stalled, the last task of each dish in its
 course and the later ones is held back, so that no more food is finished only to spoil. Anyone, such
 as the chef, may answer for the station.
@@ -229,7 +234,8 @@ checked once, when the menu has been read. Indexes that aren't proved are checke
 - That a course is planned no later than it has to be, and around its remakes, and that tasks are
   fired and courses served at their planned times.
 - That every course goes out, however wrong the menu's lengths are, if the cooks are consistent.
-- What the captain is told of the plan, including each `hurry`, and when the chef is told of a stall.
+- What the captain is told of the plan, including each `hurry` and that obeying it in time saves its
+  batches, and when the chef is told of a stall.
 - That a `risk` gives the exact limit, and that a warning comes only when it's called for.
 - That a reply is refused if a `scrap` kept its ticket from being fired, and when an `undo` for an older
   batch is refused.
@@ -243,5 +249,6 @@ the whole command, which they also suspend. A referee checks the rules from the 
 model says just which calls are due in each second.
 
 Scripts serve a menu of 200,000 tasks, take back a `done` for as many, scrap 100,000 dishes that are at
-risk, stop the program while its output is stuck, run it while its standard error is, and suspend it
-while replies wait in a pipe or a terminal. That a station cooks a ticket once is up to it.
+risk, save as many courses with one `hurry`, stop the program while its output is stuck, run it while its
+standard error is, and suspend it while replies wait in a pipe or a terminal. That a station cooks a
+ticket once is up to it.

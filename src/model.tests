@@ -317,14 +317,17 @@ fn Model.try_hurry(self, course: Int, last: Int, at: Int, now: Int) -> Hurry? {
   }
 
   var answer_by = at
-  for other in course..=last { answer_by = min(answer_by, @last_chance(other, times[other])) }
+  for other in course..=last {
+    answer_by = min(answer_by, @last_chance(other, times[other]))
+  }
+
   Hurry { course, last, limit: at, answer_by }
 }
 
 // A course that's owed several gets one, with the earliest of each time.
 fn Model.owe(edit self, hurry: Hurry) {
-  edit owed = @hurries.first_where(other => other.course == hurry.course)
-    else return @hurries.push(hurry)
+  edit owed =
+    @hurries.first_where(other => other.course == hurry.course) else return @hurries.push(hurry)
   owed.last = max(owed.last, hurry.last)
   owed.limit = min(owed.limit, hurry.limit)
   owed.answer_by = min(owed.answer_by, hurry.answer_by)

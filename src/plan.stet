@@ -7,9 +7,8 @@ import ./times { Time }
 pub data Plan {
   serve_at: List<Time>,  // for each course
   start_at: List<Time>,  // for each task, though it only matters for those that are waiting
-  limits: List<Time?>,   // for each dish, how long it will keep, once all its tasks have been fired
-  // For each course, the soonest that it could go but for its own delay, if no dish spoiled first.
-  undelayed: List<Time>,
+  limits: List<Time?>,  // for each dish, how long it will keep, once all its tasks have been fired
+  cooked_at: List<Time>,  // for each course, the soonest that all its tasks could be done
 }
 
 pub fn make(board: Board, now: Time) -> Plan {
@@ -57,7 +56,7 @@ pub fn make(board: Board, now: Time) -> Plan {
     start_at[task] = max(start_at[task], now + times.tick)
   }
 
-  Plan { serve_at, start_at, limits, undelayed: undelayed_times(board, cooked_at, serve_at) }
+  Plan { serve_at, start_at, limits, cooked_at }
 }
 
 // The time that a `delay` with a length counts from. Once the room is late, the plan may be waiting
@@ -159,13 +158,6 @@ fn course_finishes(board: Board, finishes: [Time], now: Time) -> List<Time> {
 fn after_gap(courses: [Course], serve_at: [Time], course: Size, at: Time) -> Time {
   if course == 0 { return at }
   max(at, serve_at[course - 1] + (courses[course].serve_at - courses[course - 1].serve_at))
-}
-
-fn undelayed_times(board: Board, cooked_at: [Time], serve_at: [Time]) -> List<Time> {
-  courses = board.menu.courses
-  List.filled_by(courses.size, course => {
-    after_gap(courses, serve_at, course, max(cooked_at[course], courses[course].serve_at))
-  })
 }
 
 fn serving_times(board: Board, cooked_at: [Time], limits: [Time?]) -> List<Time> {
