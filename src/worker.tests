@@ -3,7 +3,7 @@ import exec { Exec, FakeExec }
 import fake_net
 import sim
 import system { FakeLog, FakeStdin }
-import ./fixtures { tea_json }
+import ./fixtures { UpsetClock, tea_json }
 import ./menu_file
 
 // Takes 15 seconds over the call that fires the toast, which is made 10 seconds into the run.
@@ -84,4 +84,12 @@ test "a stop's report has a batch as spoiled if its scrap was still in the inbox
     "16:00:05 chef: unanswered brown#1 at grill",
     "16:00:05 chef: spoiled toast#1",
   ]
+}
+
+test "a suspend counts once, whichever read of the clocks it comes before"
+    with Clock = UpsetClock {} {
+  Clock.upsets[each(2..90)] = :suspend(4s)
+  for tenths in 1..10 { Stdin.after(100ms * tenths, "\n") }
+  run_tea(2.5s)
+  expect Stdout.lines.has("15:59:46 chef: stopped before tea")
 }
