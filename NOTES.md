@@ -27,6 +27,7 @@ None.
 13. A `done` time without seconds never makes a dish seem fresher than it is.
 14. If the cooks keep to their times and nothing else changes, obeying a `hurry` by its answer time saves
     every batch that it was about.
+15. A suspend never puts the kitchen's clock ahead.
 
 ## Other rules
 - "Exactly one remake order" is one for each batch that spoils, so a spoiled remake gets its own.

@@ -240,8 +240,8 @@ checked once, when the menu has been read. Indexes that aren't proved are checke
 - That a reply is refused if a `scrap` kept its ticket from being fired, and when an `undo` for an older
   batch is refused.
 - Reading menus and replies, and writing the calls.
-- The clock and its start, the timing of replies behind a slow reader, hearing the lines that waited
-  while the worker was suspended, and stopping.
+- The clock and its start, that a suspend counts once wherever it falls, the timing of replies behind a
+  slow reader, hearing the lines that waited while the worker was suspended, and stopping.
 
 The tests play random banquets with lost, late and repeated lines, true and false `due`s, stray
 `done`s, times with no seconds, `undo`s, scraps, delays and stops, both against the caller and through

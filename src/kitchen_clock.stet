@@ -1,10 +1,16 @@
 // The time in the kitchen, which never goes backward and never stands still.
 import ./times { Time }
 
-// What the machine's two clocks said at one instant.
-pub data Reading { wall: Moment, steady: MonotonicTime }
+// What the machine's two clocks said. The worker can be suspended between them, so the wall clock
+// was read as much as `gap` before the steady one.
+pub data Reading { wall: Moment, steady: MonotonicTime, gap: Duration = 0s }
 
-pub fn read() -> Reading { Reading { wall: Clock.now(), steady: Clock.monotonic() } }
+pub fn read() -> Reading {
+  before = Clock.monotonic()
+  wall = Clock.now()
+  steady = Clock.monotonic()
+  Reading { wall, steady, gap: steady - before }
+}
 
 pub type KitchenClock {
   start: Reading,
@@ -34,9 +40,12 @@ pub fn KitchenClock.exact_time_at(edit self, reading: Reading) -> Time {
 
   @latest = reading.steady
   @skipped += max(lead - @lead, 0s)
+  @lead = max(@lead, lead)
 
-  // A smaller step back is only the gap between reading the two clocks, which mustn't add up.
-  if lead > @lead or lead <= @lead - times.tick { @lead = lead }
+  // The true lead may be more by the whole gap. Taking that for a step back would make the next
+  // reading look like a sleep. Nor must the rounding of the two clocks add up.
+  most_lead = lead + reading.gap
+  if most_lead <= @lead - times.tick { @lead = most_lead }
   @exact_time(reading)
 }
 
