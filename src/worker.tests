@@ -93,3 +93,26 @@ test "a suspend counts once, whichever read of the clocks it comes before"
   run_tea(2.5s)
   expect Stdout.lines.has("15:59:46 chef: stopped before tea")
 }
+
+// The line is sent just as the machine goes to sleep, at 15:59:41. The brew's pot holds for a
+// minute.
+test "a suspend while a done is being timed doesn't hide a sleep that it waited through"
+    with Clock = UpsetClock {} {
+  reads_later = each(1..30)
+  Stdin.after(1035ms, "done brew#1\n")
+  _ = tasks.all(
+    () => run_tea(2.5s),
+    () => {
+      _ = tasks.sleep(1005ms)
+      next_read = Clock.reads
+      Clock.upsets[next_read] = :sleep(4s)
+      Clock.upsets[next_read + reads_later] = :suspend(4s)
+    },
+  )
+
+  if Stdout.lines.join("\n").cut_text("holding pot#1 until ").1 is some(limit) {
+    expect limit <= "16:00:46"
+  } else {
+    expect Stdout.lines.has("16:00:05 chef: unanswered brew#1 at urn")
+  }
+}
