@@ -3,7 +3,7 @@
 import io
 import tasks
 import ./caller { max_wait }
-import ./kitchen_clock { KitchenClock, Reading }
+import ./kitchen_clock { KitchenClock }
 import ./times { Time }
 
 // How long a read waits before the input counts as empty.
@@ -21,9 +21,10 @@ pub fn Input.new() -> Input {
   Input { stopwatch: KitchenClock.new(kitchen_clock.read(), 0s) }
 }
 
-// The longest that the latest chunk can have waited, by the time of this reading.
-pub fn Input.wait_at(edit self, reading: Reading) -> Duration {
-  @stopwatch.exact_time_at(reading) - @empty_at
+// The longest that the latest chunk can have waited until now. It takes a reading of its own, since
+// a suspend in the middle of one can hide a sleep until the next.
+pub fn Input.longest_wait(edit self) -> Duration {
+  @stopwatch.exact_time_at(kitchen_clock.read()) - @empty_at
 }
 
 // Returns none at the end of the input.

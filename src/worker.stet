@@ -63,9 +63,7 @@ fn listen() -> io.Error? {
     var line = lines.line()
     if lines.number == 1 { line = line.strip_prefix(byte_order_mark) else line }
     reading = kitchen_clock.read()
-    if not queue.put(inbox, Heard { line, reading, waited: replies.wait_at(reading) }) {
-      return none
-    }
+    if not queue.put(inbox, Heard { line, reading, waited: replies.longest_wait() }) { return none }
   }
 }
 
