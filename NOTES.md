@@ -1,7 +1,11 @@
 # Notes
 
 ## Open questions
-None.
+- **Is a cook who is late, but true to a `due`, keeping to time for rule 14?** It's read as no. It only
+  matters if an earlier course is waiting on a dish's third or later batch, while the batch before is
+  still cooking and will take longer than it was given. Once that's done, the remake is given the longer
+  time, the earlier course slips, and an obeyed `hurry` can fail. Closing that would change the plan,
+  which would have to foresee a remake's length from a `due`.
 
 ## Rules that must always hold
 1. No task fires before its prerequisites have finished.

@@ -50,7 +50,7 @@ station cooks each ticket once,** however often it's called.
 | `chef: risk scallops#1 until TIME` | It only keeps until then, which is before its course's planned time. |
 | `chef: safe scallops#1` | It's no longer at risk. |
 | `captain: plan starter TIME` | The course is now expected at this time. |
-| `captain: hurry starter by TIME answer by TIME` | Its delay will cost a dish, unless it goes out by the first time. Send that `delay` by the second. |
+| `captain: hurry starter by TIME answer by TIME` | Its delay will cost a dish, unless it goes out by the first time. That `delay` is needed by the answer time. |
 | `captain: serve starter soup#1 scallops#2` | Take it out. |
 
 | Reply, on standard input | Meaning |
@@ -142,6 +142,8 @@ its calls can't be written. After a signal, it ends by that signal.
 - A course is only sure to go out if its `done` times are exact to the second. One with no seconds is
   still taken for a dish that holds 2m or more, or as a second report. It can make the dish seem up to
   59s older, and its task that much shorter in the next batch, which can cost remakes.
+- A `hurry` goes by the plan for the courses before it. One of those can still slip if a task takes
+  longer than it was given, even after a true `due`, since that can lengthen its dish's remake.
 - A stray `done` can't be taken back once it has had a course served, or a task fired that needs it.
   Either can happen at once. The chef can still `scrap` the dish that was started too soon.
 - Stations have no capacity. To keep two tasks of a dish apart, make one come after the other.
@@ -202,8 +204,8 @@ reaches its rule, with the time that it gave, is only tested.
 - A `done` with no time is refused if it may have waited more than 5 seconds, and otherwise stands
   for the time when it was heard. Finding how long it may have waited is only tested.
 - A `done` with no seconds is refused if its ticket is under way and its dish holds less than 2m. Where
-  it's taken, its task is on record as done no later than the start of that minute. Telling whether a
-  time has seconds is only tested.
+  it's taken for the latest batch, its task is on record as done no later than the start of that minute.
+  Telling whether a time has seconds is only tested.
 - Any other `done` for a fired task of the latest batch is taken, unless its time is impossible. The
   task is then on record as done no later than that.
 - A `due` for work that's under way is taken, unless its time has passed. It acknowledges the work,

@@ -217,7 +217,7 @@ fn Caller.time_of_done(self, ticket: Ticket, given: Finished, at: Time, waited: 
   }
 }
 
-// A second report never does, since it may be what shows that the food is too old.
+// A second report is taken without seconds, since it may be what shows that the food is too old.
 fn Caller.needs_seconds(self, ticket: Ticket) -> Bool {
   @board.work_for(ticket) is not none
     and @board.menu.tasks[ticket.task].dish is some(dish)
@@ -470,7 +470,7 @@ fn Caller.follow_plan(edit self, now: Time) -> List<Call> {
   news = @announce(timing)
   alerts = @warnings.update(@board, timing)
   fires = @fire_tasks(timing, now)
-  hurries = warnings.hurry(@board, timing, alerts)  // What was just fired needs no answer.
+  hurries = warnings.hurry(@board, timing, alerts)  // Answer times leave out what was just fired.
 
   // The warnings came before the fires, so show that no dish at risk has just had a task fired.
   prove every id, task in @board.menu.tasks {
