@@ -144,8 +144,12 @@ its calls can't be written. After a signal, it ends by that signal.
   59s older, and its task that much shorter in the next batch, which can cost remakes.
 - A `hurry` goes by the plan for the courses before it. One of those can still slip if a task takes
   longer than it was given, even after a true `due`, since that can lengthen its dish's remake.
+- A late `done` with no time in a second batch makes that task too long in the third.
 - A stray `done` can't be taken back once it has had a course served, or a task fired that needs it.
   Either can happen at once. The chef can still `scrap` the dish that was started too soon.
+- After a stray `done` on prep, a `scrap` can fire the dish again at once on the same prep. The way out
+  is `delay`, then `scrap`, then `undo`.
+- A task with a stray `done` gets no `cancel` when its batch is scrapped, unless the `undo` comes first.
 - Stations have no capacity. To keep two tasks of a dish apart, make one come after the other.
 - A course is served when `serve` is called. If that reaches the captain late, as on a paused terminal,
   a dish that spoils meanwhile gets no remake.
@@ -155,6 +159,7 @@ its calls can't be written. After a signal, it ends by that signal.
 - A `due` with a length counts from when it's heard, however long it waited, and isn't refused for
   that. So after a suspend, its due time, and a warning that goes by it, can be late until the `done`
   comes.
+- A signal sent during a suspend gives a report without the lines that were waiting.
 - Summer time isn't followed. For the rest of the night that it changes, the times in calls and replies
   are an hour off the wall clock.
 - A restart begins afresh. It fires the first batch's tickets again, knows of no delay or remake, and
