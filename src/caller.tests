@@ -1,8 +1,8 @@
-import ./fixtures { fish_and_chips_json, wedding, wedding_json }
-import ./menu_file
+import ./fixtures {
+  at, fish_and_chips_json, one_course_json, one_task_dish, read_menu, wedding, wedding_json,
+  wedding_with_beef,
+}
 import ./times
-
-fn at(text: Str) -> Time { times.parse_time(text) else panic("{text} isn't a time") }
 
 // The wedding, with cooks who answer at once and finish on time.
 type Evening {
@@ -265,7 +265,7 @@ test "work that's long overdue stalls its course too" {
 
 test "a stall in a later course doesn't hold up an earlier one" {
   var evening = Evening {
-    caller: Caller.new(menu_file.parse(wedding_json.replace("25m", "2h")), 30s),
+    caller: Caller.new(read_menu(wedding_json.replace("25m", "2h")), 30s),
     now: 17h,
     ignored: ["roast#1"],
   }
@@ -388,9 +388,8 @@ test "a second report with an impossible time is refused too, and spoils nothing
 
 // The menu gives the fish and the chips 15m each, and both hold for 3m.
 fn fish_and_chips(bake_takes: Duration) -> Evening {
-  menu = menu_file.parse(fish_and_chips_json) catch e { panic("{e.message}") }
   Evening {
-    caller: Caller.new(menu, 30s),
+    caller: Caller.new(read_menu(fish_and_chips_json), 30s),
     now: at("18:40"),
     really_takes: Map.of_pairs([("bake", bake_takes)]),
   }
@@ -463,21 +462,11 @@ test third_bake {
   [("19:03:20", "done bake#2 19:03")]                                 => 1s
 }
 
-fn one_task_dish(name: Str, holds: Str, task: Str, takes: Str) -> Text {
-  tasks = "[\{\"name\": \"{task}\", \"station\": \"oven\", \"takes\": \"{takes}\"}]"
-  "\{\"name\": \"{name}\", \"holds\": \"{holds}\", \"tasks\": {tasks}}"
-}
-
-fn dessert(dishes: [Text]) -> Caller {
-  course = "\{\"name\": \"dessert\", \"serve_at\": \"19:00\", \"dishes\": [{dishes.join(",")}]}"
-  menu = menu_file.parse("\{\"courses\": [{course}]}") catch e { panic("{e.message}") }
-  Caller.new(menu, 30s)
-}
-
 // Returns at 19:00:40, when the souffle is due and hasn't been reported yet.
 fn souffle_due(holds: Str) -> Evening {
+  souffle = one_task_dish("souffle", holds, "bake", "oven", takes: "1m")
   var evening = Evening {
-    caller: dessert([one_task_dish("souffle", holds, "bake", "1m")]),
+    caller: Caller.new(read_menu(one_course_json("dessert", "19:00", [souffle])), 30s),
     now: at("18:59:40"),
     ignored: ["bake#1"],
   }
@@ -510,11 +499,12 @@ test "a second report needs no seconds, and means the start of its minute" {
 }
 
 test "two dishes don't spoil in turn for want of seconds" {
+  dessert = one_course_json("dessert", "19:00", [
+    one_task_dish("souffle", holds: "90s", "bake", "oven", takes: "3m"),
+    one_task_dish("crepe", holds: "90s", "fry", "oven", takes: "2m"),
+  ])
   var evening = Evening {
-    caller: dessert([
-      one_task_dish("souffle", "90s", "bake", "3m"),
-      one_task_dish("crepe", "90s", "fry", "2m"),
-    ]),
+    caller: Caller.new(read_menu(dessert), 30s),
     now: at("18:57"),
     really_takes: Map.of_pairs([("bake", 1m), ("fry", 1m)]),
     omits_seconds: true,
@@ -878,7 +868,7 @@ test "there's no hurry if the kitchen or the menu would keep the course too late
 }
 
 test "there's no hurry for a course that waits on an earlier one's delay" {
-  menu = menu_file.parse(wedding_json.replace("19:40", "19:01"))
+  menu = read_menu(wedding_json.replace("19:40", "19:01"))
   var evening = Evening { caller: Caller.new(menu, 30s) }
   _ = evening.run_until("18:59")
   for line in ["delay starter 19:06", "delay main 19:08"] { evening.say(line) }
@@ -890,10 +880,7 @@ test "there's no hurry for a course that waits on an earlier one's delay" {
 
 // Returns at 18:30, at a wedding whose beef is just a 2h roast, which keeps until 19:50.
 fn long_roast() -> Evening {
-  // This drops the jus, and the carving that comes after it.
-  lines = wedding_json.utf8_lossy().lines().filter(line => not line.contains("jus"))
-  written = lines.join("\n").replace(`"25m"},`, `"2h"}]},`)
-  menu = menu_file.parse(written) catch e { panic("{e.message}") }
+  menu = wedding_with_beef(one_task_dish("beef", holds: "10m", "roast", "oven", takes: "2h"))
   var evening = Evening { caller: Caller.new(menu, 30s), now: at("17:30") }
   _ = evening.run_until("18:30")
   evening
@@ -1075,7 +1062,7 @@ test "an undo is refused once a task that needs it has been fired" {
 }
 
 test "a later course's work stands in the way of an undo of prep too" {
-  menu = menu_file.parse(wedding_json.replace("19:40", "19:01"))
+  menu = read_menu(wedding_json.replace("19:40", "19:01"))
   var evening = Evening { caller: Caller.new(menu, 30s) }
   expect evening.run_until("18:46").has("18:46:00 stove: fire jus#1 due 18:56:00")
   evening.say("scrap soup#1")

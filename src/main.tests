@@ -3,7 +3,9 @@ import tasks
 import time
 import server/scenarios { CommandResult, HostProcess, move_clock, run_command, start_command, wait }
 import ./banquet { clock_text }
-import ./fixtures { tea_json, toast_json, wedding_json }
+import ./fixtures {
+  WrittenCourse, menu_json, one_course_json, one_task_dish, tea_json, toast_json, wedding_json,
+}
 import ./kitchen { Kitchen, ignored, too_old }
 import ./model { patience }
 
@@ -408,12 +410,10 @@ test "a prompt answer to the first calls after a suspend is taken" with scenario
   })
 }
 
-// Its pie takes 25m.
+const pie = one_task_dish("pie", holds: "10m", "bake", "oven", takes: "25m")
+
 fn write_supper(serve_at: Str) {
-  bake = `{"name": "bake", "station": "oven", "takes": "25m"}`
-  pie = "\{\"name\": \"pie\", \"holds\": \"10m\", \"tasks\": [{bake}]}"
-  course = "\{\"name\": \"supper\", \"serve_at\": \"{serve_at}\", \"dishes\": [{pie}]}"
-  scenarios.write_file("supper", "\{\"courses\": [{course}]}")
+  scenarios.write_file("supper", one_course_json("supper", serve_at, [pie]))
 }
 
 // Runs the supper with no input.
@@ -570,10 +570,10 @@ test "an undo for a task that isn't done changes nothing" with scenarios {
 test "a start that's too late for the menu brings no warning, however briefly its dishes hold"
     with scenarios {
   in_kitchen(() => {
-    pie = `{"name": "pie", "holds": "1s", "tasks": [{"name": "bake", "station": "oven", "takes": "25m"}]}`
-    peas = `{"name": "peas", "holds": "1s", "tasks": [{"name": "boil", "station": "stove", "takes": "5m"}]}`
-    course = "\{\"name\": \"supper\", \"serve_at\": \"19:00\", \"dishes\": [{pie}, {peas}]}"
-    scenarios.write_file("supper", "\{\"courses\": [{course}]}")
+    scenarios.write_file("supper", one_course_json("supper", "19:00", [
+      one_task_dish("pie", holds: "1s", "bake", "oven", takes: "25m"),
+      one_task_dish("peas", holds: "1s", "boil", "stove", takes: "5m"),
+    ]))
     expect run_command("supper --clock 18:50") == stopped_with([
       "18:50:00 captain: plan supper 19:15:00",
       "18:50:00 oven: fire bake#1 due 19:15:00",
@@ -616,11 +616,11 @@ test "a length counts from the plan if the room was to be ready on time" with sc
 test "a further length counts from the gap after the course before, if that's later"
     with scenarios {
   in_kitchen(() => {
-    pie = `{"name": "pie", "holds": "10m", "tasks": [{"name": "bake", "station": "oven", "takes": "25m"}]}`
-    pudding = `{"name": "pudding", "holds": "10m", "tasks": [{"name": "steam", "station": "stove", "takes": "2h20m"}]}`
-    first = "\{\"name\": \"supper\", \"serve_at\": \"19:00\", \"dishes\": [{pie}]}"
-    second = "\{\"name\": \"sweet\", \"serve_at\": \"19:40\", \"dishes\": [{pudding}]}"
-    scenarios.write_file("supper", "\{\"courses\": [{first}, {second}]}")
+    pudding = one_task_dish("pudding", holds: "10m", "steam", "stove", takes: "2h20m")
+    scenarios.write_file("supper", menu_json([
+      WrittenCourse { name: "supper", serve_at: "19:00", dishes: [pie] },
+      WrittenCourse { name: "sweet", serve_at: "19:40", dishes: [pudding] },
+    ]))
     input = "delay sweet 19:45\ndelay supper 19:30\ndelay sweet 15m\n"
     expect run_command("supper --clock 18:00", input: input) == stopped_with([
       "18:00:00 captain: plan supper 19:30:00",

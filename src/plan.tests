@@ -1,9 +1,7 @@
 import ./board { Ticket }
-import ./fixtures { task, wedding, wedding_json }
+import ./fixtures { at, task, wedding, wedding_json }
 import ./menu_file
 import ./times
-
-fn at(text: Str) -> Time { times.parse_time(text) else panic("{text} isn't a time") }
 
 fn Board.start(edit self, name: Str, time: Str) -> Ticket {
   @fire(task(name), at(time)) else panic("{name} can't fire")

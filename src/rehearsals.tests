@@ -1,15 +1,15 @@
 // Whole banquets, with these tests playing the cooks, the chef, the captain and the clock.
 import ./banquet { clock_text }
 import ./caller { Caller }
+import ./fixtures { read_menu }
 import ./kitchen { Kitchen, ignored }
-import ./menu_file
 import ./model { Hurry, patience }
 
 type Rehearsal { kitchen: Kitchen, caller: Caller, refused: List<Text> = [] }
 
 fn Rehearsal.new(seed: u32, chaos_until: Int = 0, is_crowded: Bool = false) -> Rehearsal {
   staff = Kitchen.new(seed, chaos_until, is_crowded)
-  menu = menu_file.parse(staff.referee.banquet.json()) catch e { panic("{e.message}") }
+  menu = read_menu(staff.referee.banquet.json())
   Rehearsal { kitchen: staff, caller: Caller.new(menu, 1s * patience) }
 }
 
