@@ -4,7 +4,8 @@ import time
 import server/scenarios { CommandResult, HostProcess, move_clock, run_command, start_command, wait }
 import ./banquet { clock_text }
 import ./fixtures {
-  WrittenCourse, menu_json, one_course_json, one_task_dish, tea_json, toast_json, wedding_json,
+  WrittenCourse, WrittenDish, WrittenTask, menu_json, one_course_json, one_task_dish, tea_json,
+  toast_json, wedding_json,
 }
 import ./kitchen { Kitchen, ignored, too_old }
 import ./model { patience }
@@ -135,7 +136,14 @@ test "--repeat sets how soon a call is repeated" with scenarios {
     process = start_command("tea --clock 15:59:40 --repeat 2s")
     wait(2.5s)
     expect process.stdout().lines()[2] == "15:59:42 urn: repeat brew#1 due 16:00:02"
-    expect run_command("tea --repeat 0s").stderr.contains("must be at least 1s")
+  })
+}
+
+test "nothing is called if --repeat is less than a second" with scenarios {
+  in_kitchen(() => {
+    result = supper("19:00", "--clock 18:00 --repeat 0s")
+    expect result.exit_code == 2 and result.stdout == ""
+    expect result.stderr.contains("must be at least 1s")
   })
 }
 
@@ -627,5 +635,86 @@ test "a further length counts from the gap after the course before, if that's la
       "18:00:00 captain: plan sweet 20:25:00",
       "18:00:00 chef: stopped before supper sweet",
     ])
+  })
+}
+
+test "a late start fires the prep at once, and moves every course" with scenarios {
+  in_kitchen(() => {
+    expect run_command("wedding --clock 18:30") == stopped_with([
+      "18:30:00 captain: plan starter 19:15:00",
+      "18:30:00 captain: plan main 19:55:00",
+      "18:30:00 stove: fire stock#1 due 19:00:00",
+      "18:30:00 chef: stopped before starter main",
+      "18:30:00 chef: unanswered stock#1 at stove",
+    ])
+  })
+}
+
+test "a delay to before the course's time on the menu is refused" with scenarios {
+  in_kitchen(() => {
+    expect run_command("wedding --clock 18:00", input: "delay main 19:39\n") == CommandResult {
+      ..stopped_with([
+        "18:00:00 captain: plan starter 19:00:00",
+        "18:00:00 captain: plan main 19:40:00",
+        "18:00:00 chef: stopped before starter main",
+      ]),
+      stderr: ignored("delay main 19:39", "that's before the course's time on the menu"),
+    }
+  })
+}
+
+test "a repeated length counts twice, with a byte-order mark, CR LF and a blank line"
+    with scenarios {
+  in_kitchen(() => {
+    input = "\u{feff}delay starter 10m\r\n\r\ndelay starter 10m\r\n"
+    expect run_command("wedding --clock 18:00", input: input) == stopped_with([
+      "18:00:00 captain: plan starter 19:20:00",
+      "18:00:00 captain: plan main 20:00:00",
+      "18:00:00 chef: stopped before starter main",
+    ])
+  })
+}
+
+// Its menu gives the carving first, though that comes after the roast.
+fn write_beef(roast_after: [Text]) {
+  beef = WrittenDish {
+    name: "beef",
+    holds: "10m",
+    tasks: [
+      WrittenTask { name: "carve", station: "pass", takes: "5m", after: ["roast"] },
+      WrittenTask { name: "roast", station: "oven", takes: "25m", after: roast_after },
+    ],
+  }
+
+  scenarios.write_file("beef", one_course_json("main", "19:00", [beef]))
+}
+
+test "a task can be written before the one that it needs" with scenarios {
+  in_kitchen(() => {
+    write_beef(roast_after: [])
+    expect run_command("beef --clock 18:30") == stopped_with([
+      "18:30:00 captain: plan main 19:00:00",
+      "18:30:00 oven: fire roast#1 due 18:55:00",
+      "18:30:00 chef: stopped before main",
+      "18:30:00 chef: unanswered roast#1 at oven",
+    ])
+  })
+}
+
+test "nothing is called if two tasks wait for each other" with scenarios {
+  in_kitchen(() => {
+    write_beef(roast_after: ["carve"])
+    expect run_command("beef --clock 18:00")
+      == refusal("beef: these tasks wait for each other: carve, roast")
+  })
+}
+
+test "nothing is called if a task comes after part of another dish" with scenarios {
+  in_kitchen(() => {
+    boil = WrittenTask { name: "boil", station: "stove", takes: "5m", after: ["bake"] }
+    peas = WrittenDish { name: "peas", holds: "5m", tasks: [boil] }
+    scenarios.write_file("supper", one_course_json("supper", "19:00", [pie, peas]))
+    expect run_command("supper --clock 18:00")
+      == refusal("supper: boil comes after bake, which isn't in its dish or in the prep so far")
   })
 }
