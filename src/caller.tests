@@ -1,72 +1,8 @@
 import ./fixtures {
-  at, fish_and_chips_json, one_course_json, one_task_dish, read_menu, wedding, wedding_json,
+  at, fish_and_chips_json, one_course_json, one_task_dish, read_menu, wedding_json,
   wedding_with_beef,
 }
-import ./times
-
-// The wedding, with cooks who answer at once and finish on time.
-type Evening {
-  caller: Caller = Caller.new(wedding(), 30s),
-  now: Time = 18h,
-  ignored: List<Text> = [],  // The cooks leave these tickets for the test to answer.
-  really_takes: Map<Text, Duration> = Map(),  // for the tasks that the menu is wrong about
-  omits_seconds: Bool = false,  // until the worker asks for them
-  cooking: List<(Text, Time)> = [],
-}
-
-fn Evening.say(edit self, line: Str) { @caller.hear(line, @now, waited: 0s) }
-
-fn Evening.report_done(edit self, ticket: Str) {
-  if not @omits_seconds { return @say("done {ticket}") }
-  line = "done {ticket} {times.show(@now)}"
-  @say(line.cut_last(':').0) catch refusal {
-    expect "{refusal.message}".contains("seconds")
-    @say(line)
-  }
-}
-
-// Moves the clock on, and returns the calls that were made meanwhile.
-fn Evening.run_until(edit self, end: Str) -> List<Text> {
-  var calls = List<Text>()
-  last = at(end)
-  loop {
-    for (ticket, due) in copy @cooking {
-      if due == @now { @report_done(ticket) }
-    }
-
-    for line in @caller.advance(@now) {
-      if line.words().list() is [_, _, "fire", ticket, _, due] and not @ignored.has(ticket) {
-        @say("ack {ticket}")
-        takes = @really_takes.get(ticket.cut('#').0) else (at(due) - @now)
-        @cooking.push((ticket, @now + takes))
-      }
-
-      calls.push(line)
-    }
-
-    if @now >= last { return calls }
-    @now += 1s
-  }
-}
-
-test "an evening that goes to plan" {
-  var evening = Evening {}
-  expect evening.run_until("19:40") == [
-    "18:00:00 captain: plan starter 19:00:00",
-    "18:00:00 captain: plan main 19:40:00",
-    "18:15:00 stove: fire stock#1 due 18:45:00",
-    "18:45:00 stove: fire simmer#1 due 19:00:00",
-    "18:45:00 larder: fire shuck#1 due 18:55:00",
-    "18:55:00 grill: fire sear#1 due 19:00:00",
-    "19:00:00 captain: serve starter soup#1 scallops#1",
-    "19:10:00 oven: fire roast#1 due 19:35:00",
-    "19:25:00 stove: fire jus#1 due 19:35:00",
-    "19:35:00 pass: fire carve#1 due 19:40:00",
-    "19:37:00 stove: fire blanch#1 due 19:40:00",
-    "19:40:00 captain: serve main beef#1 greens#1",
-  ]
-  expect evening.caller.is_finished()
-}
+import ./caller_tests/evening { Evening, warnings_in, without_nagging, without_plans }
 
 test "a dish that's done too soon is remade once, and its course waits for it" {
   var evening = Evening {}
@@ -82,195 +18,6 @@ test "a dish that's done too soon is remade once, and its course waits for it" {
     "19:09:31 grill: fire sear#2 due 19:14:31",
     "19:14:31 captain: serve starter soup#1 scallops#2",
   ]
-}
-
-test "a reply has to name a ticket that was fired" {
-  var evening = Evening {}
-  _ = evening.run_until("18:15")
-  verb = each("ack", "done", "undo")
-  ticket = each("stock", "stock#", "stock#0", "stock#2", "sear#1", "cake#1")
-  expect evening.say("{verb} {ticket}") fails Refusal.no_such_ticket
-  expect evening.say("done {ticket} 18:15") fails Refusal.no_such_ticket
-  expect evening.say("{verb} stock#1 please") fails Refusal.not_understood
-  expect evening.say(" ") succeeds
-}
-
-test "when a course slips, work that has started carries on, and the rest moves" {
-  var evening = Evening {}
-  _ = evening.run_until("18:50")
-  evening.say(each("delay starter 10m", "delay starter 19:10"))
-  expect evening.run_until("19:20") == [
-    "18:50:00 captain: plan starter 19:10:00",
-    "18:50:00 captain: plan main 19:50:00",
-    "19:05:00 grill: fire sear#1 due 19:10:00",
-    "19:10:00 captain: serve starter soup#1 scallops#1",
-    "19:20:00 oven: fire roast#1 due 19:45:00",
-  ]
-}
-
-test "long speeches get each spoiled dish one remake, timed for when they end" {
-  var evening = Evening {}
-  _ = evening.run_until("18:58")
-  evening.say("delay starter 1h")
-  expect evening.run_until("20:00") == [
-    "18:58:00 captain: plan starter 20:00:00",
-    "18:58:00 captain: plan main 20:40:00",
-    "18:58:00 chef: risk soup#1 until 19:20:00",
-    "18:58:00 chef: risk scallops#1 until 19:04:00",
-    "18:58:00 captain: hurry starter by 19:04:00 answer by 19:04:00",
-    "19:04:01 chef: remake scallops#2",
-    "19:04:01 captain: plan starter 20:00:00",
-    "19:20:01 chef: remake soup#2",
-    "19:20:01 captain: plan starter 20:00:00",
-    "19:45:00 stove: fire simmer#2 due 20:00:00",
-    "19:45:00 larder: fire shuck#2 due 19:55:00",
-    "19:55:00 grill: fire sear#2 due 20:00:00",
-    "20:00:00 captain: serve starter soup#2 scallops#2",
-  ]
-}
-
-test "if the speeches end sooner after all, nothing is wasted" {
-  var evening = Evening {}
-  _ = evening.run_until("18:58")
-  evening.say("delay starter 1h")
-  _ = evening.run_until("19:03")
-  evening.say("delay starter 19:00")
-  expect evening.run_until("19:03")
-    == ["19:03:00 captain: serve starter soup#1 scallops#1", "19:03:00 captain: plan main 19:43:00"]
-}
-
-test "a length is added to the course's latest time, which an earlier course may have moved" {
-  var evening = Evening {}
-  for line in ["delay starter 20m", "delay main 10m", "delay main 5s"] { evening.say(line) }
-  expect evening.run_until("18:00")[1] == "18:00:00 captain: plan main 20:10:05"
-}
-
-test "a further length counts from when the room was to be ready, and not from a remake" {
-  var evening = Evening {}
-  _ = evening.run_until("18:57")
-  evening.say("delay starter 5m")
-  expect evening.run_until("18:58") == [
-    "18:57:00 captain: plan starter 19:19:01",
-    "18:57:00 captain: plan main 19:59:01",
-    "18:57:00 chef: risk scallops#1 until 19:04:00",
-    "18:57:00 captain: hurry starter by 19:04:00 answer by 19:04:00",
-  ]
-
-  evening.say("delay starter 2m")
-  expect evening.run_until("18:58") == ["18:58:00 captain: plan starter 19:19:01"]
-
-  // The room's time, 19:07, has passed by now.
-  _ = evening.run_until("19:10")
-  evening.say("delay starter 10m")
-  expect evening.run_until("19:10") == ["19:10:00 captain: plan starter 19:20:00"]
-  expect evening.run_until("19:20").last() == "19:20:00 captain: serve starter soup#1 scallops#2"
-}
-
-test "a delay that makes no sense is refused" {
-  var evening = Evening {}
-  _ = evening.run_until("19:00")
-  expect evening.say("delay starter 5m") fails Refusal.already_served
-  expect evening.say("delay cake 5m") fails Refusal.no_such_course
-  expect evening.say("delay main 7:50") fails Refusal.too_early
-  expect evening.say("delay main {each("-5m", "5", "")}") fails Refusal.not_understood
-  expect evening.run_until("19:05").is_empty()
-}
-
-test "a delay of thousands of years only delays" {
-  var evening = Evening {}
-  _ = evening.run_until("18:15")
-  for _ in 0..3 { evening.say("delay starter 30000y") }
-  expect evening.run_until("19:00").all(line => line.contains("captain: plan"))
-}
-
-test "a call is repeated under the same ticket until it's acknowledged" {
-  var evening = Evening { ignored: ["stock#1"] }
-  _ = evening.run_until("18:15")
-  expect evening.run_until("18:16:10") == [
-    "18:15:30 stove: repeat stock#1 due 18:45:30",
-    "18:16:00 stove: repeat stock#1 due 18:46:00",
-    "18:16:00 captain: plan starter 19:01:00",
-    "18:16:00 captain: plan main 19:41:00",
-  ]
-
-  for _ in 0..3 { evening.say("ack stock#1") }
-  expect evening.run_until("18:45:59").is_empty()
-}
-
-test "a station is asked about overdue work until it's done" {
-  var evening = Evening { ignored: ["blanch#1"] }
-  _ = evening.run_until("19:37")
-  evening.say("ack blanch#1")
-  expect evening.run_until("19:40:40") == ["19:40:30 stove: check blanch#1"]
-  evening.say("ack blanch#1")
-  expect evening.run_until("19:41")
-    == ["19:41:00 stove: check blanch#1", "19:41:00 captain: plan main 19:41:00"]
-  evening.say("done blanch#1")
-  expect evening.run_until("19:45") == ["19:41:00 captain: serve main beef#1 greens#1"]
-}
-
-test "done also stands for a lost acknowledgment" {
-  var evening = Evening { ignored: ["stock#1"] }
-  _ = evening.run_until("18:15")
-  evening.say("done stock#1")
-  expect evening.run_until("18:44").is_empty()
-}
-
-// Leaves out the calls that go on for as long as a station is silent.
-fn without_nagging(calls: [Text]) -> List<Text> {
-  calls.filter(line => not line.words().any(word => word is "repeat" | "check" | "plan"))
-}
-
-test "the chef is told once of a silent station, and no remake is cooked until it answers" {
-  var evening = Evening { ignored: ["sear#1"] }
-  _ = evening.run_until("18:55")
-  calls = evening.run_until("21:00")
-  expect calls.has("21:00:00 grill: repeat sear#1 due 21:05:00")
-
-  // The soup was on already, so it spoils. Its second batch waits for the grill.
-  expect without_nagging(calls) == [
-    "18:56:30 chef: stalled sear#1 at grill",
-    "19:15:30 chef: risk soup#1 until 19:20:00",
-    "19:15:30 chef: risk scallops#1 until 19:24:30",
-    "19:20:01 chef: remake soup#2",
-  ]
-
-  // These scallops won't outlast a new soup, so the soup is timed for their remake.
-  evening.say("done sear#1")
-  expect without_nagging(evening.run_until("21:20")) == [
-    "21:04:01 chef: remake scallops#2",
-    "21:04:01 stove: fire simmer#2 due 21:19:01",
-    "21:04:01 larder: fire shuck#2 due 21:14:01",
-    "21:14:01 grill: fire sear#2 due 21:19:01",
-    "21:19:01 captain: serve starter soup#2 scallops#2",
-  ]
-}
-
-test "work that's long overdue stalls its course too" {
-  var evening = Evening { ignored: ["carve#1"] }
-  _ = evening.run_until("19:35")
-  evening.say("ack carve#1")
-  expect without_nagging(evening.run_until("21:00")) == [
-    "19:37:00 stove: fire blanch#1 due 19:40:00",
-    "19:41:30 chef: stalled carve#1 at pass",
-    "19:45:01 chef: remake greens#2",
-  ]
-
-  evening.say("done carve#1")
-  expect without_nagging(evening.run_until("21:03")) == [
-    "21:00:00 stove: fire blanch#2 due 21:03:00",
-    "21:03:00 captain: serve main beef#1 greens#2",
-  ]
-}
-
-test "a stall in a later course doesn't hold up an earlier one" {
-  var evening = Evening {
-    caller: Caller.new(read_menu(wedding_json.replace("25m", "2h")), 30s),
-    now: 17h,
-    ignored: ["roast#1"],
-  }
-
-  expect evening.run_until("19:00").has("19:00:00 captain: serve starter soup#1 scallops#1")
 }
 
 test "a handover lists what's finished, cooking, unanswered, holding and spoiled" {
@@ -307,24 +54,6 @@ test "a late report can say when the dish was really done" {
     "19:46:00 stove: fire blanch#2 due 19:49:00",
     "19:49:00 captain: serve main beef#1 greens#2",
   ]
-}
-
-test "an answer for an old batch doesn't stop the remake's call from being repeated" {
-  var evening = Evening { ignored: ["shuck#2"] }
-  _ = evening.run_until("18:55:30")
-  evening.say("done sear#1")
-  expect evening.run_until("18:59:40").has("18:59:31 larder: fire shuck#2 due 19:09:31")
-  evening.say(each("ack shuck#1", "done shuck#1"))
-  expect evening.run_until("19:00:01") == ["19:00:01 larder: repeat shuck#2 due 19:10:01"]
-}
-
-test "asking after overdue work doesn't move its due time" {
-  var evening = Evening { ignored: ["blanch#1"] }
-  _ = evening.run_until("19:37")
-  evening.say("ack blanch#1")
-  expect evening.run_until("19:41").has("19:40:30 stove: check blanch#1")
-  expect evening.caller.handover(at("19:41"))
-    .has("19:41:00 chef: cooking blanch#1 at stove due 19:40:00")
 }
 
 test "a report can give the present time, but not a second more" {
@@ -560,7 +289,7 @@ test "a due ends a stall, and the checks start afresh" {
     == "18:46:30 chef: stalled simmer#1 at stove"
 
   evening.say("due simmer#1 5m")
-  expect evening.run_until("19:26:30").filter(line => not line.contains("plan")) == [
+  expect without_plans(evening.run_until("19:26:30")) == [
     "19:20:00 grill: fire sear#1 due 19:25:00",
     "19:25:30 stove: check simmer#1",
     "19:26:00 stove: check simmer#1",
@@ -659,7 +388,7 @@ test "a scrap ends its batch's stall, and repeats no prep" {
   var evening = Evening { ignored: ["simmer#1"] }
   _ = evening.run_until("19:20")
   evening.say("scrap soup#1")
-  expect evening.run_until("19:35").filter(line => not line.contains("plan")) == [
+  expect without_plans(evening.run_until("19:35")) == [
     "19:20:00 stove: cancel simmer#1",
     "19:20:00 chef: remake soup#2",
     "19:20:00 stove: fire simmer#2 due 19:35:00",
@@ -742,10 +471,6 @@ test "the chef is warned of a dish that won't last, and again if it will spoil s
     "19:13:31 grill: fire sear#2 due 19:18:31",
     "19:18:31 captain: serve starter soup#1 scallops#2",
   ]
-}
-
-fn warnings_in(calls: [Text]) -> List<Text> {
-  calls.filter(line => line.words().get(2) is some("risk" | "safe" | "hurry"))
 }
 
 // Returns at 18:57, when the chef has been told that the scallops only keep until 19:04.
@@ -1018,7 +743,7 @@ test "the count toward a stall carries on after an undo, and the chef is told on
   _ = evening.run_until("18:20")
   evening.say("undo stock#1")
   expect evening.run_until("18:20").count(line => line.contains("stalled")) == told_after
-  expect evening.run_until("18:21").filter(line => not line.contains("plan")) == [
+  expect without_plans(evening.run_until("18:21")) == [
     "18:20:30 stove: repeat stock#1 due 18:50:30",
     "18:21:00 stove: repeat stock#1 due 18:51:00",
   ]
@@ -1073,7 +798,7 @@ test "prep's done can be taken back once what was started on it has been scrappe
   var evening = Evening {}
   _ = evening.run_until("18:45:10")
   for line in ["scrap soup#1", "undo stock#1"] { evening.say(line) }
-  expect evening.run_until("18:45:30").filter(line => not line.contains("plan")) == [
+  expect without_plans(evening.run_until("18:45:30")) == [
     "18:45:10 stove: cancel simmer#1",
     "18:45:10 chef: remake soup#2",
     "18:45:30 stove: check stock#1",
