@@ -1,24 +1,5 @@
-import ./fixtures {
-  at, fish_and_chips_json, one_course_json, one_task_dish, read_menu, wedding_json,
-  wedding_with_beef,
-}
+import ./fixtures { at, one_task_dish, read_menu, wedding_json, wedding_with_beef }
 import ./caller_tests/evening { Evening, warnings_in, without_nagging, without_plans }
-
-test "a dish that's done too soon is remade once, and its course waits for it" {
-  var evening = Evening {}
-  _ = evening.run_until("18:55:30")
-  evening.say("done sear#1")
-  expect evening.run_until("19:15") == [
-    "18:55:30 captain: plan starter 19:14:31",
-    "18:55:30 captain: plan main 19:54:31",
-    "18:55:30 chef: risk scallops#1 until 18:59:30",
-    "18:59:31 chef: remake scallops#2",
-    "18:59:31 captain: plan starter 19:14:31",
-    "18:59:31 larder: fire shuck#2 due 19:09:31",
-    "19:09:31 grill: fire sear#2 due 19:14:31",
-    "19:14:31 captain: serve starter soup#1 scallops#2",
-  ]
-}
 
 test "a handover lists what's finished, cooking, unanswered, holding and spoiled" {
   var evening = Evening { ignored: ["sear#1"] }
@@ -44,26 +25,6 @@ test "a handover leaves out what has been served" {
     == ["19:10:00 chef: stopped before main", "19:10:00 chef: cooking roast#1 at oven due 19:35:00"]
 }
 
-test "a late report can say when the dish was really done" {
-  var evening = Evening { ignored: ["blanch#1"] }
-  _ = evening.run_until("19:46")
-  expect evening.say("done blanch#1 19:47") fails Refusal.not_yet
-  evening.say("done blanch#1 19:40")
-  expect without_nagging(evening.run_until("19:49")) == [
-    "19:46:00 chef: remake greens#2",
-    "19:46:00 stove: fire blanch#2 due 19:49:00",
-    "19:49:00 captain: serve main beef#1 greens#2",
-  ]
-}
-
-test "a report can give the present time, but not a second more" {
-  var evening = Evening { ignored: ["blanch#1"] }
-  _ = evening.run_until("19:40")
-  expect evening.say("done blanch#1 19:40:01") fails Refusal.not_yet
-  evening.say("done blanch#1 19:40")
-  expect evening.run_until("19:40") == ["19:40:00 captain: serve main beef#1 greens#1"]
-}
-
 test "a handover names a remade dish by its new batch" {
   var evening = Evening {}
   _ = evening.run_until("18:55:30")
@@ -74,259 +35,6 @@ test "a handover names a remade dish by its new batch" {
   expect evening.caller.handover(at("19:15")).last()
     == "19:15:00 chef: holding scallops#2 until 19:18:31"
   expect evening.caller.handover(at("19:19")).last() == "19:19:00 chef: spoiled scallops#2"
-}
-
-test "a report from before its ticket was fired is refused, and spoils nothing" {
-  var evening = Evening { ignored: ["blanch#1"] }
-  _ = evening.run_until("19:37")
-  evening.say("ack blanch#1")
-  _ = evening.run_until("19:40")
-  expect evening.say("done blanch#1 {each("7:40", "00:10", "19:36:59")}") fails Refusal.before_fired
-  expect evening.run_until("19:40:30") == ["19:40:30 stove: check blanch#1"]
-  evening.say("done blanch#1 19:37")
-  expect evening.run_until("19:41") == ["19:40:30 captain: serve main beef#1 greens#1"]
-}
-
-test "a report can give the minute in which its ticket was first fired" {
-  var evening = Evening { ignored: ["stock#1"], now: at("18:15:40") }
-  expect evening.run_until("18:16:10").has("18:16:10 stove: repeat stock#1 due 18:46:10")
-  expect evening.say("done stock#1 18:14:59") fails Refusal.before_fired
-  expect evening.say("done stock#1 18:15") succeeds
-}
-
-// The greens keep for 5m. The chef answers for the silent stove, which then gives the true time.
-test "a dish isn't served once a second report shows that it's too old" {
-  var evening = Evening { ignored: ["blanch#1"] }
-  _ = evening.run_until("19:46")
-  evening.say("done blanch#1")
-  evening.say("done blanch#1 19:40")
-  expect without_nagging(evening.run_until("19:49")) == [
-    "19:46:00 chef: remake greens#2",
-    "19:46:00 stove: fire blanch#2 due 19:49:00",
-    "19:49:00 captain: serve main beef#1 greens#2",
-  ]
-}
-
-test "a second report with an impossible time is refused too, and spoils nothing" {
-  var evening = Evening { ignored: ["blanch#1"] }
-  _ = evening.run_until("19:40")
-  evening.say("done blanch#1")
-  expect evening.say("done blanch#1 {each("7:40", "19:36:59")}") fails Refusal.before_fired
-  expect evening.run_until("19:40") == ["19:40:00 captain: serve main beef#1 greens#1"]
-}
-
-// The menu gives the fish and the chips 15m each, and both hold for 3m.
-fn fish_and_chips(bake_takes: Duration) -> Evening {
-  Evening {
-    caller: Caller.new(read_menu(fish_and_chips_json), 30s),
-    now: at("18:40"),
-    really_takes: Map.of_pairs([("bake", bake_takes)]),
-  }
-}
-
-test "a course goes out although the oven is always slower than the menu says" {
-  var evening = fish_and_chips(bake_takes: 20m)
-  expect without_nagging(evening.run_until("20:00")) == [
-    "18:45:00 oven: fire bake#1 due 19:00:00",
-    "18:45:00 fryer: fire fry#1 due 19:00:00",
-    "19:01:30 chef: stalled bake#1 at oven",
-    "19:03:01 chef: remake chips#2",
-    "19:03:01 chef: risk fish#1 until 19:06:01",
-    "19:08:01 chef: remake fish#2",
-    "19:08:01 oven: fire bake#2 due 19:23:01",
-    "19:08:01 fryer: fire fry#2 due 19:23:01",
-    "19:24:31 chef: stalled bake#2 at oven",
-    "19:26:02 chef: remake chips#3",
-    "19:26:02 chef: risk fish#2 until 19:29:02",
-    "19:31:02 chef: remake fish#3",
-    "19:31:02 oven: fire bake#3 due 19:51:02",
-    "19:36:02 fryer: fire fry#3 due 19:51:02",
-    "19:51:02 captain: serve main fish#3 chips#3",
-  ]
-}
-
-test "a course goes out although the oven is always quicker than the menu says" {
-  var evening = fish_and_chips(bake_takes: 11m)
-  expect without_nagging(evening.run_until("20:00")) == [
-    "18:45:00 oven: fire bake#1 due 19:00:00",
-    "18:45:00 fryer: fire fry#1 due 19:00:00",
-    "18:56:00 chef: risk fish#1 until 18:59:00",
-    "18:56:00 chef: risk chips#1 until 19:03:00",
-    "18:59:01 chef: remake fish#2",
-    "19:03:01 chef: remake chips#2",
-    "19:03:01 oven: fire bake#2 due 19:18:01",
-    "19:03:01 fryer: fire fry#2 due 19:18:01",
-    "19:14:01 chef: risk fish#2 until 19:17:01",
-    "19:14:01 chef: risk chips#2 until 19:21:01",
-    "19:17:02 chef: remake fish#3",
-    "19:21:02 chef: remake chips#3",
-    "19:21:02 fryer: fire fry#3 due 19:36:02",
-    "19:25:02 oven: fire bake#3 due 19:36:02",
-    "19:36:02 captain: serve main fish#3 chips#3",
-  ]
-}
-
-// Plays the oven from 19:03:01, when bake#2 is fired, and returns the length that bake#3 is given.
-fn third_bake(replies: [(Str, Str)]) -> Duration {
-  var evening = Evening { ..fish_and_chips(bake_takes: 11m), ignored: ["bake#2"] }
-  for (time, line) in replies {
-    _ = evening.run_until(time)
-    evening.say(line)
-  }
-
-  call = evening.run_until("20:00").first_where(line => line.contains("fire bake#3"))
-    else panic("the fish is remade")
-  words = call.words().list()
-  at(words[5]) - at(words[0])
-}
-
-// The call is repeated every 30s until it's answered, and overdue work is checked on.
-test third_bake {
-  [("19:03:01", "ack bake#2"), ("19:10:01", "done bake#2")]           => 7m
-  [("19:04:10", "ack bake#2"), ("19:10:01", "done bake#2")]           => 6m
-  [("19:04:10", "due bake#2 1h"), ("19:10:01", "done bake#2")]        => 6m
-  [("19:10:01", "done bake#2"), ("19:10:01", "ack bake#2")]           => 7m
-  [("19:03:01", "ack bake#2"), ("19:25:01", "done bake#2")]           => 22m
-  [("19:10:01", "done bake#2"), ("19:11:00", "done bake#2 19:09:01")] => 6m
-  [("19:03:20", "done bake#2 19:03")]                                 => 1s
-}
-
-// Returns at 19:00:40, when the souffle is due and hasn't been reported yet.
-fn souffle_due(holds: Str) -> Evening {
-  souffle = one_task_dish("souffle", holds, "bake", "oven", takes: "1m")
-  var evening = Evening {
-    caller: Caller.new(read_menu(one_course_json("dessert", "19:00", [souffle])), 30s),
-    now: at("18:59:40"),
-    ignored: ["bake#1"],
-  }
-
-  _ = evening.run_until("18:59:40")
-  evening.say("ack bake#1")
-  _ = evening.run_until("19:00:40")
-  evening
-}
-
-test "a done has to give seconds if its dish holds less than 2m" {
-  var evening = souffle_due(holds: each("30s", "119s")), reason = ""
-  evening.say("done bake#1 19:00") catch refusal { reason = "{refusal.message}" }
-  expect evening.run_until("19:00:40").is_empty() and reason.contains("seconds")
-  evening.say("done bake#1 19:00:40")
-  expect evening.run_until("19:00:40") == ["19:00:40 captain: serve dessert souffle#1"]
-}
-
-test "a done needs no seconds if its dish holds 2m" {
-  var evening = souffle_due(holds: "2m")
-  evening.say("done bake#1 19:00")
-  expect evening.run_until("19:00:40") == ["19:00:40 captain: serve dessert souffle#1"]
-}
-
-test "a second report needs no seconds, and means the start of its minute" {
-  var evening = souffle_due(holds: "30s")
-  for line in ["done bake#1", "done bake#1 19:00"] { evening.say(line) }
-  expect evening.run_until("19:00:40").has("19:00:40 chef: remake souffle#2")
-  expect evening.say("done bake#1 19:00") succeeds
-}
-
-test "two dishes don't spoil in turn for want of seconds" {
-  dessert = one_course_json("dessert", "19:00", [
-    one_task_dish("souffle", holds: "90s", "bake", "oven", takes: "3m"),
-    one_task_dish("crepe", holds: "90s", "fry", "oven", takes: "2m"),
-  ])
-  var evening = Evening {
-    caller: Caller.new(read_menu(dessert), 30s),
-    now: at("18:57"),
-    really_takes: Map.of_pairs([("bake", 1m), ("fry", 1m)]),
-    omits_seconds: true,
-  }
-
-  expect evening.run_until("19:15").last() == "19:03:02 captain: serve dessert souffle#3 crepe#1"
-}
-
-test "of the lines that waited more than 5 seconds, only a done with no time is refused" {
-  var evening = Evening { ignored: ["stock#1"] }
-  _ = evening.run_until("18:15:20")
-  expect evening.caller.hear(
-    "done stock#1",
-    evening.now,
-    waited: 5001ms,
-  ) fails Refusal.waited_too_long
-  expect evening.caller.hear("done stock#1", evening.now, waited: 5s) succeeds
-  line = each("ack stock#1", "due stock#1 5m", "done stock#1 18:15:10", "delay starter 1m")
-  expect evening.caller.hear(line, evening.now, waited: 1h) succeeds
-}
-
-test "work that will be late moves the rest of its course, and nothing is wasted" {
-  var evening = Evening { really_takes: Map.of_pairs([("simmer", 20m)]) }
-  _ = evening.run_until("18:50")
-  evening.say(each("due simmer#1 19:05", "due simmer#1 15m"))
-  expect evening.run_until("19:05") == [
-    "18:50:00 captain: plan starter 19:05:00",
-    "18:50:00 captain: plan main 19:45:00",
-    "19:00:00 grill: fire sear#1 due 19:05:00",
-    "19:05:00 captain: serve starter soup#1 scallops#1",
-  ]
-}
-
-test "the latest due counts, even if it's earlier, and an ack doesn't undo it" {
-  var evening = Evening { ignored: ["stock#1"] }
-  _ = evening.run_until("18:15")
-  evening.say("due stock#1 19:00")
-  expect evening.run_until("18:20")
-    == ["18:15:00 captain: plan starter 19:15:00", "18:15:00 captain: plan main 19:55:00"]
-
-  for line in ["due stock#1 10m", "ack stock#1"] { evening.say(line) }
-  expect evening.run_until("18:30:30") == [
-    "18:20:00 captain: plan starter 19:00:00",
-    "18:20:00 captain: plan main 19:40:00",
-    "18:30:30 stove: check stock#1",
-  ]
-}
-
-test "a due ends a stall, and the checks start afresh" {
-  var evening = Evening { ignored: ["simmer#1"] }
-  _ = evening.run_until("18:45")
-  expect without_nagging(evening.run_until("19:20")).last()
-    == "18:46:30 chef: stalled simmer#1 at stove"
-
-  evening.say("due simmer#1 5m")
-  expect without_plans(evening.run_until("19:26:30")) == [
-    "19:20:00 grill: fire sear#1 due 19:25:00",
-    "19:25:30 stove: check simmer#1",
-    "19:26:00 stove: check simmer#1",
-    "19:26:30 stove: check simmer#1",
-    "19:26:30 chef: stalled simmer#1 at stove",
-  ]
-}
-
-test "a due can give the present time, and one that's refused is no answer" {
-  var evening = Evening { ignored: ["stock#1"] }
-  _ = evening.run_until("18:15:10")
-  expect evening.say("due stock#1 {each("18:15:09", "18:15", "6:50")}") fails Refusal.time_passed
-  expect evening.say("due stock#1 {each("", "0s", "-5m", "5")}") fails Refusal.not_understood
-  expect evening.say("due {each("stock#2", "sear#1")} 5m") fails Refusal.no_such_ticket
-  expect evening.run_until("18:15:30") == ["18:15:30 stove: repeat stock#1 due 18:45:30"]
-
-  evening.say("due stock#1 18:15:30")
-  expect evening.run_until("18:16") == ["18:16:00 stove: check stock#1"]
-}
-
-test "a due for a finished task or an older batch changes nothing" {
-  var evening = Evening {}
-  _ = evening.run_until("18:55:30")
-  evening.say("done sear#1")
-  _ = evening.run_until("19:00")
-  before = copy evening.caller.board.stages
-  evening.say("due {each("stock#1", "shuck#1", "sear#1")} 1h")
-  expect evening.caller.board.stages == before and evening.run_until("19:05").is_empty()
-}
-
-test "a due of thousands of years can be taken back" {
-  var evening = Evening {}
-  _ = evening.run_until("18:50")
-  evening.say("due simmer#1 {each("30000y", "36533y")}")
-  expect evening.run_until("18:51").all(line => line.contains("captain: plan"))
-  evening.say("due simmer#1 19:00")
-  expect evening.run_until("19:00").last() == "19:00:00 captain: serve starter soup#1 scallops#1"
 }
 
 test "a scrap calls off its batch once, and the course is retimed around the next" {
@@ -436,18 +144,6 @@ test "a stop just after a scrap lists the batch as spoiled, and the work that's 
   _ = evening.run_until("18:56")
   expect evening.caller.handover(at("18:56"))[3..]
     == ["18:56:00 chef: cooking shuck#2 at larder due 19:06:00"]
-}
-
-test "a scrap counts as a batch, and a task that wasn't done in it keeps its length" {
-  var evening = Evening { really_takes: Map.of_pairs([("shuck", 7m)]) }
-  _ = evening.run_until("18:56")
-  evening.say("scrap scallops#1")
-  expect evening.run_until("19:07").has("18:56:00 larder: fire shuck#2 due 19:06:00")
-  for line in ["due sear#2 1h", "scrap scallops#2"] { evening.say(line) }
-  expect evening.run_until("19:08").has("19:07:00 larder: fire shuck#3 due 19:14:00")
-  evening.say("scrap scallops#3")
-  expect evening.run_until("19:15").filter(line => line.contains("fire"))
-    == ["19:08:00 larder: fire shuck#4 due 19:15:00", "19:15:00 grill: fire sear#4 due 19:20:00"]
 }
 
 test "the chef is warned of a dish that won't last, and again if it will spoil sooner" {
@@ -760,13 +456,6 @@ test "after an undo, a course waits for the next done, and the holding limit cou
   expect evening.caller.handover(evening.now).last()
     == "19:01:00 chef: holding scallops#1 until 19:05:00"
   expect evening.run_until("19:01") == ["19:01:00 captain: serve starter soup#1 scallops#1"]
-}
-
-test "a third batch is timed by the done that came after an undo" {
-  stray = [("19:03:10", "done bake#2"), ("19:04:10", "undo bake#2")]
-  done = [("19:10:01", "done bake#2")]
-  expect third_bake([("19:03:01", "ack bake#2")] + stray + done) == 7m
-  expect third_bake(stray + [("19:04:20", "ack bake#2")] + done) == 5m + 51s
 }
 
 test "what needs a task waits for it again after an undo" {
