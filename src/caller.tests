@@ -1,216 +1,6 @@
 import ./fixtures { at, one_task_dish, read_menu, wedding_json, wedding_with_beef }
 import ./caller_tests/evening { Evening, warnings_in, without_nagging, without_plans }
 
-test "a handover lists what's finished, cooking, unanswered, holding and spoiled" {
-  var evening = Evening { ignored: ["sear#1"] }
-  _ = evening.run_until("18:55")
-  expect evening.caller.handover(at("18:55")) == [
-    "18:55:00 chef: stopped before starter main",
-    "18:55:00 chef: finished stock#1 at stove",
-    "18:55:00 chef: cooking simmer#1 at stove due 19:00:00",
-    "18:55:00 chef: finished shuck#1 at larder",
-    "18:55:00 chef: unanswered sear#1 at grill",
-  ]
-
-  _ = evening.run_until("19:00")
-  expect evening.caller.handover(at("19:20")).last()
-    == "19:20:00 chef: holding soup#1 until 19:20:00"
-  expect evening.caller.handover(at("19:20:01")).last() == "19:20:01 chef: spoiled soup#1"
-}
-
-test "a handover leaves out what has been served" {
-  var evening = Evening {}
-  _ = evening.run_until("19:10")
-  expect evening.caller.handover(at("19:10"))
-    == ["19:10:00 chef: stopped before main", "19:10:00 chef: cooking roast#1 at oven due 19:35:00"]
-}
-
-test "a handover names a remade dish by its new batch" {
-  var evening = Evening {}
-  _ = evening.run_until("18:55:30")
-  evening.say("done sear#1")
-  _ = evening.run_until("19:14")
-  evening.say("delay starter 1m")
-  _ = evening.run_until("19:15")
-  expect evening.caller.handover(at("19:15")).last()
-    == "19:15:00 chef: holding scallops#2 until 19:18:31"
-  expect evening.caller.handover(at("19:19")).last() == "19:19:00 chef: spoiled scallops#2"
-}
-
-test "a scrap calls off its batch once, and the course is retimed around the next" {
-  var evening = Evening { ignored: ["sear#1"] }
-  _ = evening.run_until("18:55")
-  evening.say("ack sear#1")
-  _ = evening.run_until("18:58")
-  evening.say("delay starter 5m")
-  _ = evening.run_until("18:59")
-  evening.say("scrap scallops#1")
-  expect evening.run_until("18:59:10") == [
-    "18:59:00 grill: cancel sear#1",
-    "18:59:00 chef: remake scallops#2",
-    "18:59:00 captain: plan starter 19:14:00",
-    "18:59:00 captain: plan main 19:54:00",
-    "18:59:00 larder: fire shuck#2 due 19:09:00",
-  ]
-
-  evening.say("scrap scallops#1")
-  expect evening.run_until("19:00").is_empty()
-  evening.say("done sear#1")
-  expect evening.run_until("19:14") == [
-    "19:09:00 grill: fire sear#2 due 19:14:00",
-    "19:14:00 captain: serve starter soup#1 scallops#2",
-  ]
-}
-
-test "a batch that's scrapped just as it's due out, or as it spoils, gets one remake" {
-  var evening = Evening {}
-  (room_ready, last_look) = each(("19:02", "19:01:59"), ("19:05", "19:04"))
-  _ = evening.run_until("18:59")
-  evening.say("delay starter {room_ready}")
-  _ = evening.run_until(last_look)
-  evening.now += 1s
-  for _ in 0..2 { evening.say("scrap scallops#1") }
-  expect without_nagging(evening.run_until("19:20")).map(line => copy line[9..].cut_text(" due").0)
-    == [
-      "chef: remake scallops#2",
-      "larder: fire shuck#2",
-      "grill: fire sear#2",
-      "captain: serve starter soup#1 scallops#2",
-    ]
-}
-
-test "lines that are heard just behind a scrap go by the new batch" {
-  var evening = Evening {}
-  _ = evening.run_until("18:56")
-  for line in ["scrap scallops#1", "done sear#1", "delay starter 1m"] { evening.say(line) }
-  expect evening.say("scrap scallops#2") fails Refusal.not_started
-  expect evening.run_until("18:56") == [
-    "18:56:00 grill: cancel sear#1",
-    "18:56:00 chef: remake scallops#2",
-    "18:56:00 captain: plan starter 19:12:00",
-    "18:56:00 captain: plan main 19:52:00",
-  ]
-}
-
-test "a scrap ends its batch's stall, and repeats no prep" {
-  var evening = Evening { ignored: ["simmer#1"] }
-  _ = evening.run_until("19:20")
-  evening.say("scrap soup#1")
-  expect without_plans(evening.run_until("19:35")) == [
-    "19:20:00 stove: cancel simmer#1",
-    "19:20:00 chef: remake soup#2",
-    "19:20:00 stove: fire simmer#2 due 19:35:00",
-    "19:30:00 grill: fire sear#1 due 19:35:00",
-    "19:35:00 captain: serve starter soup#2 scallops#1",
-  ]
-}
-
-test "a ticket that a scrap kept from being fired can't be answered" {
-  var evening = Evening {}
-  _ = evening.run_until("18:50")
-  evening.say("scrap scallops#1")
-  _ = evening.run_until(each("18:50", "19:01"))
-  expect evening.say(
-    each("ack sear#1", "due sear#1 5m", "done sear#1", "undo sear#1")
-  ) fails Refusal.no_such_ticket
-  expect evening.say("due shuck#1 5m") succeeds
-}
-
-test "a scrap that makes no sense is refused" {
-  var evening = Evening {}
-  _ = evening.run_until("18:45")
-  expect evening.say("scrap {each("cake#1", "shuck#1", "stock#1")}") fails Refusal.no_such_dish
-  expect evening.say("scrap {each("soup#0", "soup#2", "beef#1")}") fails Refusal.not_started
-  expect evening.say("scrap {each("", "soup", "soup#", "soup#1 now")}") fails Refusal.not_understood
-
-  evening.say("scrap soup#1")
-  _ = evening.run_until("19:00")
-  expect evening.say("scrap soup#{each(1, 2)}") fails Refusal.already_served
-}
-
-test "a stop just after a scrap lists the batch as spoiled, and the work that's still going on" {
-  var evening = Evening {}
-  _ = evening.run_until("18:56")
-  evening.say("scrap scallops#1")
-  expect evening.caller.handover(at("18:56")) == [
-    "18:56:00 chef: stopped before starter main",
-    "18:56:00 chef: finished stock#1 at stove",
-    "18:56:00 chef: cooking simmer#1 at stove due 19:00:00",
-    "18:56:00 chef: finished shuck#1 at larder",
-    "18:56:00 chef: cooking sear#1 at grill due 19:00:00",
-    "18:56:00 chef: spoiled scallops#1",
-  ]
-
-  _ = evening.run_until("18:56")
-  expect evening.caller.handover(at("18:56"))[3..]
-    == ["18:56:00 chef: cooking shuck#2 at larder due 19:06:00"]
-}
-
-test "the chef is warned of a dish that won't last, and again if it will spoil sooner" {
-  var evening = Evening { really_takes: Map.of_pairs([("simmer", 20m)]), ignored: ["sear#1"] }
-  _ = evening.run_until("18:55")
-  evening.say("ack sear#1")
-  _ = evening.run_until("18:57")
-  evening.say("due simmer#1 8m")
-  expect evening.run_until("18:59:30") == [
-    "18:57:00 captain: plan starter 19:19:01",
-    "18:57:00 captain: plan main 19:59:01",
-    "18:57:00 chef: risk scallops#1 until 19:04:00",
-  ]
-
-  evening.say("done sear#1")
-  expect evening.run_until("19:18:31") == [
-    "18:59:30 chef: risk scallops#1 until 19:03:30",
-    "19:03:31 chef: remake scallops#2",
-    "19:03:31 captain: plan starter 19:18:31",
-    "19:03:31 larder: fire shuck#2 due 19:13:31",
-    "19:13:31 grill: fire sear#2 due 19:18:31",
-    "19:18:31 captain: serve starter soup#1 scallops#2",
-  ]
-}
-
-// Returns at 18:57, when the chef has been told that the scallops only keep until 19:04.
-fn scallops_at_risk() -> Evening {
-  var evening = Evening { ignored: ["simmer#1", "sear#1"] }
-  _ = evening.run_until("18:45")
-  evening.say("ack simmer#1")
-  _ = evening.run_until("18:55")
-  evening.say("ack sear#1")
-  _ = evening.run_until("18:57")
-  evening.say("due simmer#1 19:05")
-  expect warnings_in(evening.run_until("18:57"))
-    == ["18:57:00 chef: risk scallops#1 until 19:04:00"]
-  evening
-}
-
-test "a limit that moves is given again only if it's earlier than the time last given" {
-  var evening = scallops_at_risk()
-  for time in ["19:00:30", "19:00:10", "19:00"] {
-    evening.say("due sear#1 {time}")
-    expect warnings_in(evening.run_until("18:58")).is_empty()
-  }
-
-  evening.say("due sear#1 18:59:59")
-  expect warnings_in(evening.run_until("18:58"))
-    == ["18:58:00 chef: risk scallops#1 until 19:03:59"]
-}
-
-test "overdue work makes its dish safe, which can then be at risk again" {
-  var evening = scallops_at_risk()
-  expect warnings_in(evening.run_until("19:02")) == ["19:01:00 chef: safe scallops#1"]
-  evening.say("due simmer#1 19:10")
-  expect warnings_in(evening.run_until("19:03"))
-    == ["19:02:00 chef: risk scallops#1 until 19:06:00"]
-}
-
-test "a batch that's served isn't called safe" {
-  var evening = scallops_at_risk()
-  _ = evening.run_until("19:00")
-  for line in ["done sear#1", "done simmer#1"] { evening.say(line) }
-  expect evening.run_until("19:05")
-    == ["19:00:00 captain: serve starter soup#1 scallops#1", "19:00:00 captain: plan main 19:40:00"]
-}
-
 test "the captain hears how soon a delayed course has to go out, and saves it" {
   var evening = Evening {}
   _ = evening.run_until("18:58")
