@@ -1,4 +1,6 @@
 // The chef's `scrap`, and the calls that it brings.
+import ../caller { Caller }
+import ../fixtures { read_menu, wedding_json }
 import ../messages { Refusal }
 import ./evening { Evening, without_nagging, without_plans }
 
@@ -91,4 +93,26 @@ test "a scrap that makes no sense is refused" {
   evening.say("scrap soup#1")
   _ = evening.run_until("19:00")
   expect evening.say("scrap soup#{each(1, 2)}") fails Refusal.already_served
+}
+
+test "cancels come in the order of their scraps, and remakes in the order of the menu" {
+  var evening = Evening {
+    caller: Caller.new(read_menu(wedding_json.replace("19:40", "19:01")), 30s),
+  }
+
+  _ = evening.run_until("18:57")
+  for line in ["delay starter 1h", "due carve#1 1h", "due simmer#1 1h"] { evening.say(line) }
+  evening.cooking.retain(((ticket, _)) => ticket == "sear#1")
+  _ = evening.run_until("19:04")
+
+  // The scallops spoil in this second.
+  evening.now += 1s
+  for line in ["scrap beef#1", "scrap soup#1"] { evening.say(line) }
+  expect without_plans(evening.run_until("19:04:01")) == [
+    "19:04:01 pass: cancel carve#1",
+    "19:04:01 stove: cancel simmer#1",
+    "19:04:01 chef: remake soup#2",
+    "19:04:01 chef: remake scallops#2",
+    "19:04:01 chef: remake beef#2",
+  ]
 }

@@ -55,3 +55,15 @@ test "a stop just after a scrap lists the batch as spoiled, and the work that's 
   expect evening.caller.handover(at("18:56"))[3..]
     == ["18:56:00 chef: cooking shuck#2 at larder due 19:06:00"]
 }
+
+test "scrapped tasks are listed in the order of their scraps, and batches in that of the menu" {
+  var evening = Evening {}
+  _ = evening.run_until("18:50")
+  for line in ["scrap scallops#1", "scrap soup#1"] { evening.say(line) }
+  expect evening.caller.handover(at("18:50"))[2..] == [
+    "18:50:00 chef: cooking shuck#1 at larder due 18:55:00",
+    "18:50:00 chef: cooking simmer#1 at stove due 19:00:00",
+    "18:50:00 chef: spoiled soup#1",
+    "18:50:00 chef: spoiled scallops#1",
+  ]
+}

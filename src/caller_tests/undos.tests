@@ -146,6 +146,22 @@ test "prep's done can be taken back once what was started on it has been scrappe
   ]
 }
 
+test "a scrap fires its dish again on stray prep, unless a delay comes first" {
+  var evening = Evening { really_takes: Map.of_pairs([("stock", 40m)]) }
+  _ = evening.run_until("18:44:50")
+  evening.say("done stock#1")
+  _ = evening.run_until("18:45:20")
+
+  is_delayed = each(true, false)
+  if is_delayed { evening.say("delay starter 2m") }
+  evening.say("scrap soup#1")
+  if evening.run_until("18:45:30").has("18:45:20 stove: fire simmer#2 due 19:00:20") {
+    expect not is_delayed and evening.say("undo stock#1") fails Refusal.relied_on
+  } else {
+    expect is_delayed and evening.say("undo stock#1") succeeds
+  }
+}
+
 test "an undo for an older batch leaves the new batch's done alone" {
   var evening = stray_sear()
   _ = evening.run_until("19:10")
