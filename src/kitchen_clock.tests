@@ -1,23 +1,19 @@
-import ./fixtures { Upset, UpsetClock }
+import ./upsets { Upset, UpsetClock }
 
 // The machine's two clocks, which a test moves by hand.
 fn Reading.after(self, steady: Duration, wall: Duration) -> Reading {
   Reading { wall: @wall + wall, steady: @steady + steady }
 }
 
-type Event = runs(ms: u16) | sleeps(seconds: u16) | is_set_back(seconds: u16)
-
-test "the kitchen's time is all the time that has passed, awake or asleep" (events: List<Event>) {
+test "the kitchen's time is all the time that has passed, awake or asleep" (
+  upsets: List<(Upset, u16)>,
+) {
   var reading = read(), clock = KitchenClock.new(reading, 18h), expected = 18h
-  for event in events {
-    (steady, wall) = match event {
-      :runs(ms) => (1ms * Int(ms), 1ms * Int(ms))
-      :sleeps(seconds) => (0s, 1s * Int(seconds))
-      :is_set_back(seconds) => (0s, -1s * Int(seconds))
-    }
-
-    reading = reading.after(steady, wall)
-    expected += max(wall, 0s)
+  for (upset, size) in upsets {
+    // Jumps are whole seconds, since a smaller step back is taken for rounding.
+    length = Int(size) * if upset is :suspend { 1ms } else { 1s }
+    reading = reading.after(length * upset.steady, length * upset.wall)
+    expected += max(length * upset.wall, 0s)
     expect clock.time_at(reading) == expected.round_down(1s)
     expect clock.until_next_tick(reading) == 1s - expected % 1s
   }
@@ -41,30 +37,20 @@ test "gaps between reading the two clocks don't add up" {
 }
 
 type Millis = Int where 0 <= it <= 5000
-type Interruption = nothing | suspend(Millis) | sleep(Millis) | set_back(Millis)
-
-fn Interruption.upset(self) -> Upset {
-  match self {
-    :nothing => :suspend(0s)
-    :suspend(ms) => :suspend(1ms * ms)
-    :sleep(ms) => :sleep(1ms * ms)
-    :set_back(ms) => :set_back(1ms * ms)
-  }
-}
 
 test "whatever comes between the reads of the clocks, the kitchen's is never ahead" (
-  interruptions: List<Interruption>,
+  upsets: List<(Upset, Millis)?>,
   is_ever_set_back: Bool,
 ) with Clock = UpsetClock {} {
   var clock = KitchenClock.new(read(), 0s), last = 0s
-  for each_one in interruptions.filter(
-    each_one => is_ever_set_back or each_one is not :set_back(_)
-  ) {
-    next_read = Clock.reads + Clock.upsets.size
-    Clock.upsets[next_read] = each_one.upset()
+  for reads_later, drawn in upsets {
+    if drawn is some((upset, ms)) and (is_ever_set_back or upset is not :set_back) {
+      next_read = Clock.reads
+      Clock.upsets[next_read + reads_later] = (upset, 1ms * ms)
+    }
   }
 
-  for _ in 0..=interruptions.size {
+  for _ in 0..=upsets.size {
     before = Clock.passed
     now = clock.exact_time_at(read())
     expect last <= now <= Clock.passed

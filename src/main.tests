@@ -9,6 +9,7 @@ import ./fixtures {
 }
 import ./kitchen { Kitchen, ignored, too_old }
 import ./model { patience }
+import ./upsets { Upset }
 
 fn in_kitchen(scene: fn()) {
   files = [
@@ -348,12 +349,12 @@ test "a done that waited through a suspend is refused, and the station gives the
   })
 }
 
-type Absence = suspend | sleep | sleep_after_clock_is_set_back
 type Millis = Int where 0 <= it <= 6000
 
-// Keeps the worker away, and sends it these lines on the way. Returns once it has heard them.
-fn Absence.play(self, process: HostProcess, before: Duration, lines: Str, after: Duration) {
-  if self is :suspend {
+// Suspends the worker, or else puts its machine to sleep, and sends it these lines on the way.
+// Returns once it has heard them.
+fn keep_away(process: HostProcess, upset: Upset, before: Duration, lines: Str, after: Duration) {
+  if upset is :suspend {
     scenarios.main_host().pause(before + after)
     wait(before)
     process.type_text(lines)
@@ -367,7 +368,7 @@ fn Absence.play(self, process: HostProcess, before: Duration, lines: Str, after:
 }
 
 test "however a done waits, its dish never seems more than 5 seconds fresher" (
-  absence: Absence,
+  upset: Upset,
   phase: Millis,
   before: Millis,
   after: Millis,
@@ -375,10 +376,12 @@ test "however a done waits, its dish never seems more than 5 seconds fresher" (
 ) with scenarios {
   in_kitchen(() => {
     process = start_tea()
-    if absence is :sleep_after_clock_is_set_back { move_clock(-1h) }
+
+    // Setting the clock back keeps nobody away, but it could hide the sleep that follows.
+    if upset is :set_back { move_clock(-1h) }
     wait(1s + 1ms * phase)
     lines = "ack brew#1\n".repeat(Int(lines_ahead)) + "done brew#1\n"
-    absence.play(process, 1ms * before, lines, 1ms * after)
+    keep_away(process, upset, 1ms * before, lines, 1ms * after)
     process.close_input()
     expect process.wait_for_exit(1s) == 1
 

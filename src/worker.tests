@@ -3,8 +3,9 @@ import exec { Exec, FakeExec }
 import fake_net
 import sim
 import system { FakeLog, FakeStdin }
-import ./fixtures { UpsetClock, tea_json }
+import ./fixtures { tea_json }
 import ./menu_file
+import ./upsets { UpsetClock }
 
 // Takes 15 seconds over the call that fires the toast, which is made 10 seconds into the run.
 shared type SlowReader { lines: List<Text> = [] }
@@ -88,7 +89,7 @@ test "a stop's report has a batch as spoiled if its scrap was still in the inbox
 
 test "a suspend counts once, whichever read of the clocks it comes before"
     with Clock = UpsetClock {} {
-  Clock.upsets[each(2..90)] = :suspend(4s)
+  Clock.upsets[each(2..90)] = (:suspend, 4s)
   for tenths in 1..10 { Stdin.after(100ms * tenths, "\n") }
   run_tea(2.5s)
   expect Stdout.lines.has("15:59:46 chef: stopped before tea")
@@ -105,8 +106,8 @@ test "a suspend while a done is being timed doesn't hide a sleep that it waited 
     () => {
       _ = tasks.sleep(1005ms)
       next_read = Clock.reads
-      Clock.upsets[next_read] = :sleep(4s)
-      Clock.upsets[next_read + reads_later] = :suspend(4s)
+      Clock.upsets[next_read] = (:sleep, 4s)
+      Clock.upsets[next_read + reads_later] = (:suspend, 4s)
     },
   )
 
