@@ -101,7 +101,6 @@ pub data Referee {
   skipped: Int = 0,  // how many tickets a scrap kept from being fired
   at_risk: Map<Text, Int> = Map(),  // for each batch whose last warning was a risk, its time
   surprises: Int = 0,  // how many batches spoiled with no such warning, or before its time
-  hurried: Map<Int, Int> = Map(),  // for each course, the time in its last `hurry`
   promised: Map<Int, Int> = Map(),  // for each course, the time that the captain last heard
   served_at: List<Int> = [],
   resumed_at: Int = 0,    // when the worker last came back from being suspended
@@ -209,7 +208,7 @@ pub fn Referee.see_call(edit self, line: Str, now: Int) {
     "cancel" => expect @to_cancel.swap_remove(subject)
     "risk" => @at_risk[subject] = seconds_in(words[5])
     "safe" => expect @at_risk.swap_remove(subject) is not none
-    "hurry" => @hurried[number_in(subject.trim_prefix("course"))] = seconds_in(words[5])
+    "hurry" => {}  // The model checks its course and its times.
     "remake" => @see_remake(subject, now)
     "serve" => @see_serve(subject, words[4..], now)
     else => {

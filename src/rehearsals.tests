@@ -147,28 +147,9 @@ test "if the cooks keep to their times, no dish spoils without a warning" (seed:
   expect rehearsal.kitchen.referee.surprises == 0
 }
 
-test "a captain who hurries a course as asked saves all its dishes" (seed: u32) {
-  var rehearsal = Rehearsal.new(seed)
-  rehearsal.run_until_nearly_served()
-  rehearsal.delay()
-  rehearsal.run_until(rehearsal.kitchen.now + 1)
-  (course, limit) =
-    rehearsal.kitchen.referee.hurried.map((course, at) => (course, at)).first() else return
-
-  rehearsal.obey(course, limit)
-  rehearsal.finish()
-
-  referee = rehearsal.kitchen.referee
-  expect referee.served_at[course] == limit
-  expect referee.banquet.plates.all(
-    plate => plate.course != course or referee.batch(plate.name) == 1
-  )
-}
-
 test "a hurry that's obeyed at any time up to its answer time saves all that it was about" (
   seed: u32,
   is_crowded: Bool,
-  is_last_second: Bool,
 ) {
   var rehearsal = Rehearsal.new(seed, is_crowded: is_crowded)
   hurry = rehearsal.run_until_hurried() else return
@@ -176,7 +157,8 @@ test "a hurry that's obeyed at any time up to its answer time saves all that it 
   time_to_answer = hurry.answer_by - (rehearsal.kitchen.now - 1)
   expect time_to_answer >= 0
 
-  early = if is_last_second { 0 } else { rehearsal.kitchen.rng.below(time_to_answer + 1) }
+  // The captain answers at once, at some later time, or in the last second.
+  early = each(time_to_answer, rehearsal.kitchen.rng.below(time_to_answer + 1), 0)
   rehearsal.run_until(hurry.answer_by - early + 1)
   rehearsal.obey(hurry.course, hurry.limit)
   rehearsal.finish()
