@@ -8,7 +8,7 @@ import ./call_rules {
   is_safe, needs_remake, orders_remake, reports_dish, reports_task,
 }
 import ./menu { Dish, Menu }
-import ./messages { Batch, Call, Finished, Refusal, Slip }
+import ./messages { Batch, Call, DoneTime, Refusal, LengthOrTime }
 import ./plan { Plan, is_last, keeps_until, spoils_before }
 import ./times { Time }
 import ./warnings { Warnings, are_told, warns_of }
@@ -154,11 +154,11 @@ pub fn Caller.hear(edit self, line: Str, at: Time, waited: Duration) {
   if line.is_blank() { return }
   match messages.parse_report(@board.menu, line) {
     :ack(ticket) => @acknowledge(ticket)
-    :due(ticket, slip) => @set_due(ticket, slip, at)
+    :due(ticket, given) => @set_due(ticket, given, at)
     :done(ticket, given) => @finish(ticket, @time_of_done(ticket, given, at, waited), at)
     :undo(ticket) => @undo(ticket)
     :scrap(batch) => @scrap(batch)
-    :delay(course, slip) => @delay(course, slip, at)
+    :delay(course, given) => @delay(course, given, at)
   }
 }
 
@@ -167,29 +167,29 @@ fn Caller.acknowledge(edit self, ticket: Ticket) {
   @board.acknowledge(ticket)
 }
 
-fn Caller.set_due(edit self, ticket: Ticket, slip: Slip, now: Time) {
+fn Caller.set_due(edit self, ticket: Ticket, given: LengthOrTime, now: Time) {
   require ticket.task < @board.menu.tasks.size
-  spec given = match slip {
-    :by(length) => now + length
-    :until(time) => time
+  spec promised = match given {
+    :length(length) => now + length
+    :time(time) => time
   }
 
   // The station's word is taken unless that time has passed. It's an answer, and ends any stall.
   claim if is_current(ticket, old @board) and (old @board.stages)[ticket.task] is :fired(_) {
-    succeeds == (given >= now)
+    succeeds == (promised >= now)
       and (fails
         or @board.stages[ticket.task] is :fired(work)
-          and work.due == given
+          and work.due == promised
           and work.is_acknowledged
-          and work.quiet_since == given
+          and work.quiet_since == promised
           and work.reminders == 0)
   } else {
     @board.stages == old @board.stages
   }
 
-  due = match slip {
-    :by(length) => now + length
-    :until(time) => time
+  due = match given {
+    :length(length) => now + length
+    :time(time) => time
   }
 
   if not @board.was_fired(ticket) { fail Refusal.no_such_ticket }
@@ -197,7 +197,7 @@ fn Caller.set_due(edit self, ticket: Ticket, slip: Slip, now: Time) {
   @board.set_due(ticket, due)
 }
 
-fn Caller.time_of_done(self, ticket: Ticket, given: Finished, at: Time, waited: Duration) -> Time {
+fn Caller.time_of_done(self, ticket: Ticket, given: DoneTime, at: Time, waited: Duration) -> Time {
   require ticket.task < @board.menu.tasks.size
   claim match given {
     :just_now => succeeds == (waited <= 5s)
@@ -224,37 +224,37 @@ fn Caller.needs_seconds(self, ticket: Ticket) -> Bool {
     and @board.menu.dishes[dish].holds < min_holds_without_seconds
 }
 
-fn Caller.finish(edit self, ticket: Ticket, finished: Time, now: Time) {
+fn Caller.finish(edit self, ticket: Ticket, done_at: Time, now: Time) {
   require ticket.task < @board.menu.tasks.size
 
   // Food is never taken for fresher than a report says, whatever was reported before.
   claim if succeeds and is_current(ticket, @board) {
-    @board.stages[ticket.task] is :done(done) and done.at <= finished
+    @board.stages[ticket.task] is :done(done) and done.at <= done_at
   }
 
   // A report of work that's under way is taken at its word, unless its time is impossible.
   claim if is_current(ticket, old @board) and (old @board.stages)[ticket.task] is :fired(work) {
-    succeeds == (work.fired_at.round_down(1m) <= finished <= now)
-      and (fails or @board.stages[ticket.task] is :done(done) and done.at == finished)
+    succeeds == (work.fired_at.round_down(1m) <= done_at <= now)
+      and (fails or @board.stages[ticket.task] is :done(done) and done.at == done_at)
   }
 
   // So is a second report, though it only counts if it's earlier.
   claim if is_current(ticket, old @board) and (old @board.stages)[ticket.task] is :done(was) {
-    succeeds == (was.work.fired_at.round_down(1m) <= finished <= now)
-      and (fails or @board.stages[ticket.task] is :done(done) and done.at == min(was.at, finished))
+    succeeds == (was.work.fired_at.round_down(1m) <= done_at <= now)
+      and (fails or @board.stages[ticket.task] is :done(done) and done.at == min(was.at, done_at))
   }
 
   if not @board.was_fired(ticket) { fail Refusal.no_such_ticket }
-  if finished > now { fail Refusal.not_yet }
+  if done_at > now { fail Refusal.not_yet }
 
   // Taking 7:40 for 19:40 would throw out a fresh dish. But a cook may leave off the seconds.
   if ticket == @board.ticket(ticket.task)
       and @board.stages[ticket.task].fired_at() is some(fired_at)
-      and finished < fired_at.round_down(1m) {
+      and done_at < fired_at.round_down(1m) {
     fail Refusal.before_fired
   }
 
-  @board.finish(ticket, finished)
+  @board.finish(ticket, done_at)
 }
 
 fn Caller.undo(edit self, ticket: Ticket) {
@@ -320,21 +320,21 @@ fn Caller.scrap(edit self, batch: Batch) {
   @is_remake_owed[batch.dish] = true
 }
 
-fn Caller.delay(edit self, course: Size, slip: Slip, now: Time) {
+fn Caller.delay(edit self, course: Size, given: LengthOrTime, now: Time) {
   require course < @board.menu.courses.size
 
   // Every task stays as it was. The waiting ones move only because the next plan is different.
   claim @board.stages == old @board.stages and @board.batches == old @board.batches
 
   // The captain's time is always taken, if the course is still to come and it isn't too early.
-  claim if slip is :until(time) {
+  claim if given is :time(time) {
     succeeds == (course >= @board.served.size and time >= @board.menu.courses[course].serve_at)
       and (fails or @board.room_ready == (old @board.room_ready).with_item_at(course, time))
   }
 
   // A first length counts from the plan. A further one counts from when the guests could have had
   // the course, however long its own food will take.
-  claim if succeeds and slip is :by(length) {
+  claim if succeeds and given is :length(length) {
     courses = @board.menu.courses
     planned = plan.make(old @board, now).serve_at
     was_ready = (old @board.room_ready)[course]
@@ -351,9 +351,9 @@ fn Caller.delay(edit self, course: Size, slip: Slip, now: Time) {
   }
 
   if course < @board.served.size { fail Refusal.already_served }
-  until = match slip {
-    :by(length) => plan.start_of_delay(@board, course, now) + length
-    :until(time) => time
+  until = match given {
+    :length(length) => plan.start_of_delay(@board, course, now) + length
+    :time(time) => time
   }
 
   if until < @board.menu.courses[course].serve_at { fail Refusal.too_early }

@@ -4,8 +4,8 @@ import random { Rng }
 import ./banquet { Banquet, Referee, clock_text }
 import ./model { Model }
 
-// In a `due`, `finished` is the time that the cook expects.
-pub data Reply { at: Int, verb: Text, ticket: Text, finished: Int? }
+// It reaches the worker at `at`. A `done` or a `due` may give the time when its work ends.
+pub data Reply { at: Int, verb: Text, ticket: Text, ends_at: Int? }
 
 pub data Kitchen {
   rng: Rng,
@@ -43,8 +43,8 @@ fn Kitchen.goes_wrong(edit self) -> Bool { @now < @chaos_until and @rng.below(3)
 fn Kitchen.send(edit self, verb: Str, ticket: Str, at: Int) {
   gives_time = verb == "due" or (verb == "done" and @rng.below(2) == 0)
   error = if verb == "due" and @goes_wrong() { @rng.below(41) - 20 } else { 0 }
-  finished = if gives_time { @done_at[ticket] + error } else { none }
-  reply = Reply { at, verb, ticket, finished }
+  ends_at = if gives_time { @done_at[ticket] + error } else { none }
+  reply = Reply { at, verb, ticket, ends_at }
   if not @goes_wrong() { @replies.push(reply) }
   if @goes_wrong() { @replies.push(Reply { ..reply, at: at + @rng.below(90) }) }
 }
@@ -71,7 +71,7 @@ fn Kitchen.cook_hears(edit self, ticket: Str) {
 
 fn Kitchen.line_for(edit self, reply: Reply) -> Text {
   start = "{reply.verb} {reply.ticket}"
-  at = reply.finished else return start
+  at = reply.ends_at else return start
   is_length = reply.verb == "due" and at > @now and @rng.below(2) == 0
   if is_length { "{start} {at - @now}s" } else { "{start} {clock_text(at)}" }
 }
@@ -101,19 +101,19 @@ pub fn Kitchen.deliver_replies(edit self, away_for: Int = 0) -> List<Text> {
   now = @now
   var lines = List<Text>()
   for reply in @replies.filter(reply => reply.at <= now) {
-    if reply.verb == "done" and reply.finished is some(at) and (@omits_seconds or @goes_wrong()) {
+    if reply.verb == "done" and reply.ends_at is some(at) and (@omits_seconds or @goes_wrong()) {
       // If it's refused, the cook sends it again with the seconds, unless that line is lost.
       if @give_minute(reply.ticket, at, edit lines) or @goes_wrong() { continue }
     }
 
     line = @line_for(reply)
     lines.push(line)
-    if away_for > 5 and reply.verb == "done" and reply.finished is none {
+    if away_for > 5 and reply.verb == "done" and reply.ends_at is none {
       @refused.push(too_old(line))
       continue
     }
 
-    if reply.verb == "due" and reply.finished is some(at) and at < now {
+    if reply.verb == "due" and reply.ends_at is some(at) and at < now {
       @refused.push(ignored(line, "that time has passed (past midnight is 24:30)"))
       continue
     }
@@ -123,8 +123,8 @@ pub fn Kitchen.deliver_replies(edit self, away_for: Int = 0) -> List<Text> {
       continue
     }
 
-    @referee.see_reply(reply.verb, reply.ticket, reply.finished else now, now)
-    @model.hear_reply(reply.verb, reply.ticket, reply.finished else now)
+    @referee.see_reply(reply.verb, reply.ticket, reply.ends_at else now, now)
+    @model.hear_reply(reply.verb, reply.ticket, reply.ends_at else now)
   }
 
   @replies.retain(reply => reply.at > now)
@@ -147,7 +147,7 @@ pub fn Kitchen.hear_calls(edit self, lines: [Text]) {
 pub fn Kitchen.delay(edit self) -> Text {
   served = @referee.served_at.size
   course = served + @rng.below(@referee.room_ready.size - served)
-  (until, slip) = if @rng.below(2) == 0 {
+  (until, given) = if @rng.below(2) == 0 {
     length = 1 + @rng.below(90)
     (@model.start_of_delay(course, @now) + length, "{length}s")
   } else {
@@ -159,7 +159,7 @@ pub fn Kitchen.delay(edit self) -> Text {
 
   @referee.room_ready[course] = until
   @model.hear_delay(course, until)
-  "delay course{course} {slip}"
+  "delay course{course} {given}"
 }
 
 // The chef's line that scraps some dish's latest batch, or by mistake the one before or after.
@@ -182,7 +182,7 @@ pub fn Kitchen.scrap(edit self) -> Text {
 pub fn Kitchen.slip_up(edit self) {
   job = @referee.banquet.jobs[@rng.below(@referee.banquet.jobs.size)]
   batch = @referee.batch(job.dish) + if @rng.below(4) == 0 { @rng.below(3) - 1 } else { 0 }
-  undo = Reply { at: @now, verb: "undo", ticket: "{job.name}#{batch}", finished: none }
+  undo = Reply { at: @now, verb: "undo", ticket: "{job.name}#{batch}", ends_at: none }
   if @referee.fired.has(undo.ticket) and @rng.below(3) > 0 {
     @replies.push(Reply { ..undo, verb: "done" })
     @replies.push(Reply { ..undo, at: @now + @rng.below(20) })

@@ -5,16 +5,17 @@ import ./times { Time }
 
 pub type Report =
   | ack(Ticket)
-  | due(Ticket, Slip)
-  | done(Ticket, Finished)
+  | due(Ticket, LengthOrTime)
+  | done(Ticket, DoneTime)
   | undo(Ticket)
   | scrap(Batch)
-  | delay(course: Size, Slip)
+  | delay(course: Size, LengthOrTime)
 
-pub type Slip = by(Duration) | until(Time)
+// What a `due` or a `delay` gives. A time may be earlier than the one that it replaces.
+pub type LengthOrTime = length(Duration) | time(Time)
 
 // When a `done` says that its work ended. A time with no seconds is some time in that minute.
-pub type Finished = just_now | at(Time) | in_minute(start: Time)
+pub type DoneTime = just_now | at(Time) | in_minute(start: Time)
 
 // The reasons why a line is ignored.
 pub table Refusal | message: LogLine {
@@ -36,34 +37,34 @@ pub table Refusal | message: LogLine {
 pub fn parse_report(menu: Menu, line: Str) -> Report {
   match line.words().list() {
     ["ack", ticket] => :ack(parse_ticket(menu, ticket) else fail Refusal.no_such_ticket)
-    ["due", ticket, slip] => :due(
+    ["due", ticket, given] => :due(
       parse_ticket(menu, ticket) else fail Refusal.no_such_ticket,
-      parse_slip(slip) else fail Refusal.not_understood,
+      parse_length_or_time(given) else fail Refusal.not_understood,
     )
     ["done", ticket] =>
       :done(parse_ticket(menu, ticket) else fail Refusal.no_such_ticket, :just_now)
     ["done", ticket, time] => :done(
       parse_ticket(menu, ticket) else fail Refusal.no_such_ticket,
-      parse_finished(time) else fail Refusal.not_understood,
+      parse_done_time(time) else fail Refusal.not_understood,
     )
     ["undo", ticket] => :undo(parse_ticket(menu, ticket) else fail Refusal.no_such_ticket)
     ["scrap", batch] => :scrap(parse_batch(menu, batch))
-    ["delay", course, slip] => :delay(
+    ["delay", course, given] => :delay(
       menu.find_course(course) else fail Refusal.no_such_course,
-      parse_slip(slip) else fail Refusal.not_understood,
+      parse_length_or_time(given) else fail Refusal.not_understood,
     )
     else => fail Refusal.not_understood
   }
 }
 
-fn parse_finished(text: Str) -> Finished? {
+fn parse_done_time(text: Str) -> DoneTime? {
   time = try times.parse_time(text)
   if text.count(":") == 2 { :at(time) } else { :in_minute(time) }
 }
 
-fn parse_slip(text: Str) -> Slip? {
-  if times.parse_time(text) is some(time) { return :until(time) }
-  :by(try times.parse_length(text))
+fn parse_length_or_time(text: Str) -> LengthOrTime? {
+  if times.parse_time(text) is some(time) { return :time(time) }
+  :length(try times.parse_length(text))
 }
 
 fn parse_ticket(menu: Menu, text: Str) -> Ticket? {
