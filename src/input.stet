@@ -24,14 +24,14 @@ pub fn Input.new() -> Input {
 // The longest that the latest chunk can have waited until now. It takes a reading of its own, since
 // a suspend in the middle of one can hide a sleep until the next.
 pub fn Input.longest_wait(edit self) -> Duration {
-  @stopwatch.exact_time_at(kitchen_clock.read()) - @empty_at
+  @stopwatch.unrounded_time_at(kitchen_clock.read()) - @empty_at
 }
 
 // Returns none at the end of the input.
 pub fn Input.next_chunk(edit self) -> List<u8>? {
   var is_first_try = true
   loop {
-    now = @stopwatch.exact_time_at(kitchen_clock.read())
+    now = @stopwatch.unrounded_time_at(kitchen_clock.read())
 
     // A busy input may only ever be empty for an instant. But that isn't enough after a long wait,
     // when a sender that was stuck behind a full pipe may be about to write the rest.

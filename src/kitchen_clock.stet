@@ -18,42 +18,61 @@ pub type KitchenClock {
   latest: MonotonicTime,  // of all the readings so far
   // The steady clock stops while the machine sleeps, but food goes on getting cold. So this is the
   // total of the wall clock's jumps forward.
-  skipped: Duration = 0s,
-  lead: Duration = 0s,  // how far the wall clock is ahead of the steady one, or behind it
+  slept: Duration = 0s,
+  known_lead: Duration = 0s,  // the wall clock's lead, as far as its jumps have been dealt with
 }
 
 pub fn KitchenClock.new(start: Reading, start_time: Time) -> KitchenClock {
   KitchenClock { start, start_time, latest: start.steady }
 }
 
-// The time of a reading, which may have waited while later ones were taken.
+// The time of a reading, rounded down to a tick.
 pub fn KitchenClock.time_at(edit self, reading: Reading) -> Time {
-  @exact_time_at(reading).round_down(times.tick)
+  @unrounded_time_at(reading).round_down(times.tick)
 }
 
-pub fn KitchenClock.exact_time_at(edit self, reading: Reading) -> Time {
-  lead = (reading.wall - @start.wall) - (reading.steady - @start.steady)
-  if reading.steady < @latest {
-    slept_since = max(@lead - lead, 0s)
-    return @exact_time(reading) - slept_since
-  }
+// The time of a reading, which may have waited while later ones were taken. If it's the latest, the
+// clock first learns from it of any jump of the wall clock.
+pub fn KitchenClock.unrounded_time_at(edit self, reading: Reading) -> Time {
+  if reading.steady < @latest { return @time_of_older_reading(reading) }
 
   @latest = reading.steady
-  @skipped += max(lead - @lead, 0s)
-  @lead = max(@lead, lead)
-
-  // The true lead may be more by the whole gap. Taking that for a step back would make the next
-  // reading look like a sleep. Nor must the rounding of the two clocks add up.
-  most_lead = lead + reading.gap
-  if most_lead <= @lead - times.tick { @lead = most_lead }
-  @exact_time(reading)
+  @count_any_sleep(reading)
+  @ignore_any_step_back(reading)
+  @steady_time_plus_sleeps(reading)
 }
 
 pub fn KitchenClock.until_next_tick(self, reading: Reading) -> Duration {
-  exact = @exact_time(reading)
-  exact.round_down(times.tick) + times.tick - exact
+  now = @steady_time_plus_sleeps(reading)
+  now.round_down(times.tick) + times.tick - now
 }
 
-fn KitchenClock.exact_time(self, reading: Reading) -> Time {
-  @start_time + (reading.steady - @start.steady) + @skipped
+// This only adds the sleeps that have been counted, and doesn't look for another.
+fn KitchenClock.steady_time_plus_sleeps(self, reading: Reading) -> Time {
+  @start_time + (reading.steady - @start.steady) + @slept
+}
+
+// How much further the wall clock has moved than the steady one since the start. A sleep adds to
+// it, and setting the clock back takes from it.
+fn KitchenClock.lead_at(self, reading: Reading) -> Duration {
+  (reading.wall - @start.wall) - (reading.steady - @start.steady)
+}
+
+fn KitchenClock.time_of_older_reading(self, reading: Reading) -> Time {
+  slept_since = max(@known_lead - @lead_at(reading), 0s)
+  @steady_time_plus_sleeps(reading) - slept_since
+}
+
+fn KitchenClock.count_any_sleep(edit self, reading: Reading) {
+  sleep = max(@lead_at(reading) - @known_lead, 0s)
+  @slept += sleep
+  @known_lead += sleep
+}
+
+// A step back leaves the kitchen's time alone, but the next sleep has to be measured from it.
+fn KitchenClock.ignore_any_step_back(edit self, reading: Reading) {
+  // The true lead may be more by the whole gap. Taking that for a step back would make the next
+  // reading look like a sleep. Nor must the rounding of the two clocks add up.
+  most_lead = @lead_at(reading) + reading.gap
+  if most_lead <= @known_lead - times.tick { @known_lead = most_lead }
 }

@@ -52,7 +52,7 @@ test "whatever comes between the reads of the clocks, the kitchen's is never ahe
 
   for _ in 0..=upsets.size {
     before = Clock.passed
-    now = clock.exact_time_at(read())
+    now = clock.unrounded_time_at(read())
     expect last <= now <= Clock.passed
     last = now
 
