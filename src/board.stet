@@ -1,5 +1,6 @@
 // What has happened in the kitchen so far. Other modules decide when things should happen, but they
-// can only act through these methods, which refuse anything that would break a rule.
+// can only act through these methods. Each refuses anything that would break a rule, or has its
+// caller prove that it won't.
 import ./menu { Dish, Menu }
 import ./times { Length, Time }
 
@@ -335,29 +336,38 @@ pub spec fn is_relied_on(menu: Menu, stages: [Stage], task: Size) -> Bool {
   any id, other in menu.tasks { other.needs.has(task) and stages[id] is not :waiting }
 }
 
-// Takes back the ticket's `done`, if one is on record. It's refused if the course has been served,
-// or if that would leave work started whose prerequisite isn't finished.
-pub fn Board.undo(edit self, ticket: Ticket) -> Bool {
+// Whether the ticket is of the latest batch, and a task that needs it has been fired.
+pub fn Board.has_fired_dependent(self, ticket: Ticket) -> Bool {
+  require ticket.task < @menu.tasks.size
+  claim result
+    == (ticket.batch == batch_of(@menu, @batches, ticket.task)
+      and is_relied_on(@menu, @stages, ticket.task))
+
+  ticket == @ticket(ticket.task)
+    and @stages[ticket.task] is :done(_)
+    and @needed_by[ticket.task].any(other => @stages[other] is not :waiting)
+}
+
+// Takes back the ticket's `done`, if one is on record.
+pub fn Board.undo(edit self, ticket: Ticket) {
   require ticket.task < @menu.tasks.size
   spec is_latest = ticket.batch == batch_of(old @menu, old @batches, ticket.task)
-  claim result
-    == (@menu.tasks[ticket.task].course >= @served.size
-      and not (is_latest and is_relied_on(@menu, old @stages, ticket.task)))
+
+  // Otherwise a course would have gone out unfinished, or work started before its prerequisite.
+  proved require @menu.tasks[ticket.task].course >= @served.size
+  proved require ticket.batch != batch_of(@menu, @batches, ticket.task)
+    or not is_relied_on(@menu, @stages, ticket.task)
 
   // The work is just as it was before its `done`, and no other task changes.
-  claim if result and is_latest and (old @stages)[ticket.task] is :done(done) {
+  claim if is_latest and (old @stages)[ticket.task] is :done(done) {
     @stages == (old @stages).with_item_at(ticket.task, :fired(done.work))
   } else {
     identical(self, old self)
   }
 
-  if @menu.tasks[ticket.task].course < @served.size { return false }
   if ticket == @ticket(ticket.task) and @stages[ticket.task] is :done(done) {
-    if @needed_by[ticket.task].any(other => @stages[other] is not :waiting) { return false }
     @stages[ticket.task] = :fired(done.work)
   }
-
-  true
 }
 
 pub spec fn is_cooked(dish: Dish, stages: [Stage]) -> Bool {
@@ -456,40 +466,41 @@ pub spec fn is_started(dish: Dish, stages: [Stage]) -> Bool {
   any task in dish.first..dish.end { stages[task] is not :waiting }
 }
 
-// Throws out the dish's batch, cooked or not, and sets up the next. It's refused if the course has
-// been served, or none of the batch has been fired.
-pub fn Board.scrap(edit self, dish: Size) -> Bool {
+// Whether any task of the dish's latest batch has been fired.
+pub fn Board.has_started(self, dish: Size) -> Bool {
   require dish < @menu.dishes.size
-  claim result
-    == (@menu.dishes[dish].course >= @served.size and is_started(@menu.dishes[dish], old @stages))
-  claim if not result { identical(self, old self) }
+  claim result == is_started(@menu.dishes[dish], @stages)
+
+  Dish { first, end, .. } = @menu.dishes[dish]
+  @stages[first..end].any(stage => stage is not :waiting)
+}
+
+// Throws out the dish's batch, cooked or not, and sets up the next.
+pub fn Board.scrap(edit self, dish: Size) {
+  require dish < @menu.dishes.size
+  proved require @menu.dishes[dish].course >= @served.size
+  proved require is_started(@menu.dishes[dish], @stages)
 
   // No prep is repeated, and no other dish's work is called off.
-  claim if result {
-    @batches == (old @batches).with_item_at(dish, old @batches[dish] + 1)
-      and every id, task in @menu.tasks {
-        @stages[id] == if task.dish == dish { :waiting } else { (old @stages)[id] }
-      }
+  claim @batches == (old @batches).with_item_at(dish, old @batches[dish] + 1)
+  claim every id, task in @menu.tasks {
+    @stages[id] == if task.dish == dish { :waiting } else { (old @stages)[id] }
   }
 
   // It counts as a batch, and a task that wasn't done in it keeps its length.
   claim every id, task in @menu.tasks {
-    if result and task.dish == dish and @batches[dish] >= 3 and (old @stages)[id] is :done(done) {
+    if task.dish == dish and @batches[dish] >= 3 and (old @stages)[id] is :done(done) {
       @lengths[id] == max(time_taken(done), 1s)
     } else {
       @lengths[id] == (old @lengths)[id]
     }
   }
 
-  Dish { course, first, end, .. } = @menu.dishes[dish]
-  if course < @served.size or @stages[first..end].all(stage => stage is :waiting) { return false }
-
-  for task in first..end {
+  for task in @menu.dishes[dish].first..@menu.dishes[dish].end {
     if @stages[task] is :waiting { @skipped.add(@ticket(task)) }
   }
 
   set_up_next_batch(edit self, dish)
-  true
 }
 
 fn set_up_next_batch(edit board: Board, dish: Size) {

@@ -1,4 +1,5 @@
-// Takes the replies of the cooks, the chef and the captain, or refuses them.
+// Takes the replies of the cooks, the chef and the captain, or refuses them. Once a line has been
+// read, every reason to refuse it is tested here, and the board only records what's taken.
 part of caller
 
 // A `done` with no time means just now, so it can't be taken once it may have waited longer than
@@ -216,6 +217,13 @@ fn Caller.undo(edit self, ticket: Ticket) {
         and not is_relied_on(@board.menu, old @board.stages, ticket.task))
   }
 
+  // For an older batch, only a served course stands in the way of a ticket that was fired.
+  claim if not is_current(ticket, old @board) {
+    succeeds
+      == ((old @board).was_fired(ticket)
+        and @board.menu.tasks[ticket.task].course >= @board.served.size)
+  }
+
   claim if succeeds
       and is_current(ticket, old @board)
       and (old @board.stages)[ticket.task] is :done(done) {
@@ -226,7 +234,8 @@ fn Caller.undo(edit self, ticket: Ticket) {
 
   if not @board.was_fired(ticket) { fail Refusal.no_such_ticket }
   if @board.menu.tasks[ticket.task].course < @board.served.size { fail Refusal.already_served }
-  if not @board.undo(ticket) { fail Refusal.relied_on }
+  if @board.has_fired_dependent(ticket) { fail Refusal.relied_on }
+  @board.undo(ticket)
 }
 
 fn Caller.scrap(edit self, batch: Batch) {
@@ -258,12 +267,13 @@ fn Caller.scrap(edit self, batch: Batch) {
   latest = @board.batches[batch.dish]
   if course < @board.served.size { fail Refusal.already_served }
   if 1 <= batch.number < latest { return }
+  if batch.number != latest or not @board.has_started(batch.dish) { fail Refusal.not_started }
 
   tickets = List.filled_by(end - first, part => {
     Scrapped { ticket: @board.ticket(first + part), stage: @board.stages[first + part] }
   })
 
-  if batch.number != latest or not @board.scrap(batch.dish) { fail Refusal.not_started }
+  @board.scrap(batch.dish)
   @scrapped += tickets
   @is_remake_owed[batch.dish] = true
 }
