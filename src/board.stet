@@ -37,7 +37,9 @@ pub type Board {
   pub readonly room_ready: List<Time>,   // for each course, when the dining room can take it
   pub readonly served: List<Time> = [],  // for each course that has gone out, when it did
   needed_by: List<List<Size>>,           // for each task, those that need it
-  skipped: Set<Ticket> = Set(),          // those whose batch was scrapped before they were fired
+  // The tickets whose batch was scrapped before they were fired. They're kept for the whole run,
+  // since a reply can name an older batch at any time, and one about these has to be refused.
+  never_fired: Set<Ticket> = Set(),
   pub readonly issued: ProofOnly<List<Ticket>> = proof_only([]),
 }
   claim @stages.size == @menu.tasks.size and @batches.size == @menu.dishes.size
@@ -218,7 +220,7 @@ pub fn Board.fire(edit self, task: Size, now: Time) -> Ticket? {
 pub fn Board.was_fired(self, ticket: Ticket) -> Bool {
   current = @ticket(ticket.task).batch
   if ticket.batch == current { return @stages[ticket.task] is not :waiting }
-  1 <= ticket.batch < current and not @skipped.has(ticket)
+  1 <= ticket.batch < current and not @never_fired.has(ticket)
 }
 
 // The work that's under way for this ticket, if any.
@@ -497,7 +499,7 @@ pub fn Board.scrap(edit self, dish: Size) {
   }
 
   for task in @menu.dishes[dish].first..@menu.dishes[dish].end {
-    if @stages[task] is :waiting { @skipped.add(@ticket(task)) }
+    if @stages[task] is :waiting { @never_fired.add(@ticket(task)) }
   }
 
   set_up_next_batch(edit self, dish)

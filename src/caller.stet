@@ -16,11 +16,20 @@ import ./plan { Plan, is_last, keeps_until, spoils_before }
 import ./times { Time }
 import ./warnings { Warnings, are_told, warns_of }
 
-// A ticket of a scrapped batch, and how far it had come.
-data Scrapped { ticket: Ticket, stage: Stage }
+// A batch as it stood when its `scrap` was heard.
+data Scrap { batch: Batch, tickets: List<ScrappedTicket> }
+data ScrappedTicket { ticket: Ticket, stage: Stage }
 
-spec fn under_way(scrapped: [Scrapped]) -> [Ticket] {
-  scrapped.flat_map(each_one => if each_one.stage is :fired(_) { [each_one.ticket] } else { [] })
+spec fn is_scrapped(scraps: [Scrap], dish: Int) -> Bool {
+  any scrap in scraps { scrap.batch.dish == dish }
+}
+
+spec fn under_way(tickets: [ScrappedTicket]) -> [Ticket] {
+  tickets.flat_map(each_one => if each_one.stage is :fired(_) { [each_one.ticket] } else { [] })
+}
+
+spec fn tickets_to_cancel(scraps: [Scrap]) -> [Ticket] {
+  scraps.flat_map(scrap => under_way(scrap.tickets))
 }
 
 pub type Caller {
@@ -29,23 +38,29 @@ pub type Caller {
   // For each course, the time that the captain last heard, or none if a new one is owed.
   announced: List<Time?>,
   warnings: Warnings,
-  // The board drops a batch as soon as its `scrap` is heard. These last until the kitchen is told.
-  is_remake_owed: List<Bool>,  // for each dish
-  scrapped: List<Scrapped> = [],
+  // The board drops a batch as soon as its `scrap` is heard, while the kitchen is still at work on
+  // it. It's kept here, in the order heard, until the next round of calls gives its `cancel`s and
+  // its `remake`. If a stop comes first, the stop's report lists it.
+  untold_scraps: List<Scrap> = [],
 }
   // A batch isn't started until the chef has been told of it, so no order has to stand for two.
-  claim @is_remake_owed.size == @board.menu.dishes.size and every id, task in @board.menu.tasks {
-    if task.dish is some(dish) and @is_remake_owed[dish] { @board.stages[id] is :waiting }
+  claim every id, task in @board.menu.tasks {
+    if task.dish is some(dish) and is_scrapped(@untold_scraps, dish) {
+      @board.stages[id] is :waiting
+    }
+  }
+
+  claim every scrap in @untold_scraps {
+    scrap.batch.dish < @board.menu.dishes.size
+      and every each_one in scrap.tickets { is_dropped(each_one.ticket, @board) }
   }
 
   claim @warnings.last_risks.size == @board.menu.dishes.size
-  claim every each_one in @scrapped { is_dropped(each_one.ticket, @board) }
 
 pub fn Caller.new(take menu: Menu, patience: Duration) -> Caller {
   Caller {
     announced: List<Time?>.filled(menu.courses.size, none),
     warnings: Warnings.new(menu.dishes.size),
-    is_remake_owed: List.filled(menu.dishes.size, false),
     board: Board.new(menu),
     patience,
   }

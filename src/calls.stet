@@ -13,9 +13,13 @@ pub fn Caller.advance(edit self, now: Time) -> List<Text> {
 fn Caller.make_calls(edit self, now: Time) -> List<Call> {
   // A dish that was scrapped or has waited too long gets exactly one order, for a new batch. No
   // other gets any.
-  claim every dish, was_scrapped in old @is_remake_owed {
+  claim every dish in 0..@board.menu.dishes.size {
     result.count(call => orders_remake(call, dish))
-      == if was_scrapped or needs_remake(old @board, dish, now) { 1 } else { 0 }
+      == if is_scrapped(old @untold_scraps, dish) or needs_remake(old @board, dish, now) {
+        1
+      } else {
+        0
+      }
   }
 
   claim every dish, batch in old @board.batches {
@@ -23,8 +27,8 @@ fn Caller.make_calls(edit self, now: Time) -> List<Call> {
   }
 
   // Scrapped work that was under way is canceled, and no other. Nothing is left to be called twice.
-  claim canceled_tickets(result) == under_way(old @scrapped)
-  claim @scrapped.is_empty() and every is_owed in @is_remake_owed { not is_owed }
+  claim canceled_tickets(result) == tickets_to_cancel(old @untold_scraps)
+  claim @untold_scraps.is_empty()
 
   // No call ends work that's under way, or moves its due time once it's acknowledged.
   claim every task, stage in old @board.stages {
@@ -62,8 +66,9 @@ fn Caller.make_calls(edit self, now: Time) -> List<Call> {
   // The board issues each ticket once in a whole run, and only those tickets are fired.
   claim @board.issued == old @board.issued + fired_tickets(result)
 
-  cancels = @cancel_scrapped()
-  remakes = @order_remakes(now)
+  scraps = replace(edit @untold_scraps, [])
+  cancels = @cancel_scrapped(scraps)
+  remakes = @order_remakes(scraps, now)
   reminders = @remind(now)
   planned = @follow_plan(now)
   prove canceled_tickets(remakes + reminders + planned).is_empty()
@@ -85,7 +90,7 @@ fn Caller.make_calls(edit self, now: Time) -> List<Call> {
 
 // Makes a plan, and the calls that follow from it.
 fn Caller.follow_plan(edit self, now: Time) -> List<Call> {
-  proved require every is_owed in @is_remake_owed { not is_owed }
+  proved require @untold_scraps.is_empty()
   claim every call in result {
     call is not :cancel(_) | :remake(_) and is_safe(call, @board, now)
   }
@@ -141,30 +146,36 @@ fn Caller.follow_plan(edit self, now: Time) -> List<Call> {
   serving + news + alerts + hurries + fires
 }
 
-fn Caller.cancel_scrapped(edit self) -> List<Call> {
-  claim every call in result { call is :cancel(ticket) and is_dropped(ticket, @board) }
-  claim canceled_tickets(result) == under_way(old @scrapped) and @scrapped.is_empty()
-
-  var calls = List<Call>()
-  for each_one in @scrapped {
-    if each_one.stage is :fired(_) { calls.push(:cancel(each_one.ticket)) }
+fn Caller.cancel_scrapped(self, scraps: [Scrap]) -> List<Call> {
+  proved require every scrap in scraps {
+    every each_one in scrap.tickets { is_dropped(each_one.ticket, @board) }
   }
 
-  @scrapped.clear()
+  claim every call in result { call is :cancel(ticket) and is_dropped(ticket, @board) }
+  claim canceled_tickets(result) == tickets_to_cancel(scraps)
+
+  var calls = List<Call>()
+  for scrap in scraps {
+    for each_one in scrap.tickets {
+      if each_one.stage is :fired(_) { calls.push(:cancel(each_one.ticket)) }
+    }
+  }
+
   calls
 }
 
-fn Caller.order_remakes(edit self, now: Time) -> List<Call> {
-  claim every is_owed in @is_remake_owed { not is_owed }
+fn Caller.order_remakes(edit self, scraps: [Scrap], now: Time) -> List<Call> {
+  proved require @untold_scraps.is_empty()
+  proved require every scrap in scraps { scrap.batch.dish < @board.menu.dishes.size }
 
   // No spoiled dish is overlooked.
   claim every dish in @board.menu.dishes {
     dish.course < @board.served.size or not has_outlasted(dish, @board.stages, now)
   }
 
-  claim every dish, was_scrapped in old @is_remake_owed {
+  claim every dish in 0..@board.menu.dishes.size {
     result.count(call => orders_remake(call, dish))
-      == if was_scrapped or needs_remake(old @board, dish, now) { 1 } else { 0 }
+      == if is_scrapped(scraps, dish) or needs_remake(old @board, dish, now) { 1 } else { 0 }
   }
 
   claim every dish, batch in old @board.batches {
@@ -185,14 +196,10 @@ fn Caller.order_remakes(edit self, now: Time) -> List<Call> {
     }
   }
 
+  was_scrapped = scrapped_dishes(scraps, @board.menu.dishes.size)
   var calls = List<Call>()
   for dish in 0..@board.menu.dishes.size {
     invariant identical(@board.menu, old @board.menu) and @board.served == old @board.served
-    invariant @is_remake_owed.size == @board.menu.dishes.size
-    invariant every other, was_scrapped in old @is_remake_owed {
-      @is_remake_owed[other] == (was_scrapped and other >= dish)
-    }
-
     invariant every call in calls { call is :remake(batch) and batch.dish < dish }
     invariant every call in calls { is_safe(call, @board, now) }
     invariant every id, task in @board.menu.tasks {
@@ -213,23 +220,34 @@ fn Caller.order_remakes(edit self, now: Time) -> List<Call> {
         == if other < dish and needs_remake(old @board, other, now) { batch + 1 } else { batch }
     }
 
-    invariant every other, was_scrapped in old @is_remake_owed {
+    invariant every other in 0..@board.menu.dishes.size {
       calls.count(call => orders_remake(call, other))
-        == if other < dish and (was_scrapped or needs_remake(old @board, other, now)) {
-          1
-        } else {
-          0
-        }
+        == if other < dish
+            and (is_scrapped(scraps, other) or needs_remake(old @board, other, now)) {
+              1
+            } else {
+              0
+            }
     }
 
-    if @is_remake_owed[dish] or @board.remake(dish, now) {
-      @is_remake_owed[dish] = false
+    // A scrapped dish is on its next batch already, so the board leaves it as it is.
+    if @board.remake(dish, now) or was_scrapped[dish] {
       calls.push(:remake(@batch(dish)))
       @announced[@board.menu.dishes[dish].course] = none
     }
   }
 
   calls
+}
+
+fn scrapped_dishes(scraps: [Scrap], dish_count: Size) -> List<Bool> {
+  proved require every scrap in scraps { scrap.batch.dish < dish_count }
+  claim result.size == dish_count
+  claim every dish in 0..dish_count { result[dish] == is_scrapped(scraps, dish) }
+
+  var was_scrapped = List.filled(dish_count, false)
+  for scrap in scraps { was_scrapped[scrap.batch.dish] = true }
+  was_scrapped
 }
 
 fn Caller.remind(edit self, now: Time) -> List<Call> {
@@ -309,7 +327,7 @@ fn Caller.announce(edit self, timing: Plan) -> List<Call> {
 }
 
 fn Caller.fire_tasks(edit self, timing: Plan, now: Time) -> List<Call> {
-  proved require every is_owed in @is_remake_owed { not is_owed }
+  proved require @untold_scraps.is_empty()
   claim every call in result { call is :fire(_, _) and is_safe(call, @board, now) }
   claim @board.issued == old @board.issued + fired_tickets(result)
   claim every task, stage in old @board.stages {

@@ -21,11 +21,11 @@ pub fn Caller.hear(edit self, line: Str, at: Time, waited: Duration) {
   // Only a `scrap` of that very batch ends one, and it's then owed a remake order.
   claim every dish, batch in old @board.batches {
     if @board.batches[dish] == batch {
-      @is_remake_owed[dish] == (old @is_remake_owed)[dish]
+      is_scrapped(@untold_scraps, dish) == is_scrapped(old @untold_scraps, dish)
     } else {
       messages.parse_report(@board.menu, line) == :scrap(Batch { dish, number: batch })
         and @board.batches[dish] == batch + 1
-        and @is_remake_owed[dish]
+        and is_scrapped(@untold_scraps, dish)
     }
   }
 
@@ -37,7 +37,7 @@ pub fn Caller.hear(edit self, line: Str, at: Time, waited: Duration) {
     }
   }
 
-  claim if @board.batches == old @board.batches { @scrapped == old @scrapped }
+  claim if @board.batches == old @board.batches { @untold_scraps == old @untold_scraps }
 
   // A `done` with no time is never taken once it may have waited more than 5 seconds.
   claim if succeeds and waited > 5s and not line.is_blank() {
@@ -250,11 +250,13 @@ fn Caller.scrap(edit self, batch: Batch) {
   // The batch is dropped, and each of its tickets is kept once. A repeated line changes nothing.
   claim if succeeds and is_latest {
     @board.batches == (old @board.batches).with_item_at(batch.dish, batch.number + 1)
-      and @is_remake_owed == (old @is_remake_owed).with_item_at(batch.dish, true)
-      and (old @scrapped).is_prefix_of(@scrapped)
-      and @scrapped.size == old @scrapped.size + dish.end - dish.first
+      and (old @untold_scraps).is_prefix_of(@untold_scraps)
+      and @untold_scraps.size == old @untold_scraps.size + 1
+      and @untold_scraps.last() is some(kept)
+      and kept.batch == batch
+      and kept.tickets.size == dish.end - dish.first
       and every task in dish.first..dish.end {
-        @scrapped[old @scrapped.size + task - dish.first] == Scrapped {
+        kept.tickets[task - dish.first] == ScrappedTicket {
           ticket: Ticket { task, batch: batch.number },
           stage: (old @board.stages)[task],
         }
@@ -270,12 +272,11 @@ fn Caller.scrap(edit self, batch: Batch) {
   if batch.number != latest or not @board.has_started(batch.dish) { fail Refusal.not_started }
 
   tickets = List.filled_by(end - first, part => {
-    Scrapped { ticket: @board.ticket(first + part), stage: @board.stages[first + part] }
+    ScrappedTicket { ticket: @board.ticket(first + part), stage: @board.stages[first + part] }
   })
 
   @board.scrap(batch.dish)
-  @scrapped += tickets
-  @is_remake_owed[batch.dish] = true
+  @untold_scraps.push(Scrap { batch, tickets })
 }
 
 fn Caller.delay(edit self, course: Size, given: LengthOrTime, now: Time) {

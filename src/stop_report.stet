@@ -43,14 +43,12 @@ fn Caller.take_stock(self, now: Time) -> List<Call> {
 
 // The batches that the kitchen hasn't yet been told to drop, so its stations are still at work.
 fn Caller.report_scrapped(self) -> List<Call> {
-  var calls = @scrapped.filter_map(each_one => task_report(each_one.ticket, each_one.stage))
-  for dish, is_owed in @is_remake_owed {
-    if is_owed {
-      calls.push(:spoiled(Batch { dish, number: @board.batches[dish] - 1 }))
-    }
-  }
+  tasks = @untold_scraps.flat_map(scrap => {
+    scrap.tickets.filter_map(each_one => task_report(each_one.ticket, each_one.stage))
+  })
 
-  calls
+  batches = @untold_scraps.map(scrap => scrap.batch).sorted_by(batch => batch.dish)
+  tasks + batches.map(batch => Call.spoiled(batch))
 }
 
 fn task_report(ticket: Ticket, stage: Stage) -> Call? {
