@@ -196,7 +196,7 @@ fn possible_remakes(board: Board, limits: [Time?]) -> List<List<Remake>> {
     ordered_at = limit + times.tick
     remakes[dish.course].push(Remake {
       ordered_at,
-      ready_at: ordered_at + remake_time(board, dish),
+      ready_at: ordered_at + time_to_cook_next_batch(board, dish),
     })
   }
 
@@ -204,36 +204,42 @@ fn possible_remakes(board: Board, limits: [Time?]) -> List<List<Remake>> {
   remakes
 }
 
-// The length of the longest chain of tasks in the dish's next batch. Its prep is done already.
-fn remake_time(board: Board, dish: Dish) -> Duration {
-  var chains = List<Duration>()
-  for task in dish.first..dish.end {
-    var before = 0s
-    for need in board.menu.tasks[task].needs {
-      if need >= dish.first { before = max(before, chains[need - dish.first]) }
-    }
-
-    chains.push(before + board.next_length(task))
-  }
-
+// How long a remake of the dish would take from its order. Its prep is done already.
+fn time_to_cook_next_batch(board: Board, dish: Dish) -> Duration {
+  chains = longest_chains(board.menu, dish.first, dish.end, task => board.next_length(task))
   chains.max() else panic("a dish has tasks")
 }
 
-// For each course, the length of the longest chain of unfired tasks that it needs, with their prep.
-pub fn times_to_cook(board: Board) -> List<Duration> {
-  var chains = List<Duration>(), longest = List.filled(board.menu.courses.size, 0s)
-  for id, task in board.menu.tasks {
-    var chain = 0s
-    if board.stages[id] is :waiting {
-      for need in task.needs { chain = max(chain, chains[need]) }
-      chain += board.lengths[id]
+// For each course, how long it would take to cook the tasks that it needs and that haven't been
+// fired, with their prep.
+pub fn times_to_cook_unfired(board: Board) -> List<Duration> {
+  chains = longest_chains(board.menu, 0, board.menu.tasks.size, task => {
+    if board.stages[task] is :waiting { board.lengths[task] } else { 0s }
+  })
+
+  var longest = List.filled(board.menu.courses.size, 0s)
+  for id, task in board.menu.tasks { longest[task.course] = max(longest[task.course], chains[id]) }
+  longest
+}
+
+// For each task in first..end, the length of the longest chain of those tasks that ends with it.
+fn longest_chains(
+  menu: Menu,
+  first: Size,
+  end: Size,
+  length: fn(Size) -> Duration,
+) -> List<Duration> {
+  var chains = List<Duration>()
+  for task in first..end {
+    var before = 0s
+    for need in menu.tasks[task].needs {
+      if need >= first { before = max(before, chains[need - first]) }
     }
 
-    chains.push(chain)
-    longest[task.course] = max(longest[task.course], chain)
+    chains.push(before + length(task))
   }
 
-  longest
+  chains
 }
 
 // Works backward, so that each task ends just as the next one or its course needs it.

@@ -116,7 +116,7 @@ pub fn hurry(board: Board, timing: Plan, alerts: [Call]) -> List<Call> {
     }
   }
 
-  times_to_cook = plan.times_to_cook(board)
+  times_to_cook = plan.times_to_cook_unfired(board)
   var calls = List<Call>(), holdup = Holdup { first: 0, least_late: 0s }
   for course in board.served.size..courses.size {
     on_menu = courses[course].serve_at
