@@ -10,6 +10,7 @@ import ./call_rules {
   asks_after, canceled_tickets, fired_tickets, is_accurate, is_brief_work, is_current, is_dropped,
   is_safe, needs_remake, orders_remake, reports_dish, reports_task,
 }
+import ./hurries
 import ./menu { Dish, Menu }
 import ./messages { Batch, Call, DoneTime, LengthOrTime, Refusal }
 import ./plan { Plan, is_last, keeps_until, spoils_before }

@@ -118,7 +118,9 @@ fn Caller.follow_plan(edit self, now: Time) -> List<Call> {
   news = @announce(timing)
   alerts = @warnings.update(@board, timing)
   fires = @fire_tasks(timing, now)
-  hurries = warnings.hurry(@board, timing, alerts)  // Answer times leave out what was just fired.
+
+  // These come after the fires, since an answer time leaves out what was just fired.
+  hurry_calls = hurries.calls_for(alerts, @board, timing)
 
   // The warnings came before the fires, so show that no dish at risk has just had a task fired.
   prove every id, task in @board.menu.tasks {
@@ -135,15 +137,15 @@ fn Caller.follow_plan(edit self, now: Time) -> List<Call> {
 
   prove every dish in 0..@board.menu.dishes.size {
     (serving + news).count(call => warns_of(call, dish)) == 0
-      and hurries.count(call => warns_of(call, dish)) == 0
+      and hurry_calls.count(call => warns_of(call, dish)) == 0
       and fires.count(call => warns_of(call, dish)) == 0
   }
 
   prove every call in serving { is_safe(call, @board, now) }
-  prove (news + alerts + hurries).count(call => call is :serve(_, _)) == 0
+  prove (news + alerts + hurry_calls).count(call => call is :serve(_, _)) == 0
     and fires.count(call => call is :serve(_, _)) == 0
-  prove fired_tickets(serving + news + alerts + hurries).is_empty()
-  serving + news + alerts + hurries + fires
+  prove fired_tickets(serving + news + alerts + hurry_calls).is_empty()
+  serving + news + alerts + hurry_calls + fires
 }
 
 fn Caller.cancel_scrapped(self, scraps: [Scrap]) -> List<Call> {

@@ -23,7 +23,7 @@ fn Warnings.time_given(self, batch: Batch) -> Time? {
 }
 
 // The limit of the dish's latest batch, if that's at risk.
-fn limit_at_risk(board: Board, timing: Plan, dish: Size) -> Time? {
+pub fn limit_at_risk(board: Board, timing: Plan, dish: Size) -> Time? {
   limit = try timing.limits[dish]
   if limit < timing.serve_at[board.menu.dishes[dish].course] { limit } else { none }
 }
@@ -83,71 +83,6 @@ pub fn Warnings.update(edit self, board: Board, timing: Plan) -> List<Call> {
       @last_risks[id] = none
       calls.push(:safe(batch))
     }
-  }
-
-  calls
-}
-
-// A course, and the ones after it that are held up by its delay at least as long as by their own.
-// Shortening that delay leaves them all equally late, so they're compared by how late they are.
-data Holdup {
-  first: Size,
-  least_late: Duration,           // how late the last would be without it, if no dish spoiled
-  most_late: Duration = forever,  // how late they can be, and still save every batch at risk
-  start_by: Time = forever,       // when their unfired work must begin, for them to be on time
-}
-
-// For each course that the chef is now warned of, finds the course whose delay alone is to blame,
-// if there is one. Tells the captain how soon that has to go out, and how soon to say so.
-pub fn hurry(board: Board, timing: Plan, alerts: [Call]) -> List<Call> {
-  claim every call in result { call is :hurry(_, _, _) }
-
-  if alerts.is_empty() { return [] }
-  courses = board.menu.courses
-  var has_news = List.filled(courses.size, false)
-  for call in alerts {
-    if call is :risk(batch, _) { has_news[board.menu.dishes[batch.dish].course] = true }
-  }
-
-  var earliest = List<Time?>.filled(courses.size, none)
-  for id, dish in board.menu.dishes {
-    if limit_at_risk(board, timing, id) is some(limit) {
-      earliest[dish.course] = min(earliest[dish.course] else limit, limit)
-    }
-  }
-
-  times_to_cook = plan.times_to_cook_unfired(board)
-  var calls = List<Call>(), holdup = Holdup { first: 0, least_late: 0s }
-  for course in board.served.size..courses.size {
-    on_menu = courses[course].serve_at
-    own_delay = board.room_ready[course] - on_menu
-    inherited = if course == 0 {
-      0s
-    } else {
-      timing.serve_at[course - 1] - courses[course - 1].serve_at
-    }
-
-    if course == board.served.size or own_delay > inherited {
-      holdup = Holdup { first: course, least_late: inherited }
-    } else {
-      holdup.least_late = max(holdup.least_late, own_delay)
-    }
-
-    holdup.least_late = max(holdup.least_late, timing.cooked_at[course] - on_menu)
-    holdup.start_by = min(holdup.start_by, on_menu - times_to_cook[course])
-    limit = earliest[course] else continue
-    late = limit - on_menu
-
-    // If no dish spoils before its course is that late, no remake can keep them from it.
-    if has_news[course] and holdup.least_late <= late <= holdup.most_late {
-      // One that's owed already is for fewer courses, so neither of its times is any earlier.
-      if calls.last() is some(:hurry(hurried, _, _)) and hurried == holdup.first { _ = calls.pop() }
-      calls.push(
-        :hurry(holdup.first, courses[holdup.first].serve_at + late, holdup.start_by + late)
-      )
-    }
-
-    holdup.most_late = min(holdup.most_late, late)
   }
 
   calls
