@@ -43,12 +43,17 @@ fn Caller.take_stock(self, now: Time) -> List<Call> {
 
 // The batches that the kitchen hasn't yet been told to drop, so its stations are still at work.
 fn Caller.report_scrapped(self) -> List<Call> {
-  tasks = @untold_scraps.flat_map(scrap => {
-    scrap.tickets.filter_map(each_one => task_report(each_one.ticket, each_one.stage))
-  })
+  var calls = List<Call>()
+  for scrap in @untold_scraps {
+    for each_one in scrap.tickets {
+      if task_report(each_one.ticket, each_one.stage) is some(call) { calls.push(call) }
+    }
+  }
 
-  batches = @untold_scraps.map(scrap => scrap.batch).sorted_by(batch => batch.dish)
-  tasks + batches.map(batch => Call.spoiled(batch))
+  var batches = @untold_scraps.map(scrap => scrap.batch)
+  batches.sort_by_int(batch => batch.dish)
+  for batch in batches { calls.push(:spoiled(batch)) }
+  calls
 }
 
 fn task_report(ticket: Ticket, stage: Stage) -> Call? {
