@@ -1,27 +1,37 @@
 # Banquet Course Caller
 
-Times a banquet kitchen's tasks so that each course finishes together. It works backward from the
-serving times, repeats calls that nobody answers, and replans when speeches or cooks run late. It warns
-of food that won't last, and orders a remake of any dish that has waited too long or been scrapped.
+This command calls the tasks of a banquet's kitchen, so that all the dishes of each course are ready
+together. The chef gives it a menu. It works backward from the serving times, tells each station when
+to start, and repeats calls that nobody answers. When speeches or cooks run late, it makes a new plan.
+It warns of food that won't last, and orders a remake of any dish that has waited too long or been
+scrapped.
+
+## Running it
+It writes its calls to standard output, and reads the kitchen's replies from standard input. This
+example serves a breakfast that takes eight seconds to cook, with the shell playing the cooks:
 
     stet build
-    tmp/main menus/wedding.json --clock 18:15
+    {
+      sleep 2; echo 'ack fry#1'; echo 'done brown#1'
+      sleep 4; echo 'done fry#1'; echo 'done butter#1'
+      sleep 4
+    } | tmp/main menus/breakfast.json --clock 07:59:52
 
-That rehearses a wedding from 18:15, when the first task fires. Type `ack stock#1`, then
-`delay starter 10m`, and then Ctrl-D to stop:
+It prints these calls, and exits with 0:
 
-    18:15:00 captain: plan starter 19:00:00
-    18:15:00 captain: plan main 19:40:00
-    18:15:00 stove: fire stock#1 due 18:45:00
-    ack stock#1
-    delay starter 10m
-    18:15:04 captain: plan starter 19:10:00
-    18:15:04 captain: plan main 19:50:00
-    18:15:06 chef: stopped before starter main
-    18:15:06 chef: cooking stock#1 at stove due 18:45:00
+    07:59:52 captain: plan breakfast 08:00:00
+    07:59:52 stove: fire fry#1 due 08:00:00
+    07:59:52 grill: fire brown#1 due 07:59:56
+    07:59:56 pass: fire butter#1 due 08:00:00
+    08:00:00 captain: serve breakfast egg#1 toast#1
 
-Without `--clock` it keeps the local time. `--repeat 10s` changes how long it waits for a reply
-before it asks again, which is 30s otherwise.
+To *fire* a task is to tell its station to start. These cooks are a little quick, but the butter and
+the course still wait for their times. The last `sleep` keeps the input open, since its end would stop
+the worker.
+
+For a real banquet, run `tmp/main MENU`, which keeps the local time, and type the replies or pipe them
+in. `--clock` starts the kitchen's clock at another time, for a rehearsal. `--repeat 10s` changes how
+long it waits for a reply before it asks again, which is 30s otherwise and has to be at least 1s.
 
 ## The menu
 [menus/wedding.json](menus/wedding.json) shows every field. A course has a `serve_at` time, its
@@ -32,8 +42,8 @@ or the prep of its course or an earlier one. Prep never spoils, so a remake does
 Names are single words, and no two tasks share one. Times carry on past midnight, so write half past
 midnight as `24:30`. If the worker is started before 06:00:00, by the local time or by `--clock`,
 and the first course is at 24:00 or later, its clock starts 24 hours on. So 00:05 is 24:05, in calls
-and replies alike, and a first course that has then passed is refused as usual. At any other start,
-times count from the midnight before it.
+and replies alike. At any other start, times count from the midnight before it. Either way, the worker
+won't start once the first course's time has passed.
 
 ## Calls and replies
 Each is one line. A *ticket*, such as `sear#1`, is a task and the number of its dish's batch. **A
@@ -167,95 +177,56 @@ its calls can't be written. After a signal, it ends by that signal.
 - If the machine's clock is set back and then put right, that counts as a sleep. It may cost a remake
   or bring a course forward.
 
-## What's proved
-These hold for every menu and every order of events. They go by the menu as it was read, and by what
-the kitchen reports: a task counts as done when a `done` says so, even a stray one. The proofs stop
-before the lines of text, and nothing proves that a task does get fired or a course does get served.
+## What's proved, and what's only tested
+A proof holds for every menu and every order of events. It goes by the menu as it was read, and by what
+the kitchen reports, so a task counts as done when a `done` says so, even a stray one. Reading the menu
+and the replies, writing the calls and keeping time are only tested.
 
-**The record of the kitchen** (src/board.stet)
-- A task fires only when its prerequisites are done, and no ticket is fired twice.
-- A repeated `ack` changes no task, and nor does a reply for an old batch. A repeated `done` can only
-  make its task's time earlier.
-- Work that's under way is called off only by a `scrap` of its own batch. Once it's acknowledged, only
-  a `due` for its own ticket moves its due time. A delay changes no task's state.
-- Prep and a dish's first two batches are given the menu's lengths. In a later batch, each task is
-  given the time that the record says it took in the one before, or 1s if that's more. If a `scrap`
-  came before it was done, it keeps its length.
-- A course is served only in its turn, when the room is ready, with every task done and no dish past
-  its holding limit. Its tasks then stay done.
-- Once a `done` has been taken back, its course isn't served until that ticket has been reported done
-  again, or its dish has gone on to a new batch.
+### The brief's rules
+- **No task fires before its prerequisites finish.** This is proved.
+- **A repeated call never gets a dish cooked twice.** It's proved that no ticket is fired twice, and that
+  a `repeat` names a ticket that has already been fired. Cooking each ticket once is up to the station.
+- **When a course slips, only unstarted work moves.** It's proved that started work stays put. Only a
+  `scrap` of its batch calls it off, and once it's acknowledged, only its own `due` moves its due time.
+  That the unstarted work moves to the right times is only tested.
+- **A dish that outlasts its holding limit is never served.** This is proved.
+- **It gets exactly one remake order.** This is proved, and so is that only a batch that has spoiled or
+  been scrapped gets one.
+- **The course is retimed around the remake.** This is only tested.
+- **Every dish in a course is ready at the same moment.** It's proved that, apart from a stall, a
+  course's last tasks are planned to end just as it's served. That the plan can be met, and that tasks
+  are fired and courses served on time, or at all, is only tested.
+- **Calls that go unacknowledged are repeated.** It's proved that every station whose reply is overdue
+  is asked again, by a `repeat` or a `check`. That an unanswered `fire` gets the `repeat` is only tested.
 
-**The calls** (src/caller.stet), each time that the worker decides what to call
-- Each `fire` is for a new ticket, whose prerequisites are done. Each `repeat` is for a ticket that
-  has been fired and not acknowledged. Only a latest batch's tickets are repeated, checked or stalled.
-- Each task that was fired and not done when its batch was scrapped gets one `cancel`, and no other
-  task gets any.
-- Every station whose reply is overdue gets a `repeat` or a `check` for that ticket. That an
-  unanswered `fire` gets the `repeat` is only tested.
-- Each batch that has been scrapped, or is unserved and past its limit, gets exactly one `remake`, and
-  no other batch gets any.
-- While a batch is at risk, the chef's last warning about it is a `risk`, with a time no later than its
-  limit.
-- No call finishes work that's under way, or takes back a `done` except by a remake of its dish.
-- A course counts as served just when its `serve` is called. That call names its dishes' latest
-  batches, so never one that was scrapped.
-- A stop's report lists every fired task and every cooked dish of the unserved courses, each with its
-  ticket or batch, its state and any time, as the record has them. That it lists a batch that has just
-  been scrapped is only tested.
+### The rules that this program adds
+- **Serving.** It's proved that a course goes out whole, in its turn, never before the room is ready and
+  never with a scrapped batch.
+- **Wrong lengths.** It's proved that each batch is given the lengths that are described above, going by
+  the record. That every course then goes out is only tested.
+- **Replies.** It's proved when a `done`, `due` or `undo` for a fired task of the latest batch is taken,
+  and what it does to the record. The same goes for a `scrap`, and for a `delay` until a time. It's also
+  proved that a refused line changes nothing, and that a repeated `ack` changes no task. That each line
+  reaches its rule, and how long it may have waited, are only tested.
+- **Scraps.** It's proved that each task that was under way gets one `cancel`, and no other task gets any.
+- **Warnings.** It's proved that while a batch is at risk, the chef's last warning about it is a `risk`,
+  with a time no later than its limit. That a warning comes only when it's called for is only tested, and
+  so is everything that the captain hears by a `plan` or a `hurry`.
+- **A silent station.** It's proved that a stall puts off the last tasks of the dishes in its course and
+  the later ones, and no others. When the chef is told of it is only tested.
+- **Stopping.** It's proved that a stop's report lists every fired task and cooked dish of the unserved
+  courses, as the record has them. Listing a batch that has just been scrapped, and the signals, are only
+  tested.
 
-**The replies** (src/caller.stet). What's proved is the rule for each kind of reply. That every line
-reaches its rule, with the time that it gave, is only tested.
-- A `done` with no time is refused if it may have waited more than 5 seconds, and otherwise stands
-  for the time when it was heard. Finding how long it may have waited is only tested.
-- A `done` with no seconds is refused if its ticket is under way and its dish holds less than 2m. Where
-  it's taken for the latest batch, its task is on record as done no later than the start of that minute.
-  Telling whether a time has seconds is only tested.
-- Any other `done` for a fired task of the latest batch is taken, unless its time is impossible. The
-  task is then on record as done no later than that.
-- A `due` for work that's under way is taken, unless its time has passed. It acknowledges the work,
-  ends its stall, and starts the wait for its next `check` from that time. No other `due` changes a task.
-- An `undo` for a fired task of the latest batch is taken, unless its course has been served, or a task
-  that needs it has been fired and not since scrapped or remade. The task is then under way just as it
-  was before its `done`, and no other task changes. One for an older batch changes nothing.
-- Within a batch, no other line takes back a `done`, and only a `done` for its own ticket finishes a task.
-- A `scrap` of the latest batch is taken, unless its course has been served or none of it has been
-  fired. It drops that batch at once, and one for an older batch changes nothing.
-- A `delay` until a time is taken, unless the course has been served or that's before its time on the
-  menu. One with a length, if it's taken, counts from the time that's given above.
-- A line that's refused changes nothing.
+The proofs rely on a menu's tasks being in order, and needing no part of another dish. That's checked
+when the menu is read. Indexes that aren't proved are checked where they're used.
 
-**The plan** (src/plan.stet)
-- No course is planned for the past, before the room is ready, before its fired work is due, or
-  sooner after the previous course than the menu has it.
-- Apart from a stall, each task is planned to end before what needs it, and the last tasks of a
-  course to end together, just as it's served. That the plan leaves enough time for the tasks that
-  haven't been fired is only tested.
-- A stall puts off the last tasks of the dishes in its course and the later ones, and nothing else.
-
-## What's checked at run time
-A menu's tasks are in order, and need no part of another dish. The proofs rely on that, and it's
-checked once, when the menu has been read. Indexes that aren't proved are checked where they're used.
-
-## What's only tested
-- That a course is planned no later than it has to be, and around its remakes, and that tasks are
-  fired and courses served at their planned times.
-- That every course goes out, however wrong the menu's lengths are, if the cooks are consistent.
-- What the captain is told of the plan, including each `hurry` and that obeying it in time saves its
-  batches, and when the chef is told of a stall.
-- That a `risk` gives the exact limit, and that a warning comes only when it's called for.
-- That a reply is refused if a `scrap` kept its ticket from being fired, and when an `undo` for an older
-  batch is refused.
-- Reading menus and replies, and writing the calls.
-- The clock and its start, that a suspend counts once wherever it falls, the timing of replies behind a
-  slow reader, hearing the lines that waited while the worker was suspended, and stopping.
-
-The tests play random banquets with lost, late and repeated lines, true and false `due`s, stray
-`done`s, times with no seconds, `undo`s, scraps, delays and stops, both against the caller and through
-the whole command, which they also suspend. A referee checks the rules from the lines alone, and a plain
-model says just which calls are due in each second.
-
-Scripts serve a menu of 200,000 tasks, take back a `done` for as many, scrap 100,000 dishes that are at
-risk, save as many courses with one `hurry`, stop the program while its output is stuck, run it while its
-standard error is, and suspend it while replies wait in a pipe or a terminal. That a station cooks a
-ticket once is up to it.
+### Running the checks
+`stet prove` proves the claims, which stand beside the code in src/, and `stet prove --list-claims` lists
+them all. `stet test --scripts` runs these tests:
+- The files in src/caller_tests/ play evenings line by line, with one file for each subject.
+- src/rehearsals.tests and src/main.tests play random banquets, with lost, late and mistaken lines, delays,
+  scraps and stops. A referee checks the rules from the lines alone, and a plain model says just which
+  calls are due in each second.
+- The scripts in test/ run the built program on menus of up to 200,000 tasks. They also suspend it, and
+  leave its output unread.

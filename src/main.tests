@@ -48,6 +48,24 @@ test "a course is called and served, and then the worker exits" with scenarios {
   })
 }
 
+const readme: [u8] = embed "../README.md"
+const breakfast_json: [u8] = embed "../menus/breakfast.json"
+
+test "README.md's example prints what it shows, even if the cooks are a second out" with scenarios {
+  first_sleep = each(1s, 2s, 3s)
+  scenarios.run(main, autostart: false, files: [("breakfast", breakfast_json)], () => {
+    process = start_command("breakfast --clock 07:59:52")
+    wait(first_sleep)
+    process.type_text("ack fry#1\ndone brown#1\n")
+    wait(4s)
+    process.type_text("done fry#1\ndone butter#1\n")
+    expect process.wait_for_exit(4s) == 0 and process.stderr() == ""
+
+    shown = process.stdout().lines().map(line => "    {line}\n").join("")
+    expect readme.contains("\n\n{shown}\n")
+  })
+}
+
 test "a line that makes no sense is logged, and the work goes on" with scenarios {
   in_kitchen(() => {
     process = start_tea()
